@@ -1,0 +1,15 @@
+# Notes
+
+## Open questions about the spec
+- **Can one affix bring in another that the entry doesn't list,** as Hunspell's continuation classes do? The spec says that an affix is accepted only on entries that allow it, so here the entry has to allow every affix in the word.
+- **How far does an irregular form reach?** Here it also carries into the words that are built on it, so "did" gives "undid" and rules out "undoed". It doesn't reach past another affix on the same side, so "children" leaves "childhoods" alone.
+- **Should "Unhappiest" find "happy"?** Here it doesn't. Words are compared exactly, since an analysis has to regenerate the very word that it came from.
+
+## Rules that must always hold
+1. Every form that's generated for a word analyzes back to that word.
+2. Every analysis regenerates the word that it came from.
+3. No valid analysis is left out, and none is given twice.
+4. A word never gets an affix that its entry doesn't allow.
+5. Two affixes never share a word unless the rules say that they combine.
+6. An irregular form suppresses the regular one that it replaces.
+7. A mistake in the rules or the word list is reported, and never skipped.
