@@ -1,0 +1,32 @@
+fn parsed(pattern: Str) -> Condition { Condition.parse(pattern) else panic("a bad pattern") }
+
+test "a condition looks at one end of the text" {
+  expect parsed("[cs]h").matches_end("wish") and not parsed("[cs]h").matches_start("wish")
+  expect parsed("[cs]h").matches_start("chip") and not parsed("[cs]h").matches_end("chip")
+  expect parsed("").matches_start("") and parsed("").matches_end("any")
+}
+
+test "each part of a condition needs a letter to match" {
+  expect parsed("..").matches_end("ox") and not parsed("...").matches_end("ox")
+  expect not parsed("[^aeiou]").matches_start("")
+}
+
+test "sets have ranges and can be negated" {
+  expect parsed("[a-cx]").matches_end(each("a", "b", "c", "x"))
+  expect not parsed("[a-cx]").matches_end(each("d", "-", "w"))
+  expect parsed("[^a-c]").matches_end("d") and not parsed("[^a-c]").matches_end("b")
+}
+
+test "punctuation stands for itself in a set" {
+  expect parsed("[.*-]").matches_end(each(".", "*", "-"))
+  expect not parsed("[.*-]").matches_end("a")
+}
+
+test "a letter is a character and not a byte" {
+  expect parsed("[äö].").matches_end("höß") and not parsed("[äö]").matches_end("ü")
+  expect not parsed("..").matches_start("я")
+}
+
+test "a malformed pattern is refused" {
+  expect Condition.parse(each("[ab", "ab]", "[]", "[^]", "[z-a]", "a|b", "y$", "^a", "a*")) is none
+}

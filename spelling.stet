@@ -1,0 +1,56 @@
+// How one affix changes the spelling of a word, in both directions.
+import ./condition { Condition }
+
+pub type Side = prefix | suffix
+
+// Takes `strip` off one end of a stem and puts `add` there, if the rest meets the condition.
+pub data Change { strip: Text, add: Text, condition: Condition }
+
+// The first of the changes that fits a stem is the one that's made.
+pub data Spelling { side: Side, changes: List<Change> }
+
+// Returns the stem with the affix on it, or none if no change fits.
+pub fn Spelling.attach(self, stem: Str) -> Text? {
+  for change in @changes {
+    rest = @side.without(stem, change.strip) else continue
+    if rest.is_empty() and change.add.is_empty() { continue }
+    if @side.meets(rest, change.condition) { return @side.joined(rest, change.add) }
+  }
+
+  none
+}
+
+// Returns each stem that `attach` turns into this word.
+pub fn Spelling.detach(self, word: Str) -> List<Text> {
+  var stems = List<Text>()
+  for change in @changes {
+    rest = @side.without(word, change.add) else continue
+    stem = @side.joined(rest, change.strip)
+
+    // The stem may not meet the condition, or an earlier change may fit it too.
+    if @attach(stem) == word and not stems.has(stem) { stems.push(stem) }
+  }
+
+  stems
+}
+
+fn Side.without(self, word: Str, part: Str) -> Str? {
+  match self {
+    :prefix => word.strip_prefix(part)
+    :suffix => word.strip_suffix(part)
+  }
+}
+
+fn Side.joined(self, rest: Str, part: Str) -> Text {
+  match self {
+    :prefix => part + rest
+    :suffix => rest + part
+  }
+}
+
+fn Side.meets(self, rest: Str, condition: Condition) -> Bool {
+  match self {
+    :prefix => condition.matches_start(rest)
+    :suffix => condition.matches_end(rest)
+  }
+}
