@@ -1,0 +1,115 @@
+// A language's affixes and classes, and which affixes may share a word.
+import ./condition { Condition }
+import ./problem { Invalid }
+import ./spelling { Change, Side, Spelling }
+
+// Takes `strip` off the affix's end of a word and puts `add` there, if the letters that are left at
+// that end match `condition`. A condition has letters, "." and sets such as "[^aeiou]".
+pub data Rule { strip: Text = "", add: Text = "", condition: Text = "" }
+
+pub data Affix {
+  name: Text,
+  side: Side,
+  // The first rule that fits a word is used. If none does, the word doesn't take this affix.
+  rules: List<Rule>,
+  // The affixes or classes that may share a word with this one. Either of a pair can name the
+  // other.
+  combines_with: List<Text> = [],
+}
+
+// A name for several affixes. Its members are affixes, or classes that come before it.
+pub data Class { name: Text, members: List<Text> }
+
+// An affix's position in the grammar. A word's affixes are always listed and attached in this
+// order.
+pub type AffixId = Size
+
+pub type Grammar {
+  names: List<Text>,
+  spellings: List<Spelling>,
+  // The affixes that each affix's or class's name stands for.
+  members: Map<Text, List<AffixId>>,
+  // Has the pairs that combine, with the lower id first.
+  pairs: Set<(AffixId, AffixId)>,
+}
+
+pub fn Grammar.new(affixes: [Affix], classes: [Class] = []) -> Grammar fails Invalid {
+  var grammar = Grammar {
+    names: affixes.map(affix => affix.name),
+    spellings: affixes.map(spelling_of),
+    members: Map(),
+    pairs: Set(),
+  }
+
+  for id, affix in affixes { grammar.define(affix.name, [id]) }
+  for class in classes {
+    grammar.define(class.name, grammar.resolve(class.members, class.name))
+  }
+
+  for id, affix in affixes {
+    for other in grammar.resolve(affix.combines_with, affix.name) {
+      if other != id { grammar.pairs.add((min(id, other), max(id, other))) }
+    }
+  }
+
+  grammar
+}
+
+fn spelling_of(affix: Affix) -> Spelling {
+  changes = affix.rules.map(rule => {
+    condition = Condition.parse(rule.condition)
+      else fail Invalid { subject: affix.name, problem: :bad_condition(rule.condition) }
+
+    Change { strip: rule.strip, add: rule.add, condition }
+  })
+
+  Spelling { side: affix.side, changes }
+}
+
+fn Grammar.define(edit self, name: Str, take members: List<AffixId>) {
+  if @members.has(name) {
+    fail Invalid { subject: name, problem: :name_defined_twice(name) }
+  }
+
+  @members[name] = members
+}
+
+// Returns the affixes that some names of affixes and classes stand for, in order and once each.
+pub fn Grammar.resolve(self, names: [Text], subject: Str) -> List<AffixId> fails Invalid {
+  var ids = List<AffixId>()
+  for name in names {
+    ids.extend(@members.get(name) else fail Invalid { subject, problem: :unknown_name(name) })
+  }
+
+  ids.sort()
+  ids.dedup()
+  ids
+}
+
+pub fn Grammar.names_of(self, ids: [AffixId]) -> List<Text> { ids.map(id => @names[id]) }
+
+// Whether the affixes are in order, and each combines with all of the others.
+pub fn Grammar.is_combination(self, ids: [AffixId]) -> Bool {
+  every j in 0..ids.size {
+    every i in 0..j { @pairs.has((ids[i], ids[j])) }
+  }
+}
+
+// Returns every combination of the allowed affixes, which have to be in order. That includes the
+// combination that has none.
+pub fn Grammar.combinations(self, allowed: [AffixId]) -> List<List<AffixId>> {
+  var found: List<List<AffixId>> = [[]]
+  for outer in allowed {
+    inner = found.filter(ids => ids.all(id => @pairs.has((id, outer))))
+    found.append(inner.map(ids => ids + [outer]))
+  }
+
+  found
+}
+
+// Attaches each affix in turn. Returns none if one of them has no rule that fits.
+pub fn Grammar.attach_all(self, stem: Str, ids: [AffixId]) -> Text? {
+  var word: Text = stem
+  for id in ids { word = try @spellings[id].attach(word) }
+  word
+}

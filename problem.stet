@@ -1,0 +1,20 @@
+// What can be wrong with the rules or the word list.
+
+pub type Problem = name_defined_twice(Text) | unknown_name(Text) | bad_condition(Text)
+
+Problem is Shown {
+  fn text(self) -> Text {
+    match self {
+      :name_defined_twice(name) => "\"{name}\" is already the name of an affix or a class"
+      :unknown_name(name) => "no affix or class is named \"{name}\""
+      :bad_condition(pattern) => "the condition \"{pattern}\" isn't made of letters, . and [sets]"
+    }
+  }
+}
+
+// A refusal, with the affix, class or base word that it's about.
+pub data Invalid { subject: Text, problem: Problem }
+
+Invalid is Shown {
+  fn text(self) -> Text { "{@subject}: {@problem}" }
+}
