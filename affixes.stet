@@ -1,3 +1,90 @@
-// Maps inflected words to their dictionary forms and back.
+// Maps inflected words to their dictionary forms and back, using a word list whose entries say
+// which prefixes and suffixes they accept.
 
 pub module
+
+import ./grammar { AffixId, Grammar }
+import ./lexeme { Lexeme }
+import ./problem
+import ./spelling
+
+pub type Affix = grammar.Affix
+pub type Class = grammar.Class
+pub type Rule = grammar.Rule
+pub type Side = spelling.Side
+pub type Entry = lexeme.Entry
+pub type Invalid = problem.Invalid
+pub type Problem = problem.Problem
+
+// A word, and how it's made from an entry of the word list.
+pub data Form {
+  word: Text,
+  base: Text,
+  sense: Text,
+  // The names of its affixes, in the order that the rules list them.
+  affixes: List<Text>,
+}
+
+// Writes a form as "unhappiest = happy + superlative + un".
+Form is Shown {
+  fn text(self) -> Text {
+    var text = "{@word} = {@base}"
+    if not @sense.is_empty() { text.add(" ({@sense})") }
+    for name in @affixes { text.add(" + {name}") }
+    text
+  }
+}
+
+pub type Dictionary {
+  grammar: Grammar,
+  lexemes: List<Lexeme>,
+  // The positions in `lexemes` of each base word's entries.
+  by_base: Map<Text, List<Size>>,
+}
+
+// Makes a dictionary that has no words yet. Affixes are attached in the order that they're given.
+pub fn Dictionary.new(affixes: [Affix], classes: [Class] = []) -> Dictionary fails Invalid {
+  Dictionary { grammar: Grammar(affixes, classes), lexemes: [], by_base: Map() }
+}
+
+// Adds an entry to the word list. If it's refused, nothing changes.
+pub fn Dictionary.add(edit self, entry: Entry) fails Invalid {
+  added = Lexeme(@grammar, entry)
+  if @entries_for(entry.word).any(at => @lexemes[at].sense == entry.sense) {
+    fail Invalid { subject: entry.word, problem: :entry_listed_twice }
+  }
+
+  @by_base.get_or_insert(entry.word, []).push(@lexemes.size)
+  @lexemes.push(added)
+}
+
+// Returns all the forms of each entry for a base word, beginning with the word itself. So the list
+// is only empty if there's no such entry.
+pub fn Dictionary.generate(self, base: Str) -> List<Form> {
+  var forms = List<Form>()
+  for at in @entries_for(base) {
+    for ids in @grammar.combinations(@lexemes[at].allowed) { forms.append(@forms_of(at, ids)) }
+  }
+
+  forms
+}
+
+// Returns the forms of a base word that have exactly these affixes, which may be in any order.
+pub fn Dictionary.inflect(self, base: Str, affixes: [Text]) -> List<Form> fails Invalid {
+  ids = @grammar.resolve_affixes(affixes, base)
+  @entries_for(base).flat_map(at => @forms_of(at, ids))
+}
+
+fn Dictionary.entries_for(self, base: Str) -> [Size] {
+  positions = @by_base.get(base) else return []
+  positions
+}
+
+fn Dictionary.forms_of(self, at: Size, ids: [AffixId]) -> List<Form> {
+  @lexemes[at].spell(@grammar, ids).map(word => @form(word, at, ids))
+}
+
+fn Dictionary.form(self, word: Str, at: Size, ids: [AffixId]) -> Form {
+  entry = @lexemes[at]
+  Form { word, base: entry.word, sense: entry.sense, affixes: @grammar.names_of(ids) }
+}

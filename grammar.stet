@@ -86,6 +86,20 @@ pub fn Grammar.resolve(self, names: [Text], subject: Str) -> List<AffixId> fails
   ids
 }
 
+// Like `resolve`, where a class would make no sense.
+pub fn Grammar.resolve_affixes(self, names: [Text], subject: Str) -> List<AffixId> fails Invalid {
+  for name in names {
+    if not @is_affix(name) { fail Invalid { subject, problem: :not_an_affix(name) } }
+  }
+
+  @resolve(names, subject)
+}
+
+// The affixes were defined first, and the classes after them.
+fn Grammar.is_affix(self, name: Str) -> Bool {
+  @members.position(name) is some(at) and at < @names.size
+}
+
 pub fn Grammar.names_of(self, ids: [AffixId]) -> List<Text> { ids.map(id => @names[id]) }
 
 // Whether the affixes are in order, and each combines with all of the others.
