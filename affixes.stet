@@ -58,6 +58,28 @@ pub fn Dictionary.add(edit self, entry: Entry) fails Invalid {
   @lexemes.push(added)
 }
 
+// Returns every way that a word can be made from an entry, with the fewest affixes first.
+pub fn Dictionary.analyze(self, word: Str) -> List<Form> {
+  var forms = List<Form>()
+  for peeling in @grammar.peel(word) {
+    for at in @entries_for(peeling.stem) {
+      if @lexemes[at].spell(@grammar, peeling.ids).has(word) {
+        forms.push(@form(word, at, peeling.ids))
+      }
+    }
+  }
+
+  forms.sort_by(form => form.affixes.size)
+  forms
+}
+
+// Returns the base words of a word's analyses, once each.
+pub fn Dictionary.base_words(self, word: Str) -> List<Text> {
+  var bases = List<Text>()
+  for form in @analyze(word) { bases.push_unique(form.base) }
+  bases
+}
+
 // Returns all the forms of each entry for a base word, beginning with the word itself. So the list
 // is only empty if there's no such entry.
 pub fn Dictionary.generate(self, base: Str) -> List<Form> {

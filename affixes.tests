@@ -76,3 +76,24 @@ test "a bad entry is refused, and changes nothing" {
   expect dictionary.generate("sad").is_empty()
   expect dictionary.generate("tall") == english().generate("tall")
 }
+
+test "a word is analyzed back to its base" {
+  expect shown(english().analyze("unhappiest")) == ["unhappiest = happy + superlative + un"]
+  expect shown(english().analyze("happy")) == ["happy = happy"]
+  expect english().base_words("unhappiest") == ["happy"]
+}
+
+test "a word that isn't a form has no analysis" {
+  expect english()
+    .analyze(each("untall", "happyest", "happierest", "unlocks", "un", "", "Happy"))
+    .is_empty()
+}
+
+test "every analysis is returned, with the fewest affixes first" {
+  var dictionary = english()
+  dictionary.add(Entry { word: "unlock", classes: ["past"] })
+  expect shown(dictionary.analyze("unlocked"))
+    == ["unlocked = unlock + past", "unlocked = lock (verb) + past + un"]
+
+  expect dictionary.analyze("lock").size == 2 and dictionary.base_words("lock") == ["lock"]
+}

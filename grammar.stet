@@ -127,3 +127,21 @@ pub fn Grammar.attach_all(self, stem: Str, ids: [AffixId]) -> Text? {
   for id in ids { word = try @spellings[id].attach(word) }
   word
 }
+
+// A stem, and the affixes that make some word out of it.
+pub data Peeling { stem: Text, ids: List<AffixId> }
+
+// Returns every way to take a combination of affixes off a word, including taking none.
+pub fn Grammar.peel(self, word: Str) -> List<Peeling> {
+  var found: List<Peeling> = [Peeling { stem: word, ids: [] }]
+  for inner in reverse 0..@spellings.size {
+    found.append(found.flat_map(peeling => @peel_further(peeling, inner)))
+  }
+
+  found
+}
+
+fn Grammar.peel_further(self, peeling: Peeling, inner: AffixId) -> List<Peeling> {
+  if not peeling.ids.all(outer => @pairs.has((inner, outer))) { return [] }
+  @spellings[inner].detach(peeling.stem).map(stem => Peeling { stem, ids: [inner] + peeling.ids })
+}

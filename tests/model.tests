@@ -1,0 +1,121 @@
+// Compares the package with a slow model of the spec, which tries every set of affixes on every
+// entry. The languages are made up and have two letters, so their words collide all the time.
+import affixes { Affix, Dictionary, Entry, Form, Rule }
+import random
+
+data Language { affixes: List<Affix>, entries: List<Entry> }
+
+const pieces: List<Text> = ["", "", "a", "é", "aé", "éé"]
+const bases: List<Text> = ["a", "é", "aa", "aé", "éa", "aéé"]
+const names: List<Text> = ["p", "q", "r", "s", "t"]
+
+fn pick(edit rng: random.Rng, choices: [Text]) -> Text { choices[rng.below(choices.size)] }
+
+// Keeps each name with a chance of `quarters` in four.
+fn some_of(edit rng: random.Rng, all: [Text], quarters: Int) -> List<Text> {
+  all.filter(_ => rng.below(4) < quarters)
+}
+
+fn made_up_affix(edit rng: random.Rng, name: Str) -> Affix {
+  rules = List.filled_by(1 + rng.below(3), _ => Rule {
+    strip: pick(edit rng, pieces[..4]),
+    add: pick(edit rng, pieces[1..]),
+    condition: pick(edit rng, ["", "", "", "a", "[^a]", ".é"]),
+  })
+
+  side: affixes.Side = if rng.below(3) == 0 { :prefix } else { :suffix }
+  Affix { name, side, rules, combines_with: some_of(edit rng, names, 2) }
+}
+
+fn made_up_entry(edit rng: random.Rng, sense: Str) -> Entry {
+  Entry { word: pick(edit rng, bases), sense, classes: some_of(edit rng, names, 3) }
+}
+
+fn made_up_language(seed: u32) -> Language {
+  var rng = random.new(seed)
+  Language {
+    affixes: names.map(name => made_up_affix(edit rng, name)),
+    entries: List.filled_by(4, number => made_up_entry(edit rng, "{number}")),
+  }
+}
+
+fn subsets(all: [Affix]) -> List<List<Affix>> {
+  List.filled_by(1 << all.size, bits => {
+    var chosen = List<Affix>()
+    for at, affix in all {
+      if ((bits >> at) & 1) == 1 { chosen.push(affix) }
+    }
+
+    chosen
+  })
+}
+
+fn with_rule(stem: Str, rule: Rule, is_prefix: Bool) -> Text? {
+  rest = try if is_prefix { stem.strip_prefix(rule.strip) } else { stem.strip_suffix(rule.strip) }
+  letters = rest.char_list()
+  near = if is_prefix { letters.first_items(1) } else { letters.last_items(1) }
+  near_two = if is_prefix { letters.first_items(2) } else { letters.last_items(2) }
+  fits = match rule.condition {
+    "a" => near == ['a']
+    "[^a]" => near == ['é']
+    ".é" => near_two is [_, 'é']
+    else => true
+  }
+
+  word = if is_prefix { "{rule.add}{rest}" } else { "{rest}{rule.add}" }
+  if fits and word != "" { word } else { none }
+}
+
+fn with_affixes(stem: Str, chosen: [Affix]) -> Text? {
+  var word: Text = stem
+  for affix in chosen {
+    made = affix.rules.filter_map(rule => with_rule(word, rule, affix.side == :prefix))
+    word = try made.first()
+  }
+
+  word
+}
+
+fn all_combine(chosen: [Affix]) -> Bool {
+  chosen.all(a => chosen.all(b => {
+    a.name == b.name or a.combines_with.has(b.name) or b.combines_with.has(a.name)
+  }))
+}
+
+fn model_forms(entry: Entry, chosen: [Affix]) -> List<Form> {
+  if not chosen.all(affix => entry.classes.has(affix.name)) or not all_combine(chosen) { return [] }
+  word = with_affixes(entry.word, chosen) else return []
+  [Form { word, base: entry.word, sense: entry.sense, affixes: chosen.map(affix => affix.name) }]
+}
+
+fn in_any_order(forms: [Form]) -> List<Text> { forms.map(form => "{form}").sorted() }
+
+test "generating, inflecting and analyzing agree with the model" (seed: u32) {
+  language = made_up_language(seed)
+  var dictionary = Dictionary(language.affixes)
+  for entry in language.entries { dictionary.add(entry) }
+
+  // The words to analyze include those that would be forms if nothing were forbidden.
+  var forms = List<Form>(), words = Set.of(pieces)
+  for chosen in subsets(language.affixes) {
+    made = language.entries.flat_map(entry => model_forms(entry, chosen))
+    forms.extend(made)
+    for base in bases {
+      expect in_any_order(dictionary.inflect(base, chosen.reversed().map(affix => affix.name)))
+        == in_any_order(made.filter(form => form.base == base))
+
+      if with_affixes(base, chosen) is some(word) { words.add(word) }
+    }
+  }
+
+  for base in bases {
+    expect in_any_order(dictionary.generate(base))
+      == in_any_order(forms.filter(form => form.base == base))
+  }
+
+  words.extend(forms.map(form => form.word))
+  for word in words {
+    expect in_any_order(dictionary.analyze(word))
+      == in_any_order(forms.filter(form => form.word == word))
+  }
+}
