@@ -13,6 +13,7 @@ pub type Class = grammar.Class
 pub type Rule = grammar.Rule
 pub type Side = spelling.Side
 pub type Entry = lexeme.Entry
+pub type Irregular = lexeme.Irregular
 pub type Invalid = problem.Invalid
 pub type Problem = problem.Problem
 
@@ -23,6 +24,8 @@ pub data Form {
   sense: Text,
   // The names of its affixes, in the order that the rules list them.
   affixes: List<Text>,
+  // Whether it's one of the entry's irregular forms, or is built on one.
+  is_irregular: Bool,
 }
 
 // Writes a form as "unhappiest = happy + superlative + un".
@@ -38,13 +41,13 @@ Form is Shown {
 pub type Dictionary {
   grammar: Grammar,
   lexemes: List<Lexeme>,
-  // The positions in `lexemes` of each base word's entries.
-  by_base: Map<Text, List<Size>>,
+  // The positions in `lexemes` of the entries that have each base word or irregular form.
+  by_stem: Map<Text, List<Size>>,
 }
 
 // Makes a dictionary that has no words yet. Affixes are attached in the order that they're given.
 pub fn Dictionary.new(affixes: [Affix], classes: [Class] = []) -> Dictionary fails Invalid {
-  Dictionary { grammar: Grammar(affixes, classes), lexemes: [], by_base: Map() }
+  Dictionary { grammar: Grammar(affixes, classes), lexemes: [], by_stem: Map() }
 }
 
 // Adds an entry to the word list. If it's refused, nothing changes.
@@ -54,23 +57,36 @@ pub fn Dictionary.add(edit self, entry: Entry) fails Invalid {
     fail Invalid { subject: entry.word, problem: :entry_listed_twice }
   }
 
-  @by_base.get_or_insert(entry.word, []).push(@lexemes.size)
+  for stem in added.stems {
+    for text in stem.spellings { @by_stem.get_or_insert(text, []).push_unique(@lexemes.size) }
+  }
+
   @lexemes.push(added)
 }
 
 // Returns every way that a word can be made from an entry, with the fewest affixes first.
 pub fn Dictionary.analyze(self, word: Str) -> List<Form> {
   var forms = List<Form>()
-  for peeling in @grammar.peel(word) {
-    for at in @entries_for(peeling.stem) {
-      if @lexemes[at].spell(@grammar, peeling.ids).has(word) {
-        forms.push(@form(word, at, peeling.ids))
-      }
-    }
+  for (at, ids) in @candidates(word) {
+    if @lexemes[at].spell(@grammar, ids).has(word) { forms.push(@form(word, at, ids)) }
   }
 
   forms.sort_by(form => form.affixes.size)
   forms
+}
+
+// Returns the entries and affixes that could spell a word, whether or not they're allowed to.
+fn Dictionary.candidates(self, word: Str) -> Set<(Size, List<AffixId>)> {
+  var found = Set<(Size, List<AffixId>)>()
+  for peeling in @grammar.peel(word) {
+    for at in @entries_with_stem(peeling.stem) {
+      for stem in @lexemes[at].stems {
+        if stem.spellings.has(peeling.stem) { found.add((at, (stem.ids + peeling.ids).sorted())) }
+      }
+    }
+  }
+
+  found
 }
 
 // Returns the base words of a word's analyses, once each.
@@ -97,8 +113,12 @@ pub fn Dictionary.inflect(self, base: Str, affixes: [Text]) -> List<Form> fails 
   @entries_for(base).flat_map(at => @forms_of(at, ids))
 }
 
-fn Dictionary.entries_for(self, base: Str) -> [Size] {
-  positions = @by_base.get(base) else return []
+fn Dictionary.entries_for(self, base: Str) -> List<Size> {
+  @entries_with_stem(base).filter(at => @lexemes[at].word == base)
+}
+
+fn Dictionary.entries_with_stem(self, text: Str) -> [Size] {
+  positions = @by_stem.get(text) else return []
   positions
 }
 
@@ -108,5 +128,6 @@ fn Dictionary.forms_of(self, at: Size, ids: [AffixId]) -> List<Form> {
 
 fn Dictionary.form(self, word: Str, at: Size, ids: [AffixId]) -> Form {
   entry = @lexemes[at]
-  Form { word, base: entry.word, sense: entry.sense, affixes: @grammar.names_of(ids) }
+  is_irregular = not entry.stem_for(@grammar, ids).ids.is_empty()
+  Form { word, base: entry.word, sense: entry.sense, affixes: @grammar.names_of(ids), is_irregular }
 }

@@ -10,7 +10,12 @@ fn english() -> Dictionary {
     suffix("past", "ed"),
     suffix("hood", "hood", ["plural"]),
     Affix { name: "plural", side: :suffix, rules: [Rule { add: "s" }] },
-    Affix { name: "possessive", side: :suffix, rules: [Rule { add: "'s", condition: "[^s]" }] },
+    Affix {
+      name: "possessive",
+      side: :suffix,
+      rules: [Rule { add: "'s", condition: "[^s]" }],
+      combines_with: ["plural"],
+    },
     Affix {
       name: "un",
       side: :prefix,
@@ -96,4 +101,91 @@ test "every analysis is returned, with the fewest affixes first" {
     == ["unlocked = unlock + past", "unlocked = lock (verb) + past + un"]
 
   expect dictionary.analyze("lock").size == 2 and dictionary.base_words("lock") == ["lock"]
+}
+
+fn irregular(take affixes: List<Text>, take forms: List<Text>) -> Irregular {
+  Irregular { affixes, forms }
+}
+
+fn english_with(
+  word: Str,
+  take classes: List<Text>,
+  take irregulars: List<Irregular>,
+) -> Dictionary {
+  var dictionary = english()
+  dictionary.add(Entry { word, classes, irregulars })
+  dictionary
+}
+
+test "an irregular form suppresses the regular one, also under a prefix" {
+  dictionary = english_with("do", ["past", "un"], [irregular(["past"], ["did"])])
+  expect words(dictionary.generate("do")) == ["do", "did", "undo", "undid"]
+  expect dictionary.generate("do").map(form => form.is_irregular) == [false, true, false, true]
+  expect shown(dictionary.analyze("undid")) == ["undid = do + past + un"]
+  expect dictionary.analyze(each("doed", "undoed", "dided")).is_empty()
+  expect dictionary.generate("did").is_empty()
+}
+
+test "a later suffix builds on an irregular form, and an earlier one shields it" {
+  classes: List<Text> = ["hood", "plural", "possessive"]
+  dictionary = english_with("child", classes, [irregular(["plural"], ["children"])])
+  expect words(dictionary.generate("child"))
+    == ["child", "childhood", "children", "childhoods", "child's", "children's"]
+
+  expect dictionary.analyze(each("childs", "childrenhood")).is_empty()
+}
+
+test "an irregular form may have several spellings, or none, or be the base word" {
+  dream = english_with("dream", ["past"], [irregular(["past"], ["dreamt", "dreamed", "dreamt"])])
+  expect words(dream.generate("dream")) == ["dream", "dreamt", "dreamed"]
+  expect shown(dream.analyze("dreamed")) == ["dreamed = dream + past"]
+
+  must = english_with("must", ["past", "un"], [irregular(["past"], [])])
+  expect words(must.generate("must")) == ["must", "unmust"]
+
+  sheep = english_with("sheep", ["plural"], [irregular(["plural"], ["sheep"])])
+  expect shown(sheep.analyze("sheep")) == ["sheep = sheep", "sheep = sheep + plural"]
+}
+
+test "an irregular prefix and suffix need a form for the word that has both" {
+  classes: List<Text> = ["comparative", "un"]
+  apart = [irregular(["un"], ["bad"]), irregular(["comparative"], ["better"])]
+  expect english_with("good", classes, apart) fails Invalid {
+    subject: "good",
+    problem: :irregulars_clash(["comparative", "un"]),
+  }
+
+  dictionary = english_with("good", classes, apart + [irregular(["un", "comparative"], ["worse"])])
+  expect words(dictionary.generate("good")) == ["good", "better", "bad", "worse"]
+  expect dictionary.analyze(each("unbetter", "bader", "ungooder")).is_empty()
+}
+
+test "a bad irregular form is refused" {
+  went = irregular(["past"], ["went"])
+  expect english_with("go", [], [went]) fails Invalid { problem: :irregular_not_allowed(_), .. }
+  expect english_with("go", ["past"], [went, went]) fails Invalid {
+    problem: :form_given_twice(_),
+    ..,
+  }
+
+  expect english_with("go", [], [irregular([], ["went"])]) fails Invalid {
+    problem: :form_given_twice([]),
+    ..,
+  }
+
+  expect english_with("go", ["past"], [irregular(["past"], [""])]) fails Invalid {
+    problem: :empty_word,
+    ..,
+  }
+
+  expect english_with("go", ["degree"], [irregular(["degree"], ["x"])]) fails Invalid {
+    problem: :not_an_affix("degree"),
+    ..,
+  }
+
+  expect english_with(
+    "go",
+    ["past", "plural"],
+    [irregular(["past", "plural"], ["x"])],
+  ) fails Invalid { problem: :not_combinable(_), .. }
 }

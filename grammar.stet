@@ -102,6 +102,11 @@ fn Grammar.is_affix(self, name: Str) -> Bool {
 
 pub fn Grammar.names_of(self, ids: [AffixId]) -> List<Text> { ids.map(id => @names[id]) }
 
+// Whether one affix comes between the base and another, when a word has both.
+pub fn Grammar.is_inside(self, inner: AffixId, outer: AffixId) -> Bool {
+  inner < outer and @spellings[inner].side == @spellings[outer].side
+}
+
 // Whether the affixes are in order, and each combines with all of the others.
 pub fn Grammar.is_combination(self, ids: [AffixId]) -> Bool {
   every j in 0..ids.size {

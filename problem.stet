@@ -7,6 +7,11 @@ pub type Problem =
   | bad_condition(Text)
   | empty_word
   | entry_listed_twice
+  // The rest are about an irregular form, and hold its affixes.
+  | irregular_not_allowed(List<Text>)
+  | not_combinable(List<Text>)
+  | form_given_twice(List<Text>)
+  | irregulars_clash(List<Text>)
 
 Problem is Shown {
   fn text(self) -> Text {
@@ -17,6 +22,12 @@ Problem is Shown {
       :bad_condition(pattern) => "the condition \"{pattern}\" isn't made of letters, . and [sets]"
       :empty_word => "a word can't be empty"
       :entry_listed_twice => "the word is already listed, so give this entry a sense of its own"
+      :irregular_not_allowed(names) => "the entry's classes don't allow {names.join("+")}"
+      :not_combinable(names) => "the rules don't let {names.join("+")} combine"
+      :form_given_twice([]) => "an irregular form needs at least one affix"
+      :form_given_twice(names) => "the forms for {names.join("+")} are given twice"
+      :irregulars_clash(names) =>
+        "two irregular forms meet in {names.join("+")}, so give its form too"
     }
   }
 }

@@ -1,6 +1,6 @@
 // Compares the package with a slow model of the spec, which tries every set of affixes on every
 // entry. The languages are made up and have two letters, so their words collide all the time.
-import affixes { Affix, Dictionary, Entry, Form, Rule }
+import affixes { Affix, Dictionary, Entry, Form, Invalid, Irregular, Rule }
 import random
 
 data Language { affixes: List<Affix>, entries: List<Entry> }
@@ -28,7 +28,16 @@ fn made_up_affix(edit rng: random.Rng, name: Str) -> Affix {
 }
 
 fn made_up_entry(edit rng: random.Rng, sense: Str) -> Entry {
-  Entry { word: pick(edit rng, bases), sense, classes: some_of(edit rng, names, 3) }
+  classes = some_of(edit rng, names, 3)
+  var irregulars = List<Irregular>()
+  for _ in 0..rng.below(4) {
+    replaced = some_of(edit rng, classes, 1)
+    if replaced.is_empty() or irregulars.any(other => other.affixes == replaced) { continue }
+    forms = List.filled_by(rng.below(3), _ => pick(edit rng, bases))
+    irregulars.push(Irregular { affixes: replaced, forms })
+  }
+
+  Entry { word: pick(edit rng, bases), sense, classes, irregulars }
 }
 
 fn made_up_language(seed: u32) -> Language {
@@ -82,23 +91,70 @@ fn all_combine(chosen: [Affix]) -> Bool {
   }))
 }
 
-fn model_forms(entry: Entry, chosen: [Affix]) -> List<Form> {
-  if not chosen.all(affix => entry.classes.has(affix.name)) or not all_combine(chosen) { return [] }
-  word = with_affixes(entry.word, chosen) else return []
-  [Form { word, base: entry.word, sense: entry.sense, affixes: chosen.map(affix => affix.name) }]
+// The irregular forms whose affixes are the innermost prefixes and the innermost suffixes.
+fn innermost_irregulars(entry: Entry, chosen: [Affix]) -> List<Irregular> {
+  entry.irregulars.filter(irregular => {
+    counts = affixes.Side.all.map(side => {
+      on_side = chosen.filter(affix => affix.side == side)
+      on_side.find_where(affix => not irregular.affixes.has(affix.name)) else on_side.size
+    })
+
+    counts.sum() == irregular.affixes.size
+  })
 }
 
-fn in_any_order(forms: [Form]) -> List<Text> { forms.map(form => "{form}").sorted() }
+// The irregular form that includes all the others that apply.
+fn overriding(irregulars: [Irregular]) -> Irregular? {
+  try irregulars.first_where(one => {
+    irregulars.all(other => other.affixes.all(name => one.affixes.has(name)))
+  })
+}
+
+// An entry has to be refused if one of its irregular forms is for affixes that don't combine, or if
+// there's a word for which none of them overrides the others.
+fn is_sound(entry: Entry, all: [Affix]) -> Bool {
+  entry.irregulars.all(one => all_combine(all.filter(affix => one.affixes.has(affix.name))))
+    and subsets(all).filter(all_combine).all(chosen => {
+      applying = innermost_irregulars(entry, chosen)
+      applying.is_empty() or overriding(applying) is not none
+    })
+}
+
+fn model_forms(entry: Entry, chosen: [Affix]) -> List<Form> {
+  if not chosen.all(affix => entry.classes.has(affix.name)) or not all_combine(chosen) { return [] }
+  start = overriding(innermost_irregulars(entry, chosen))
+    else Irregular { affixes: [], forms: [entry.word] }
+
+  rest = chosen.filter(affix => not start.affixes.has(affix.name))
+  Set.of(start.forms.filter_map(form => with_affixes(form, rest))).map(word => Form {
+    word,
+    base: entry.word,
+    sense: entry.sense,
+    affixes: chosen.map(affix => affix.name),
+    is_irregular: not start.affixes.is_empty(),
+  })
+}
+
+fn in_any_order(forms: [Form]) -> List<Text> {
+  forms.map(form => "{form} {form.is_irregular}").sorted()
+}
 
 test "generating, inflecting and analyzing agree with the model" (seed: u32) {
   language = made_up_language(seed)
   var dictionary = Dictionary(language.affixes)
-  for entry in language.entries { dictionary.add(entry) }
+  entries = language.entries.filter(entry => is_sound(entry, language.affixes))
+  for entry in language.entries {
+    if entries.has(entry) {
+      dictionary.add(entry)
+    } else {
+      expect dictionary.add(entry) fails Invalid { .. }
+    }
+  }
 
   // The words to analyze include those that would be forms if nothing were forbidden.
   var forms = List<Form>(), words = Set.of(pieces)
   for chosen in subsets(language.affixes) {
-    made = language.entries.flat_map(entry => model_forms(entry, chosen))
+    made = entries.flat_map(entry => model_forms(entry, chosen))
     forms.extend(made)
     for base in bases {
       expect in_any_order(dictionary.inflect(base, chosen.reversed().map(affix => affix.name)))
