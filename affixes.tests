@@ -189,3 +189,41 @@ test "a bad irregular form is refused" {
     [irregular(["past", "plural"], ["x"])],
   ) fails Invalid { problem: :not_combinable(_), .. }
 }
+
+test "an affix that needs another never stands alone" {
+  var dictionary = Dictionary([
+    suffix("able", "able"),
+    Affix { name: "un", side: :prefix, rules: [Rule { add: "un" }], needs: ["able"] },
+  ])
+
+  dictionary.add(Entry { word: "drink", classes: ["able", "un"] })
+  expect words(dictionary.generate("drink")) == ["drink", "drinkable", "undrinkable"]
+  expect dictionary.analyze("undrink").is_empty()
+}
+
+test "two affixes that need each other make a circumfix, which an irregular stem can be part of" {
+  var german = Dictionary([
+    Affix {
+      name: "participle",
+      side: :suffix,
+      rules: [Rule { strip: "en", add: "t" }],
+      needs: ["ge"],
+    },
+    Affix { name: "ge", side: :prefix, rules: [Rule { add: "ge" }], needs: ["participle"] },
+  ])
+
+  classes: List<Text> = ["ge", "participle"]
+  german.add(Entry { word: "hören", classes })
+  german.add(Entry { word: "gehen", classes, irregulars: [irregular(["participle"], ["gangen"])] })
+  expect words(german.generate("hören")) == ["hören", "gehört"]
+  expect words(german.generate("gehen")) == ["gehen", "gegangen"]
+  expect german.base_words("gegangen") == ["gehen"]
+  expect german.analyze(each("gangen", "gegeht", "gehören")).is_empty()
+}
+
+test "an affix can't need only itself" {
+  expect Dictionary([Affix { name: "a", side: :suffix, rules: [], needs: ["a"] }]) fails Invalid {
+    subject: "a",
+    problem: :need_never_met,
+  }
+}

@@ -15,6 +15,9 @@ pub data Affix {
   // The affixes or classes that may share a word with this one. Either of a pair can name the
   // other.
   combines_with: List<Text> = [],
+  // If this names any affixes or classes, a word that has this affix must have one of those too, as
+  // in "undrinkable" but not "undrink". It combines with all of them.
+  needs: List<Text> = [],
 }
 
 // A name for several affixes. Its members are affixes, or classes that come before it.
@@ -31,6 +34,8 @@ pub type Grammar {
   members: Map<Text, List<AffixId>>,
   // Has the pairs that combine, with the lower id first.
   pairs: Set<(AffixId, AffixId)>,
+  // For each affix, the others that it needs one of, or none of them if it can stand alone.
+  needs: List<List<AffixId>>,
 }
 
 pub fn Grammar.new(affixes: [Affix], classes: [Class] = []) -> Grammar fails Invalid {
@@ -39,6 +44,7 @@ pub fn Grammar.new(affixes: [Affix], classes: [Class] = []) -> Grammar fails Inv
     spellings: affixes.map(spelling_of),
     members: Map(),
     pairs: Set(),
+    needs: [],
   }
 
   for id, affix in affixes { grammar.define(affix.name, [id]) }
@@ -47,9 +53,16 @@ pub fn Grammar.new(affixes: [Affix], classes: [Class] = []) -> Grammar fails Inv
   }
 
   for id, affix in affixes {
-    for other in grammar.resolve(affix.combines_with, affix.name) {
+    for other in grammar.resolve(affix.combines_with + affix.needs, affix.name) {
       if other != id { grammar.pairs.add((min(id, other), max(id, other))) }
     }
+
+    needed = grammar.resolve(affix.needs, affix.name).filter(other => other != id)
+    if needed.is_empty() and not affix.needs.is_empty() {
+      fail Invalid { subject: affix.name, problem: :need_never_met }
+    }
+
+    grammar.needs.push(needed)
   }
 
   grammar
@@ -112,6 +125,11 @@ pub fn Grammar.is_combination(self, ids: [AffixId]) -> Bool {
   every j in 0..ids.size {
     every i in 0..j { @pairs.has((ids[i], ids[j])) }
   }
+}
+
+// Whether each of the affixes that needs another has one.
+pub fn Grammar.meets_needs(self, ids: [AffixId]) -> Bool {
+  ids.all(id => @needs[id].is_empty() or @needs[id].any(needed => ids.has(needed)))
 }
 
 // Returns every combination of the allowed affixes, which have to be in order. That includes the

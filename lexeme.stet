@@ -85,7 +85,10 @@ pub fn Lexeme.stem_for(self, grammar: Grammar, ids: [AffixId]) -> read Stem {
 // Returns the ways to spell the word with these affixes, which is none if it doesn't take them.
 // This alone decides what's a form, whether it's being generated or analyzed.
 pub fn Lexeme.spell(self, grammar: Grammar, ids: [AffixId]) -> List<Text> {
-  if not @allows(ids) or not grammar.is_combination(ids) { return [] }
+  if not @allows(ids) or not grammar.is_combination(ids) or not grammar.meets_needs(ids) {
+    return []
+  }
+
   stem = @stem_for(grammar, ids)
   outer = ids.filter(id => not stem.ids.has(id))
 

@@ -5,6 +5,7 @@ pub type Problem =
   | unknown_name(Text)
   | not_an_affix(Text)
   | bad_condition(Text)
+  | need_never_met
   | empty_word
   | entry_listed_twice
   // The rest are about an irregular form, and hold its affixes.
@@ -20,6 +21,7 @@ Problem is Shown {
       :unknown_name(name) => "no affix or class is named \"{name}\""
       :not_an_affix(name) => "no affix is named \"{name}\""
       :bad_condition(pattern) => "the condition \"{pattern}\" isn't made of letters, . and [sets]"
+      :need_never_met => "what it needs has to include another affix"
       :empty_word => "a word can't be empty"
       :entry_listed_twice => "the word is already listed, so give this entry a sense of its own"
       :irregular_not_allowed(names) => "the entry's classes don't allow {names.join("+")}"

@@ -24,7 +24,9 @@ fn made_up_affix(edit rng: random.Rng, name: Str) -> Affix {
   })
 
   side: affixes.Side = if rng.below(3) == 0 { :prefix } else { :suffix }
-  Affix { name, side, rules, combines_with: some_of(edit rng, names, 2) }
+  others = names.filter(other => other != name)
+  needs = some_of(edit rng, others, if rng.below(4) == 0 { 2 } else { 0 })
+  Affix { name, side, rules, combines_with: some_of(edit rng, names, 2), needs }
 }
 
 fn made_up_entry(edit rng: random.Rng, sense: Str) -> Entry {
@@ -85,9 +87,15 @@ fn with_affixes(stem: Str, chosen: [Affix]) -> Text? {
   word
 }
 
+fn partners(affix: Affix) -> List<Text> { affix.combines_with + affix.needs }
+
+fn is_needy(affix: Affix, chosen: [Affix]) -> Bool {
+  affix.needs.size > 0 and not chosen.any(other => affix.needs.has(other.name))
+}
+
 fn all_combine(chosen: [Affix]) -> Bool {
   chosen.all(a => chosen.all(b => {
-    a.name == b.name or a.combines_with.has(b.name) or b.combines_with.has(a.name)
+    a.name == b.name or partners(a).has(b.name) or partners(b).has(a.name)
   }))
 }
 
@@ -122,6 +130,7 @@ fn is_sound(entry: Entry, all: [Affix]) -> Bool {
 
 fn model_forms(entry: Entry, chosen: [Affix]) -> List<Form> {
   if not chosen.all(affix => entry.classes.has(affix.name)) or not all_combine(chosen) { return [] }
+  if chosen.any(affix => is_needy(affix, chosen)) { return [] }
   start = overriding(innermost_irregulars(entry, chosen))
     else Irregular { affixes: [], forms: [entry.word] }
 
