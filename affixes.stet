@@ -5,6 +5,7 @@ pub module
 
 import ./grammar { AffixId, Grammar }
 import ./lexeme { Lexeme }
+import ./notation
 import ./problem
 import ./spelling
 
@@ -16,6 +17,8 @@ pub type Entry = lexeme.Entry
 pub type Irregular = lexeme.Irregular
 pub type Invalid = problem.Invalid
 pub type Problem = problem.Problem
+pub type BadLine = notation.BadLine
+pub type Source = notation.Source
 
 // A word, and how it's made from an entry of the word list.
 pub data Form {
@@ -48,6 +51,28 @@ pub type Dictionary {
 // Makes a dictionary that has no words yet. Affixes are attached in the order that they're given.
 pub fn Dictionary.new(affixes: [Affix], classes: [Class] = []) -> Dictionary fails Invalid {
   Dictionary { grammar: Grammar(affixes, classes), lexemes: [], by_stem: Map() }
+}
+
+// Reads a dictionary from the texts of its rules and its word list, and stops at the first mistake.
+pub fn Dictionary.parse(rules: Str, word_list: Str) -> Dictionary fails BadLine {
+  var dictionary = Dictionary {
+    grammar: notation.parse_grammar(rules),
+    lexemes: [],
+    by_stem: Map(),
+  }
+
+  for (line_number, line) in notation.numbered_lines(word_list) {
+    dictionary.add(notation.parse_entry(line)) catch error {
+      reason = match error {
+        Problem(reason) => reason
+        Invalid(invalid) => invalid.problem
+      }
+
+      fail BadLine { source: :word_list, line_number, problem: reason }
+    }
+  }
+
+  dictionary
 }
 
 // Adds an entry to the word list. If it's refused, nothing changes.

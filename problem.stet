@@ -1,6 +1,7 @@
 // What can be wrong with the rules or the word list.
 
 pub type Problem =
+  | expected(Text)
   | name_defined_twice(Text)
   | unknown_name(Text)
   | not_an_affix(Text)
@@ -17,6 +18,7 @@ pub type Problem =
 Problem is Shown {
   fn text(self) -> Text {
     match self {
+      :expected(shape) => "expected {shape}"
       :name_defined_twice(name) => "\"{name}\" is already the name of an affix or a class"
       :unknown_name(name) => "no affix or class is named \"{name}\""
       :not_an_affix(name) => "no affix is named \"{name}\""

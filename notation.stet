@@ -1,0 +1,186 @@
+// Reads the text formats for rules and word lists, which README.md describes.
+import unicode
+import ./condition { Condition }
+import ./grammar { Affix, Class, Grammar, Rule }
+import ./lexeme { Entry, Irregular }
+import ./problem { Problem }
+import ./spelling { Side }
+
+pub table Source | title: Str {
+  rules          | "the rules"
+  word_list      | "the word list"
+}
+
+// Lines are numbered from 1.
+pub data BadLine { source: Source, line_number: Int, problem: Problem }
+
+BadLine is Shown {
+  fn text(self) -> Text { "line {@line_number} of {@source.title}: {@problem}" }
+}
+
+// Returns the lines that say something, with their numbers and without their comments.
+pub fn numbered_lines(text: Str) -> List<(Int, Str)> {
+  var lines = List<(Int, Str)>()
+  for at, line in text.trim_prefix("\u{feff}").lines() {
+    content = unicode.trim(without_comment(line))
+    if not content.is_empty() { lines.push((at + 1, content)) }
+  }
+
+  lines
+}
+
+// A # only starts a comment at the start of a word, so "C#" can be listed.
+fn without_comment(line: Str) -> Str {
+  for at, byte in line.bytes {
+    if byte == '#' and (at == 0 or line[at - 1].is_space()) { return line[..at] }
+  }
+
+  line
+}
+
+type Definitions { affixes: List<Affix> = [], classes: List<Class> = [], is_in_affix: Bool = false }
+
+pub fn parse_grammar(text: Str) -> Grammar fails BadLine {
+  var definitions = Definitions {}, defined_on = Map<Text, Int>()
+  for (line_number, line) in numbered_lines(text) {
+    defined = definitions.add_line(line) catch problem {
+      fail BadLine { source: :rules, line_number, problem }
+    }
+
+    if defined is some(name) { defined_on[name] = line_number }
+  }
+
+  Grammar(definitions.affixes, definitions.classes) catch invalid {
+    line_number = defined_on.get(invalid.subject) else panic("a refusal is about a defined name")
+    fail BadLine { source: :rules, line_number, problem: invalid.problem }
+  }
+}
+
+// Returns the name that the line defines, or none if it's a rule.
+fn Definitions.add_line(edit self, line: Str) -> Text? fails Problem {
+  if line.starts_with("-") or line.starts_with("+") {
+    if not @is_in_affix { fail :expected("a prefix or suffix line above this rule") }
+    edit affix = @affixes[@affixes.size - 1]
+    affix.rules.push(parse_rule(line, affix.side))
+    return none
+  }
+
+  @is_in_affix = line.words().first() != "class"
+  if @is_in_affix {
+    affix = parse_affix(line)
+    @affixes.push(affix)
+    affix.name
+  } else {
+    class = parse_class(line)
+    @classes.push(class)
+    class.name
+  }
+}
+
+// Reads a line such as "prefix un; with superlative; needs able".
+fn parse_affix(line: Str) -> Affix fails Problem {
+  (head, clauses) = split_clauses(line)
+  var affix = match head.words().list() {
+    ["prefix", name] => Affix { name, side: :prefix, rules: [] }
+    ["suffix", name] => Affix { name, side: :suffix, rules: [] }
+    else => fail :expected("prefix NAME, suffix NAME, class NAME: or a rule")
+  }
+
+  for clause in clauses {
+    words = owned_words(clause)
+    match words {
+      ["with", _, ..] => affix.combines_with.extend(words[1..])
+      ["needs", _, ..] => affix.needs.extend(words[1..])
+      else => fail :expected("with NAMES or needs NAMES after the semicolon")
+    }
+  }
+
+  affix
+}
+
+// Reads a line such as "-y +ies after [^aeiou]".
+fn parse_rule(line: Str, side: Side) -> Rule fails Problem {
+  words = line.words().list()
+  var rule = Rule {}, rest = words[..]
+  if rest.first()?.strip_prefix("-") is some(strip) {
+    rule.strip = strip
+    rest = rest[1..]
+  }
+
+  if rest.first()?.strip_prefix("+") is some(add) {
+    rule.add = add
+    rest = rest[1..]
+  }
+
+  keyword = match side {
+    :prefix => "before"
+    :suffix => "after"
+  }
+
+  match rest {
+    [] => {}
+    [word, pattern] if word == keyword => rule.condition = pattern
+    else => fail :expected("-STRIP +ADD {keyword} CONDITION")
+  }
+
+  // Otherwise "-y+ies" would be a rule that never fits.
+  if rule.strip.has('+') { fail :expected("a space between -STRIP and +ADD") }
+
+  // The grammar would refuse this too, but couldn't say which line it's on.
+  if Condition.parse(rule.condition) is none { fail :bad_condition(rule.condition) }
+  rule
+}
+
+// Reads a line such as "class noun: plural possessive".
+fn parse_class(line: Str) -> Class fails Problem {
+  (head, members) = line.cut(':')
+  if head.words().list() is [_, name] and members is some(names) {
+    return Class { name, members: owned_words(names) }
+  }
+
+  fail :expected("class NAME: NAMES")
+}
+
+// Reads a line such as "lie (recline): verb; past = lay; participle = lain".
+pub fn parse_entry(line: Str) -> Entry fails Problem {
+  (head, clauses) = split_clauses(line)
+  (title, classes) = head.cut(':')
+  (word, sense) = parse_title(unicode.trim(title))
+
+  // Otherwise "cat noun", with its colon forgotten, would be listed as a word.
+  if classes is none and word.words().count() > 1 { fail :expected("a colon after the word") }
+  Entry {
+    word,
+    sense,
+    classes: owned_words(classes else ""),
+    irregulars: clauses.map(parse_irregular),
+  }
+}
+
+fn parse_title(title: Str) -> (Str, Str) fails Problem {
+  (word, rest) = title.cut('(')
+  bracketed = rest else return (word, "")
+  sense = bracketed.strip_suffix(")") else fail :expected("WORD (SENSE)")
+  (unicode.trim(word), unicode.trim(sense))
+}
+
+// Reads a clause such as "past = dreamt, dreamed", "un+comparative = worse" or "plural = -".
+fn parse_irregular(clause: Str) -> Irregular fails Problem {
+  [names, spellings] =
+    clause.split('=').list() else fail :expected("AFFIX = FORMS after each semicolon")
+
+  forms = trimmed_parts(spellings, ',')
+  if forms.size > 1 and forms.has("-") { fail :expected("either forms or a lone -") }
+  Irregular { affixes: trimmed_parts(names, '+'), forms: forms.filter(form => form != "-") }
+}
+
+fn split_clauses(line: Str) -> (Str, List<Str>) {
+  (head, rest) = line.cut(';')
+  (head, (rest else "").split(';').filter(clause => not clause.is_blank()))
+}
+
+fn owned_words(text: Str) -> List<Text> { text.words().map(word => "{word}") }
+
+fn trimmed_parts(text: Str, separator: Ascii) -> List<Text> {
+  text.split(separator).map(part => "{unicode.trim(part)}")
+}

@@ -1,0 +1,97 @@
+import affixes { BadLine, Dictionary }
+
+const rules = """
+  # A comment.
+  suffix able
+    -e +able
+    +able
+  suffix past; with re
+    -y +ied after [^aeiou]  # Another.
+    + after [^aeiou]ut
+    +ed
+  prefix re
+    +re- before e
+    +re
+  prefix un; needs able; with re;
+    +un
+  class verb: past re
+  """
+
+fn forms(word_list: Str, base: Str) -> List<Text> {
+  Dictionary.parse(rules, word_list).generate(base).map(form => form.word)
+}
+
+// Returns the message for the first mistake.
+fn refusal(rules_text: Str, word_list: Str) -> Text {
+  _ = Dictionary.parse(rules_text, word_list) catch BadLine(bad) { return "{bad}" }
+  "accepted"
+}
+
+test "every part of the rules is read" {
+  expect forms("try: verb", "try") == ["try", "tried", "retry", "retried"]
+  expect forms("cut: past", "cut") == ["cut", "cut"]
+  expect forms("edit: re", "edit") == ["edit", "re-edit"]
+  expect forms("use: able un", "use") == ["use", "usable", "unusable"]
+}
+
+test "every part of an entry is read" {
+  expect forms("the", "the") == ["the"]
+  expect forms("C#  # A language.", "C#") == ["C#"]
+  expect forms("dream: past; past = dreamt , dreamed", "dream") == ["dream", "dreamt", "dreamed"]
+  expect forms("give up: past; past = gave up;", "give up") == ["give up", "gave up"]
+  expect forms("do: verb; past = -; past + re = redid", "do") == ["do", "redo", "redid"]
+
+  lie = Dictionary.parse(rules, "lie (recline): past; past = lay\nlie (an untruth)")
+  expect lie.generate("lie").map(form => form.sense) == ["recline", "recline", "an untruth"]
+}
+
+test "a file from a Windows editor is read the same" {
+  dictionary =
+    Dictionary.parse("\u{feff}suffix s\r\n\t+s\r\n", "\u{feff}cat\u{a0}: s\r\n\r\ndog\r\n")
+  expect dictionary.base_words("cats") == ["cat"] and dictionary.base_words("dog") == ["dog"]
+}
+
+test "a mistake in the rules is reported with its line" {
+  (text, message) = each(
+    ("sufix b", "expected prefix NAME, suffix NAME, class NAME: or a rule"),
+    ("suffix b with a", "expected prefix NAME, suffix NAME, class NAME: or a rule"),
+    ("suffix b; with", "expected with NAMES or needs NAMES after the semicolon"),
+    ("suffix b; with c", "no affix or class is named \"c\""),
+    ("suffix b; needs b", "what it needs has to include another affix"),
+    ("prefix a", "\"a\" is already the name of an affix or a class"),
+    ("class c a", "expected class NAME: NAMES"),
+    ("class c: d", "no affix or class is named \"d\""),
+    ("+s before x", "expected -STRIP +ADD after CONDITION"),
+    ("+ies -y", "expected -STRIP +ADD after CONDITION"),
+    ("-y+ies", "expected a space between -STRIP and +ADD"),
+    ("+s after [x", "the condition \"[x\" isn't made of letters, . and [sets]"),
+  )
+
+  expect refusal("suffix a\n\n{text}", "") == "line 3 of the rules: {message}"
+}
+
+test "a rule has to follow its affix" {
+  expect refusal(each("\n\n+s", "suffix a\nclass c: a\n+s"), "")
+    == "line 3 of the rules: expected a prefix or suffix line above this rule"
+}
+
+test "a mistake in the word list is reported with its line" {
+  (text, message) = each(
+    ("go verb", "expected a colon after the word"),
+    ("go (move: verb", "expected WORD (SENSE)"),
+    (": verb", "a word can't be empty"),
+    ("go: noun", "no affix or class is named \"noun\""),
+    ("try", "the word is already listed, so give this entry a sense of its own"),
+    ("go: verb; went", "expected AFFIX = FORMS after each semicolon"),
+    ("go: verb; past = went re = x", "expected AFFIX = FORMS after each semicolon"),
+    ("go: verb; past =", "a word can't be empty"),
+    ("go: verb; past = went, -", "expected either forms or a lone -"),
+    ("go: verb; verb = went", "no affix is named \"verb\""),
+    ("go: re; past = went", "the entry's classes don't allow past"),
+    ("go: verb able; past+able = x", "the rules don't let able+past combine"),
+    ("go: verb; past = went; past = x", "the forms for past are given twice"),
+    ("go: verb; past = went; re = x", "two irregular forms meet in past+re, so give its form too"),
+  )
+
+  expect refusal(rules, "# Verbs\ntry: verb\n{text}") == "line 3 of the word list: {message}"
+}
