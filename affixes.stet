@@ -3,8 +3,8 @@
 
 pub module
 
-import ./grammar { AffixId, Grammar }
-import ./lexeme { Lexeme }
+import ./grammar { AffixId, Grammar, Peeling }
+import ./lexeme { Lexeme, Stem }
 import ./notation
 import ./problem
 import ./spelling
@@ -47,6 +47,7 @@ pub type Dictionary {
   // The positions in `lexemes` of the entries that have each base word or irregular form.
   by_stem: Map<Text, List<Size>>,
 }
+  claim every at, entry in @lexemes { is_indexed(@by_stem, entry.stems, at) }
 
 // Makes a dictionary that has no words yet. Affixes are attached in the order that they're given.
 pub fn Dictionary.new(affixes: [Affix], classes: [Class] = []) -> Dictionary fails Invalid {
@@ -82,18 +83,39 @@ pub fn Dictionary.add(edit self, entry: Entry) fails Invalid {
     fail Invalid { subject: entry.word, problem: :entry_listed_twice }
   }
 
-  for stem in added.stems {
-    for text in stem.spellings { @by_stem.get_or_insert(text, []).push_unique(@lexemes.size) }
-  }
-
+  index(edit @by_stem, added.stems, @lexemes.size)
   @lexemes.push(added)
+}
+
+fn index(edit by_stem: Map<Text, List<Size>>, stems: [Stem], position: Size) {
+  claim is_indexed(by_stem, stems, position) and keeps_all(old by_stem, by_stem)
+
+  for at, stem in stems {
+    invariant is_indexed(by_stem, stems[..at], position) and keeps_all(old by_stem, by_stem)
+
+    for count, text in stem.spellings {
+      invariant is_indexed(by_stem, stems[..at], position) and keeps_all(old by_stem, by_stem)
+      invariant every done in stem.spellings[..count] { lists(by_stem, done, position) }
+
+      by_stem.get_or_insert(text, []).push_unique(position)
+    }
+  }
 }
 
 // Returns every way that a word can be made from an entry, with the fewest affixes first.
 pub fn Dictionary.analyze(self, word: Str) -> List<Form> {
+  claim every form: Form { result.has(form) == (form.word == word and @has_form(form)) }
+
   var forms = List<Form>()
-  for (at, ids) in @candidates(word) {
-    if @lexemes[at].spell(@grammar, ids).has(word) { forms.push(@form(word, at, ids)) }
+  candidates = @candidates(word).keys()
+  for count, (at, ids) in candidates {
+    invariant every form: Form {
+      forms.has(form)
+        == (form.word == word
+          and any done in candidates[..count] { @is_form_of(form, done.0, done.1) })
+    }
+
+    forms.append(@forms_of(at, ids).filter(form => form.word == word))
   }
 
   forms.sort_by(form => form.affixes.size)
@@ -102,13 +124,54 @@ pub fn Dictionary.analyze(self, word: Str) -> List<Form> {
 
 // Returns the entries and affixes that could spell a word, whether or not they're allowed to.
 fn Dictionary.candidates(self, word: Str) -> Set<(Size, List<AffixId>)> {
+  claim every at, entry in @lexemes {
+    every ids: List<AffixId> {
+      if entry.spells(@grammar, ids, word) { result.has((at, ids)) }
+    }
+  }
+
   var found = Set<(Size, List<AffixId>)>()
-  for peeling in @grammar.peel(word) {
-    for at in @entries_with_stem(peeling.stem) {
-      for stem in @lexemes[at].stems {
-        if stem.spellings.has(peeling.stem) { found.add((at, (stem.ids + peeling.ids).sorted())) }
+  peelings = @grammar.peel(word)
+  for count, peeling in peelings {
+    invariant every at, entry in @lexemes {
+      every ids: List<AffixId> {
+        if any done in peelings[..count] { entry.splits_into(ids, done) } { found.has((at, ids)) }
       }
     }
+
+    found.extend(@candidates_from(peeling))
+  }
+
+  prove every at, entry in @lexemes {
+    every ids: List<AffixId> {
+      if entry.spells(@grammar, ids, word) { found.has((at, ids)) }
+    }
+  } by {
+    lexeme.form_can_be_peeled(entry, @grammar, ids, word)
+  }
+
+  found
+}
+
+fn Dictionary.candidates_from(self, peeling: Peeling) -> List<(Size, List<AffixId>)> {
+  claim every at, entry in @lexemes {
+    every ids: List<AffixId> {
+      if entry.splits_into(ids, peeling) { result.has((at, ids)) }
+    }
+  }
+
+  var found = List<(Size, List<AffixId>)>()
+  positions = @entries_with_stem(peeling.stem)
+  for count, at in positions {
+    invariant every done in positions[..count] {
+      every ids: List<AffixId> {
+        if done < @lexemes.size and @lexemes[done].splits_into(ids, peeling) {
+          found.has((done, ids))
+        }
+      }
+    }
+
+    found.append(@lexemes[at].complete(peeling).map(ids => (at, ids)))
   }
 
   found
@@ -124,9 +187,32 @@ pub fn Dictionary.base_words(self, word: Str) -> List<Text> {
 // Returns all the forms of each entry for a base word, beginning with the word itself. So the list
 // is only empty if there's no such entry.
 pub fn Dictionary.generate(self, base: Str) -> List<Form> {
+  claim every form: Form { result.has(form) == (form.base == base and @has_form(form)) }
+
   var forms = List<Form>()
-  for at in @entries_for(base) {
-    for ids in @grammar.combinations(@lexemes[at].allowed) { forms.append(@forms_of(at, ids)) }
+  positions = @entries_for(base)
+  for count, at in positions {
+    invariant every form: Form {
+      forms.has(form) == any done in positions[..count] { @entry_has_form(done, form) }
+    }
+
+    forms.append(@all_forms_of(at))
+  }
+
+  forms
+}
+
+fn Dictionary.all_forms_of(self, at: Size) -> List<Form> {
+  claim every form: Form { result.has(form) == @entry_has_form(at, form) }
+
+  var forms = List<Form>()
+  combinations = @grammar.combinations(@lexemes[at].allowed)
+  for count, ids in combinations {
+    invariant every form: Form {
+      forms.has(form) == any done in combinations[..count] { @is_form_of(form, at, done) }
+    }
+
+    forms.append(@forms_of(at, ids))
   }
 
   forms
@@ -139,6 +225,10 @@ pub fn Dictionary.inflect(self, base: Str, affixes: [Text]) -> List<Form> fails 
 }
 
 fn Dictionary.entries_for(self, base: Str) -> List<Size> {
+  claim every at: Size {
+    result.has(at) == (at < @lexemes.size and @lexemes[at].word == base)
+  }
+
   @entries_with_stem(base).filter(at => @lexemes[at].word == base)
 }
 
@@ -148,11 +238,50 @@ fn Dictionary.entries_with_stem(self, text: Str) -> [Size] {
 }
 
 fn Dictionary.forms_of(self, at: Size, ids: [AffixId]) -> List<Form> {
-  @lexemes[at].spell(@grammar, ids).map(word => @form(word, at, ids))
+  claim every form: Form { result.has(form) == @is_form_of(form, at, ids) }
+
+  entry = @lexemes[at]
+  words = entry.spell(@grammar, ids)
+  if words.is_empty() { return [] }
+
+  affixes = @grammar.names_of(ids)
+  is_irregular = entry.is_irregular(@grammar, ids)
+  words.map(word => Form { word, base: entry.word, sense: entry.sense, affixes, is_irregular })
 }
 
-fn Dictionary.form(self, word: Str, at: Size, ids: [AffixId]) -> Form {
-  entry = @lexemes[at]
-  is_irregular = not entry.stem_for(@grammar, ids).ids.is_empty()
-  Form { word, base: entry.word, sense: entry.sense, affixes: @grammar.names_of(ids), is_irregular }
+// The claims are written in terms of these definitions, which are never compiled.
+
+pub spec fn Dictionary.has_form(self, form: Form) -> Bool {
+  any at in 0..@lexemes.size { @entry_has_form(at, form) }
+}
+
+spec fn Dictionary.entry_has_form(self, at: Int, form: Form) -> Bool {
+  any ids: List<AffixId> { @is_form_of(form, at, ids) }
+}
+
+spec fn Dictionary.is_form_of(self, form: Form, at: Int, ids: [AffixId]) -> Bool {
+  @lexemes.get(at) is some(entry)
+    and entry.spells(@grammar, ids, form.word)
+    and form.base == entry.word
+    and form.sense == entry.sense
+    and @grammar.are_named(ids, form.affixes)
+    and form.is_irregular != entry.is_stem_for(@grammar, 0, ids)
+}
+
+spec fn lists(by_stem: Map<Text, List<Size>>, text: Str, position: Int) -> Bool {
+  by_stem.get(text) is some(positions) and any listed in positions { listed == position }
+}
+
+spec fn is_indexed(by_stem: Map<Text, List<Size>>, stems: [Stem], position: Int) -> Bool {
+  every stem in stems {
+    every text in stem.spellings { lists(by_stem, text, position) }
+  }
+}
+
+spec fn keeps_all(before: Map<Text, List<Size>>, after: Map<Text, List<Size>>) -> Bool {
+  every text: Text {
+    every position: Size {
+      if lists(before, text, position) { lists(after, text, position) }
+    }
+  }
 }

@@ -37,6 +37,7 @@ pub type Grammar {
   // For each affix, the others that it needs one of, or none of them if it can stand alone.
   needs: List<List<AffixId>>,
 }
+  claim every pair in @pairs { pair.0 < pair.1 }
 
 pub fn Grammar.new(affixes: [Affix], classes: [Class] = []) -> Grammar fails Invalid {
   var grammar = Grammar {
@@ -89,8 +90,19 @@ fn Grammar.define(edit self, name: Str, take members: List<AffixId>) {
 
 // Returns the affixes that some names of affixes and classes stand for, in order and once each.
 pub fn Grammar.resolve(self, names: [Text], subject: Str) -> List<AffixId> fails Invalid {
+  claim if succeeds { is_ascending(result) }
+  claim if succeeds {
+    every id: AffixId {
+      result.has(id) == any name in names { @stands_for(name, id) }
+    }
+  }
+
   var ids = List<AffixId>()
-  for name in names {
+  for at, name in names {
+    invariant every id: AffixId {
+      ids.has(id) == any done in names[..at] { @stands_for(done, id) }
+    }
+
     ids.extend(@members.get(name) else fail Invalid { subject, problem: :unknown_name(name) })
   }
 
@@ -113,15 +125,23 @@ fn Grammar.is_affix(self, name: Str) -> Bool {
   @members.position(name) is some(at) and at < @names.size
 }
 
-pub fn Grammar.names_of(self, ids: [AffixId]) -> List<Text> { ids.map(id => @names[id]) }
+pub fn Grammar.names_of(self, ids: [AffixId]) -> List<Text> {
+  claim @are_named(ids, result)
+
+  ids.map(id => @names[id])
+}
 
 // Whether one affix comes between the base and another, when a word has both.
 pub fn Grammar.is_inside(self, inner: AffixId, outer: AffixId) -> Bool {
+  claim result == (inner < outer and @side_of(inner) == @side_of(outer))
+
   inner < outer and @spellings[inner].side == @spellings[outer].side
 }
 
 // Whether the affixes are in order, and each combines with all of the others.
 pub fn Grammar.is_combination(self, ids: [AffixId]) -> Bool {
+  claim result == @all_combine(ids)
+
   every j in 0..ids.size {
     every i in 0..j { @pairs.has((ids[i], ids[j])) }
   }
@@ -129,16 +149,45 @@ pub fn Grammar.is_combination(self, ids: [AffixId]) -> Bool {
 
 // Whether each of the affixes that needs another has one.
 pub fn Grammar.meets_needs(self, ids: [AffixId]) -> Bool {
+  claim result == @has_all_needed(ids)
+
   ids.all(id => @needs[id].is_empty() or @needs[id].any(needed => ids.has(needed)))
 }
 
 // Returns every combination of the allowed affixes, which have to be in order. That includes the
 // combination that has none.
 pub fn Grammar.combinations(self, allowed: [AffixId]) -> List<List<AffixId>> {
+  proved require is_ascending(allowed)
+
+  claim every ids: List<AffixId> {
+    if @all_combine(ids) and every id in ids { allowed.has(id) } { result.has(ids) }
+  }
+
   var found: List<List<AffixId>> = [[]]
-  for outer in allowed {
+  for at, outer in allowed {
+    invariant every ids: List<AffixId> {
+      if @all_combine(ids) and every id in ids { allowed[..at].has(id) } { found.has(ids) }
+    }
+
     inner = found.filter(ids => ids.all(id => @pairs.has((id, outer))))
-    found.append(inner.map(ids => ids + [outer]))
+    longer = inner.map(ids => ids + [outer])
+    prove every ids: List<AffixId> {
+      if @all_combine(ids) and ids.has(outer) and every id in ids { allowed[..at + 1].has(id) } {
+        longer.has(ids)
+      }
+    } by {
+      spec rest = ids[..ids.size - 1]
+      prove every id in ids { id <= outer }
+      prove ids[ids.size - 1] == outer
+      prove every id in rest { @pairs.has((id, outer)) }
+      prove every id in rest { allowed[..at].has(id) }
+      prove @all_combine(rest)
+      prove found.has(rest)
+      prove inner.has(rest)
+      prove ids == rest + [outer]
+    }
+
+    found.append(longer)
   }
 
   found
@@ -146,8 +195,15 @@ pub fn Grammar.combinations(self, allowed: [AffixId]) -> List<List<AffixId>> {
 
 // Attaches each affix in turn. Returns none if one of them has no rule that fits.
 pub fn Grammar.attach_all(self, stem: Str, ids: [AffixId]) -> Text? {
+  claim result == @attached(stem, ids)
+
   var word: Text = stem
-  for id in ids { word = try @spellings[id].attach(word) }
+  for at, id in ids {
+    invariant @attached(stem, ids) == @attached(word, ids[at..])
+
+    word = try @spellings[id].attach(word)
+  }
+
   word
 }
 
@@ -156,15 +212,99 @@ pub data Peeling { stem: Text, ids: List<AffixId> }
 
 // Returns every way to take a combination of affixes off a word, including taking none.
 pub fn Grammar.peel(self, word: Str) -> List<Peeling> {
+  claim every peeling: Peeling {
+    if @leads_to(peeling, word) { result.has(peeling) }
+  }
+
   var found: List<Peeling> = [Peeling { stem: word, ids: [] }]
   for inner in reverse 0..@spellings.size {
-    found.append(found.flat_map(peeling => @peel_further(peeling, inner)))
+    invariant every peeling: Peeling {
+      if @leads_to(peeling, word) and every id in peeling.ids { id >= inner } { found.has(peeling) }
+    }
+
+    deeper = @peel_further(found, inner)
+    prove every peeling: Peeling {
+      if @leads_to(peeling, word) and peeling.ids.first() == inner { deeper.has(peeling) }
+    } by {
+      spec next = @spellings[inner].attach(peeling.stem) else ""
+      spec shallower = Peeling { stem: next, ids: peeling.ids[1..] }
+      prove @all_combine(shallower.ids)
+      prove @leads_to(shallower, word)
+      prove every id in shallower.ids { @pairs.has((inner, id)) }
+      prove found.has(shallower)
+      prove peeling.ids == [inner] + shallower.ids
+      prove @is_peeled_from(peeling, shallower, inner)
+    }
+
+    found.append(deeper)
   }
 
   found
 }
 
-fn Grammar.peel_further(self, peeling: Peeling, inner: AffixId) -> List<Peeling> {
-  if not peeling.ids.all(outer => @pairs.has((inner, outer))) { return [] }
-  @spellings[inner].detach(peeling.stem).map(stem => Peeling { stem, ids: [inner] + peeling.ids })
+// Takes one more affix off each of the peelings that it combines with.
+fn Grammar.peel_further(self, peelings: [Peeling], inner: AffixId) -> List<Peeling> {
+  claim every deeper: Peeling {
+    if any peeling in peelings { @is_peeled_from(deeper, peeling, inner) } { result.has(deeper) }
+  }
+
+  var found = List<Peeling>()
+  for at, peeling in peelings {
+    invariant every deeper: Peeling {
+      if any done in peelings[..at] { @is_peeled_from(deeper, done, inner) } { found.has(deeper) }
+    }
+
+    if not peeling.ids.all(outer => @pairs.has((inner, outer))) { continue }
+    stems = @spellings[inner].detach(peeling.stem)
+    found.append(stems.map(stem => Peeling { stem, ids: [inner] + peeling.ids }))
+  }
+
+  found
+}
+
+// The claims are written in terms of these definitions, which are never compiled.
+
+pub spec fn is_ascending(ids: [AffixId]) -> Bool {
+  every j in 0..ids.size {
+    every i in 0..j { ids[i] < ids[j] }
+  }
+}
+
+pub spec fn Grammar.stands_for(self, name: Str, id: AffixId) -> Bool {
+  @members.get(name) is some(ids) and ids.has(id)
+}
+
+pub spec fn Grammar.all_combine(self, ids: [AffixId]) -> Bool {
+  every j in 0..ids.size {
+    every i in 0..j { @pairs.has((ids[i], ids[j])) }
+  }
+}
+
+pub spec fn Grammar.has_all_needed(self, ids: [AffixId]) -> Bool {
+  every id in ids {
+    @needs.get(id) is some(needed) and (needed.size == 0 or any other in needed { ids.has(other) })
+  }
+}
+
+pub spec fn Grammar.are_named(self, ids: [AffixId], names: [Text]) -> Bool {
+  names.size == ids.size and every at, id in ids { id < @names.size and @names[id] == names[at] }
+}
+
+pub spec fn Grammar.side_of(self, id: AffixId) -> Side? { @spellings.get(id)?.side }
+
+pub spec fn Grammar.attached(self, stem: Str, ids: [AffixId]) -> Text? {
+  if ids.size == 0 { return stem }
+  spelling = try @spellings.get(ids[0])
+  @attached(try spelling.attach(stem), ids[1..])
+}
+
+pub spec fn Grammar.leads_to(self, peeling: Peeling, word: Str) -> Bool {
+  @all_combine(peeling.ids) and @attached(peeling.stem, peeling.ids) == word
+}
+
+spec fn Grammar.is_peeled_from(self, deeper: Peeling, peeling: Peeling, inner: AffixId) -> Bool {
+  deeper.ids == [inner] + peeling.ids
+    and (every outer in peeling.ids { @pairs.has((inner, outer)) })
+    and @spellings.get(inner) is some(spelling)
+    and spelling.attach(deeper.stem) == peeling.stem
 }

@@ -1,5 +1,5 @@
 // One entry of the word list, and how it's spelled with each combination of affixes.
-import ./grammar { AffixId, Grammar }
+import ./grammar { AffixId, Grammar, Peeling, is_ascending }
 import ./problem { Invalid, Problem }
 
 pub data Entry {
@@ -25,8 +25,17 @@ pub type Lexeme {
   pub readonly allowed: List<AffixId>,
   pub readonly stems: List<Stem>,
 }
+  claim is_ascending(@allowed) and every stem in @stems { is_ascending(stem.ids) }
+  claim @stems.size > 0 and @stems[0].ids.is_empty() and @stems[0].spellings == [@word]
 
 pub fn Lexeme.new(grammar: Grammar, entry: Entry) -> Lexeme fails Invalid {
+  claim if succeeds { result.word == entry.word and result.sense == entry.sense }
+  claim if succeeds {
+    every id: AffixId {
+      result.allowed.has(id) == any name in entry.classes { grammar.stands_for(name, id) }
+    }
+  }
+
   allowed = grammar.resolve(entry.classes, entry.word)
   stems = [Stem { ids: [], spellings: [entry.word] }] + entry.irregulars.map(irregular => {
     Stem { ids: grammar.resolve_affixes(irregular.affixes, entry.word), spellings: irregular.forms }
@@ -69,33 +78,172 @@ fn Lexeme.allows(self, ids: [AffixId]) -> Bool { ids.all(id => @allowed.has(id))
 // affixes, and no other between one of them and the base. So "did" underlies "undid", but
 // "children" doesn't underlie "childhoods".
 fn Stem.underlies(self, grammar: Grammar, ids: [AffixId]) -> Bool {
+  claim result == @is_under(grammar, ids)
+
   @ids.all(own => ids.has(own) and ids.all(id => @ids.has(id) or not grammar.is_inside(id, own)))
 }
 
-// Returns the stem that includes the most of these affixes, which suppresses the others.
-pub fn Lexeme.stem_for(self, grammar: Grammar, ids: [AffixId]) -> read Stem {
+// Returns the position of the stem that includes the most of these affixes, which suppresses the
+// others.
+fn Lexeme.stem_for(self, grammar: Grammar, ids: [AffixId]) -> Size {
+  claim result < @stems.size
+  claim every at in 0..@stems.size { @is_stem_for(grammar, at, ids) == (at == result) }
+
   var best = 0
   for at, stem in @stems {
+    invariant 0 <= best <= at and best < @stems.size and @stems[best].is_under(grammar, ids)
+    invariant every done in 0..at {
+      if @stems[done].is_under(grammar, ids) { @outranks(best, done) }
+    }
+
     if stem.ids.size > @stems[best].ids.size and stem.underlies(grammar, ids) { best = at }
   }
 
-  @stems[best]
+  best
+}
+
+pub fn Lexeme.is_irregular(self, grammar: Grammar, ids: [AffixId]) -> Bool {
+  claim result == not @is_stem_for(grammar, 0, ids)
+
+  @stem_for(grammar, ids) != 0
 }
 
 // Returns the ways to spell the word with these affixes, which is none if it doesn't take them.
 // This alone decides what's a form, whether it's being generated or analyzed.
 pub fn Lexeme.spell(self, grammar: Grammar, ids: [AffixId]) -> List<Text> {
+  claim every word: Text { result.has(word) == @spells(grammar, ids, word) }
+
   if not @allows(ids) or not grammar.is_combination(ids) or not grammar.meets_needs(ids) {
     return []
   }
 
-  stem = @stem_for(grammar, ids)
+  stem = @stems[@stem_for(grammar, ids)]
   outer = ids.filter(id => not stem.ids.has(id))
 
   var words = List<Text>()
-  for spelling in stem.spellings {
+  for at, spelling in stem.spellings {
+    invariant every word: Text {
+      words.has(word) == any done in stem.spellings[..at] { grammar.attached(done, outer) == word }
+    }
+
     if grammar.attach_all(spelling, outer) is some(word) { words.push_unique(word) }
   }
 
   words
+}
+
+// Returns the affixes that a word would have in all, for each stem that a peeling could end at.
+pub fn Lexeme.complete(self, peeling: Peeling) -> List<List<AffixId>> {
+  claim every ids: List<AffixId> {
+    if @splits_into(ids, peeling) { result.has(ids) }
+  }
+
+  var found = List<List<AffixId>>()
+  for at, stem in @stems {
+    invariant every ids: List<AffixId> {
+      if any done in @stems[..at] { done.splits_into(ids, peeling) } { found.has(ids) }
+    }
+
+    if stem.spellings.has(peeling.stem) { found.push(stem.with_outer(peeling.ids)) }
+  }
+
+  found
+}
+
+fn Stem.with_outer(self, outer: [AffixId]) -> List<AffixId> {
+  claim every ids: List<AffixId> {
+    if is_ascending(@ids) and @leaves(ids, outer) { result == ids }
+  }
+
+  all = (@ids + outer).sorted()
+  prove every ids: List<AffixId> {
+    if is_ascending(@ids) and @leaves(ids, outer) { all == ids }
+  } by {
+    spec own = ids.filter(id => @ids.has(id))
+    prove is_ascending(own)
+    same_members_sorted(own, @ids, (a, b) => a < b)
+    permutation_partition(ids, id => @ids.has(id), id => not @ids.has(id))
+    prove is_permutation(ids, @ids + outer)
+    permutation_sorted(all, ids, (a, b) => a < b)
+  }
+
+  all
+}
+
+// The claims are written in terms of these definitions, which are never compiled.
+
+// Whether this word is one of the entry's forms for these affixes.
+pub spec fn Lexeme.spells(self, grammar: Grammar, ids: [AffixId], word: Str) -> Bool {
+  (every id in ids { @allowed.has(id) })
+    and grammar.all_combine(ids)
+    and grammar.has_all_needed(ids)
+    and any at, stem in @stems {
+      @is_stem_for(grammar, at, ids) and stem.spells(grammar, ids, word)
+    }
+}
+
+pub spec fn Stem.spells(self, grammar: Grammar, ids: [AffixId], word: Str) -> Bool {
+  any spelling in @spellings {
+    grammar.attached(spelling, ids.filter(id => not @ids.has(id))) == word
+  }
+}
+
+pub spec fn Stem.is_under(self, grammar: Grammar, ids: [AffixId]) -> Bool {
+  every own in @ids {
+    ids.has(own) and every id in ids {
+      if id < own and grammar.side_of(id) == grammar.side_of(own) { @ids.has(id) }
+    }
+  }
+}
+
+pub spec fn Lexeme.is_stem_for(self, grammar: Grammar, at: Int, ids: [AffixId]) -> Bool {
+  0 <= at < @stems.size and @stems[at].is_under(grammar, ids) and every other, stem in @stems {
+    if stem.is_under(grammar, ids) { @outranks(at, other) }
+  }
+}
+
+spec fn Lexeme.outranks(self, at: Int, other: Int) -> Bool {
+  @stems.get(at) is some(a)
+    and @stems.get(other) is some(b)
+    and (a.ids.size > b.ids.size or (a.ids.size == b.ids.size and at <= other))
+}
+
+// Whether the affixes are this stem's own and the outer ones.
+pub spec fn Stem.leaves(self, ids: [AffixId], outer: [AffixId]) -> Bool {
+  is_ascending(ids)
+    and (every own in @ids { ids.has(own) })
+    and outer == ids.filter(id => not @ids.has(id))
+}
+
+pub spec fn Stem.splits_into(self, ids: [AffixId], peeling: Peeling) -> Bool {
+  @spellings.has(peeling.stem) and @leaves(ids, peeling.ids)
+}
+
+pub spec fn Lexeme.splits_into(self, ids: [AffixId], peeling: Peeling) -> Bool {
+  any stem in @stems { stem.splits_into(ids, peeling) }
+}
+
+// Each form can be peeled back to one of its entry's stems.
+pub proof fn form_can_be_peeled(lexeme: Lexeme, grammar: Grammar, ids: List<AffixId>, word: Str) {
+  require lexeme.spells(grammar, ids, word)
+
+  claim any peeling: Peeling {
+    grammar.leads_to(peeling, word) and lexeme.splits_into(ids, peeling)
+  }
+
+  prove is_ascending(ids)
+  prove every stem in lexeme.stems {
+    every spelling in stem.spellings {
+      if stem.is_under(grammar, ids)
+          and grammar.attached(spelling, ids.filter(id => not stem.ids.has(id))) == word {
+        any peeling: Peeling {
+          grammar.leads_to(peeling, word) and lexeme.splits_into(ids, peeling)
+        }
+      }
+    }
+  } by {
+    spec peeling = Peeling { stem: spelling, ids: ids.filter(id => not stem.ids.has(id)) }
+    prove grammar.all_combine(peeling.ids)
+    prove grammar.leads_to(peeling, word) and lexeme.splits_into(ids, peeling)
+  }
 }

@@ -11,6 +11,10 @@ pub data Spelling { side: Side, changes: List<Change> }
 
 // Returns the stem with the affix on it, or none if no change fits.
 pub fn Spelling.attach(self, stem: Str) -> Text? {
+  claim if result is some(word) {
+    any change in @changes { @side.links(change, stem, word) }
+  }
+
   for change in @changes {
     rest = @side.without(stem, change.strip) else continue
     if rest.is_empty() and change.add.is_empty() { continue }
@@ -22,8 +26,20 @@ pub fn Spelling.attach(self, stem: Str) -> Text? {
 
 // Returns each stem that `attach` turns into this word.
 pub fn Spelling.detach(self, word: Str) -> List<Text> {
+  claim every stem in result { @attach(stem) == word }
+  claim every stem: Text {
+    if @attach(stem) == word { result.has(stem) }
+  }
+
   var stems = List<Text>()
-  for change in @changes {
+  for at, change in @changes {
+    invariant every stem in stems { @attach(stem) == word }
+    invariant every stem: Text {
+      if @attach(stem) == word and any done in @changes[..at] { @side.links(done, stem, word) } {
+        stems.has(stem)
+      }
+    }
+
     rest = @side.without(word, change.add) else continue
     stem = @side.joined(rest, change.strip)
 
@@ -32,6 +48,11 @@ pub fn Spelling.detach(self, word: Str) -> List<Text> {
   }
 
   stems
+}
+
+// Whether a stem and a word differ only by this change.
+spec fn Side.links(self, change: Change, stem: Str, word: Str) -> Bool {
+  @without(stem, change.strip) is some(rest) and @without(word, change.add) == rest
 }
 
 fn Side.without(self, word: Str, part: Str) -> Str? {
