@@ -4,7 +4,7 @@
 pub module
 
 import ./grammar { AffixId, Grammar, Peeling }
-import ./lexeme { Lexeme, Stem }
+import ./lexeme { Lexeme, Stem, has_distinct_stems }
 import ./notation
 import ./problem
 import ./spelling
@@ -48,6 +48,7 @@ pub type Dictionary {
   by_stem: Map<Text, List<Size>>,
 }
   claim every at, entry in @lexemes { is_indexed(@by_stem, entry.stems, at) }
+  claim every entry in @lexemes { has_distinct_stems(entry.stems) }
 
 // Makes a dictionary that has no words yet. Affixes are attached in the order that they're given.
 pub fn Dictionary.new(affixes: [Affix], classes: [Class] = []) -> Dictionary fails Invalid {
@@ -78,6 +79,15 @@ pub fn Dictionary.parse(rules: Str, word_list: Str) -> Dictionary fails BadLine 
 
 // Adds an entry to the word list. If it's refused, nothing changes.
 pub fn Dictionary.add(edit self, entry: Entry) fails Invalid {
+  claim if fails { identical(self, old self) }
+  claim if succeeds {
+    @lexemes.last() is some(last)
+      and last.is_made_from(@grammar, entry)
+      and @lexemes == old @lexemes + [last]
+  }
+
+  claim identical(@grammar, old @grammar)
+
   added = Lexeme(@grammar, entry)
   if @entries_for(entry.word).any(at => @lexemes[at].sense == entry.sense) {
     fail Invalid { subject: entry.word, problem: :entry_listed_twice }

@@ -90,12 +90,7 @@ fn Grammar.define(edit self, name: Str, take members: List<AffixId>) {
 
 // Returns the affixes that some names of affixes and classes stand for, in order and once each.
 pub fn Grammar.resolve(self, names: [Text], subject: Str) -> List<AffixId> fails Invalid {
-  claim if succeeds { is_ascending(result) }
-  claim if succeeds {
-    every id: AffixId {
-      result.has(id) == any name in names { @stands_for(name, id) }
-    }
-  }
+  claim if succeeds { @resolves_to(names, result) }
 
   var ids = List<AffixId>()
   for at, name in names {
@@ -113,6 +108,8 @@ pub fn Grammar.resolve(self, names: [Text], subject: Str) -> List<AffixId> fails
 
 // Like `resolve`, where a class would make no sense.
 pub fn Grammar.resolve_affixes(self, names: [Text], subject: Str) -> List<AffixId> fails Invalid {
+  claim if succeeds { @resolves_to(names, result) }
+
   for name in names {
     if not @is_affix(name) { fail Invalid { subject, problem: :not_an_affix(name) } }
   }
@@ -270,7 +267,13 @@ pub spec fn is_ascending(ids: [AffixId]) -> Bool {
   }
 }
 
-pub spec fn Grammar.stands_for(self, name: Str, id: AffixId) -> Bool {
+pub spec fn Grammar.resolves_to(self, names: [Text], ids: [AffixId]) -> Bool {
+  is_ascending(ids) and every id: AffixId {
+    ids.has(id) == any name in names { @stands_for(name, id) }
+  }
+}
+
+spec fn Grammar.stands_for(self, name: Str, id: AffixId) -> Bool {
   @members.get(name) is some(ids) and ids.has(id)
 }
 

@@ -29,11 +29,8 @@ pub type Lexeme {
   claim @stems.size > 0 and @stems[0].ids.is_empty() and @stems[0].spellings == [@word]
 
 pub fn Lexeme.new(grammar: Grammar, entry: Entry) -> Lexeme fails Invalid {
-  claim if succeeds { result.word == entry.word and result.sense == entry.sense }
   claim if succeeds {
-    every id: AffixId {
-      result.allowed.has(id) == any name in entry.classes { grammar.stands_for(name, id) }
-    }
+    result.is_made_from(grammar, entry) and has_distinct_stems(result.stems)
   }
 
   allowed = grammar.resolve(entry.classes, entry.word)
@@ -47,7 +44,11 @@ pub fn Lexeme.new(grammar: Grammar, entry: Entry) -> Lexeme fails Invalid {
 }
 
 fn Lexeme.problem(self, grammar: Grammar) -> Problem? {
+  claim if result is none { has_distinct_stems(@stems) }
+
   for at, stem in @stems {
+    invariant has_distinct_stems(@stems[..at])
+
     if stem.spellings.any(spelling => spelling.is_empty()) { return :empty_word }
     if not @allows(stem.ids) { return :irregular_not_allowed(grammar.names_of(stem.ids)) }
     if not grammar.is_combination(stem.ids) { return :not_combinable(grammar.names_of(stem.ids)) }
@@ -171,6 +172,23 @@ fn Stem.with_outer(self, outer: [AffixId]) -> List<AffixId> {
 }
 
 // The claims are written in terms of these definitions, which are never compiled.
+
+pub spec fn Lexeme.is_made_from(self, grammar: Grammar, entry: Entry) -> Bool {
+  @word == entry.word
+    and @sense == entry.sense
+    and grammar.resolves_to(entry.classes, @allowed)
+    and @stems.size == entry.irregulars.size + 1
+    and every at, irregular in entry.irregulars {
+      @stems[at + 1].spellings == irregular.forms
+        and grammar.resolves_to(irregular.affixes, @stems[at + 1].ids)
+    }
+}
+
+pub spec fn has_distinct_stems(stems: [Stem]) -> Bool {
+  every j in 0..stems.size {
+    every i in 0..j { stems[i].ids != stems[j].ids }
+  }
+}
 
 // Whether this word is one of the entry's forms for these affixes.
 pub spec fn Lexeme.spells(self, grammar: Grammar, ids: [AffixId], word: Str) -> Bool {
