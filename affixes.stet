@@ -3,6 +3,8 @@
 
 pub module
 
+must only panic explicitly
+
 import ./grammar { AffixId, Grammar, Peeling }
 import ./lexeme { Lexeme, Stem, has_distinct_stems }
 import ./notation
@@ -48,7 +50,8 @@ pub type Dictionary {
   by_stem: Map<Text, List<Size>>,
 }
   claim every at, entry in @lexemes { is_indexed(@by_stem, entry.stems, at) }
-  claim every entry in @lexemes { has_distinct_stems(entry.stems) }
+  claim every entry in @lexemes { entry.fits(@grammar) and has_distinct_stems(entry.stems) }
+  claim lists_only_below(@by_stem, @lexemes.size)
 
 // Makes a dictionary that has no words yet. Affixes are attached in the order that they're given.
 pub fn Dictionary.new(affixes: [Affix], classes: [Class] = []) -> Dictionary fails Invalid {
@@ -98,13 +101,18 @@ pub fn Dictionary.add(edit self, entry: Entry) fails Invalid {
 }
 
 fn index(edit by_stem: Map<Text, List<Size>>, stems: [Stem], position: Size) {
+  proved require lists_only_below(by_stem, position + 1)
+
   claim is_indexed(by_stem, stems, position) and keeps_all(old by_stem, by_stem)
+  claim lists_only_below(by_stem, position + 1)
 
   for at, stem in stems {
     invariant is_indexed(by_stem, stems[..at], position) and keeps_all(old by_stem, by_stem)
+    invariant lists_only_below(by_stem, position + 1)
 
     for count, text in stem.spellings {
       invariant is_indexed(by_stem, stems[..at], position) and keeps_all(old by_stem, by_stem)
+      invariant lists_only_below(by_stem, position + 1)
       invariant every done in stem.spellings[..count] { lists(by_stem, done, position) }
 
       by_stem.get_or_insert(text, []).push_unique(position)
@@ -134,6 +142,7 @@ pub fn Dictionary.analyze(self, word: Str) -> List<Form> {
 
 // Returns the entries and affixes that could spell a word, whether or not they're allowed to.
 fn Dictionary.candidates(self, word: Str) -> Set<(Size, List<AffixId>)> {
+  claim every candidate in result { candidate.0 < @lexemes.size }
   claim every at, entry in @lexemes {
     every ids: List<AffixId> {
       if entry.spells(@grammar, ids, word) { result.has((at, ids)) }
@@ -143,6 +152,7 @@ fn Dictionary.candidates(self, word: Str) -> Set<(Size, List<AffixId>)> {
   var found = Set<(Size, List<AffixId>)>()
   peelings = @grammar.peel(word)
   for count, peeling in peelings {
+    invariant every candidate in found { candidate.0 < @lexemes.size }
     invariant every at, entry in @lexemes {
       every ids: List<AffixId> {
         if any done in peelings[..count] { entry.splits_into(ids, done) } { found.has((at, ids)) }
@@ -164,6 +174,7 @@ fn Dictionary.candidates(self, word: Str) -> Set<(Size, List<AffixId>)> {
 }
 
 fn Dictionary.candidates_from(self, peeling: Peeling) -> List<(Size, List<AffixId>)> {
+  claim every candidate in result { candidate.0 < @lexemes.size }
   claim every at, entry in @lexemes {
     every ids: List<AffixId> {
       if entry.splits_into(ids, peeling) { result.has((at, ids)) }
@@ -173,6 +184,7 @@ fn Dictionary.candidates_from(self, peeling: Peeling) -> List<(Size, List<AffixI
   var found = List<(Size, List<AffixId>)>()
   positions = @entries_with_stem(peeling.stem)
   for count, at in positions {
+    invariant every candidate in found { candidate.0 < @lexemes.size }
     invariant every done in positions[..count] {
       every ids: List<AffixId> {
         if done < @lexemes.size and @lexemes[done].splits_into(ids, peeling) {
@@ -213,6 +225,8 @@ pub fn Dictionary.generate(self, base: Str) -> List<Form> {
 }
 
 fn Dictionary.all_forms_of(self, at: Size) -> List<Form> {
+  proved require at < @lexemes.size
+
   claim every form: Form { result.has(form) == @entry_has_form(at, form) }
 
   var forms = List<Form>()
@@ -248,6 +262,8 @@ fn Dictionary.entries_with_stem(self, text: Str) -> [Size] {
 }
 
 fn Dictionary.forms_of(self, at: Size, ids: [AffixId]) -> List<Form> {
+  proved require at < @lexemes.size
+
   claim every form: Form { result.has(form) == @is_form_of(form, at, ids) }
 
   entry = @lexemes[at]
@@ -280,6 +296,12 @@ spec fn Dictionary.is_form_of(self, form: Form, at: Int, ids: [AffixId]) -> Bool
 
 spec fn lists(by_stem: Map<Text, List<Size>>, text: Str, position: Int) -> Bool {
   by_stem.get(text) is some(positions) and any listed in positions { listed == position }
+}
+
+spec fn lists_only_below(by_stem: Map<Text, List<Size>>, limit: Int) -> Bool {
+  every _, positions in by_stem {
+    every position in positions { position < limit }
+  }
 }
 
 spec fn is_indexed(by_stem: Map<Text, List<Size>>, stems: [Stem], position: Int) -> Bool {

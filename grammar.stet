@@ -38,6 +38,10 @@ pub type Grammar {
   needs: List<List<AffixId>>,
 }
   claim every pair in @pairs { pair.0 < pair.1 }
+  claim @spellings.size == @names.size and @needs.size == @names.size
+  claim every _, ids in @members {
+    every id in ids { id < @names.size }
+  }
 
 pub fn Grammar.new(affixes: [Affix], classes: [Class] = []) -> Grammar fails Invalid {
   var grammar = Grammar {
@@ -45,7 +49,7 @@ pub fn Grammar.new(affixes: [Affix], classes: [Class] = []) -> Grammar fails Inv
     spellings: affixes.map(spelling_of),
     members: Map(),
     pairs: Set(),
-    needs: [],
+    needs: List.filled(affixes.size, []),
   }
 
   for id, affix in affixes { grammar.define(affix.name, [id]) }
@@ -63,7 +67,7 @@ pub fn Grammar.new(affixes: [Affix], classes: [Class] = []) -> Grammar fails Inv
       fail Invalid { subject: affix.name, problem: :need_never_met }
     }
 
-    grammar.needs.push(needed)
+    grammar.needs[id] = needed
   }
 
   grammar
@@ -81,6 +85,8 @@ fn spelling_of(affix: Affix) -> Spelling {
 }
 
 fn Grammar.define(edit self, name: Str, take members: List<AffixId>) {
+  proved require @knows(members)
+
   if @members.has(name) {
     fail Invalid { subject: name, problem: :name_defined_twice(name) }
   }
@@ -123,6 +129,8 @@ fn Grammar.is_affix(self, name: Str) -> Bool {
 }
 
 pub fn Grammar.names_of(self, ids: [AffixId]) -> List<Text> {
+  proved require @knows(ids)
+
   claim @are_named(ids, result)
 
   ids.map(id => @names[id])
@@ -130,6 +138,8 @@ pub fn Grammar.names_of(self, ids: [AffixId]) -> List<Text> {
 
 // Whether one affix comes between the base and another, when a word has both.
 pub fn Grammar.is_inside(self, inner: AffixId, outer: AffixId) -> Bool {
+  proved require inner < @names.size and outer < @names.size
+
   claim result == (inner < outer and @side_of(inner) == @side_of(outer))
 
   inner < outer and @spellings[inner].side == @spellings[outer].side
@@ -146,6 +156,8 @@ pub fn Grammar.is_combination(self, ids: [AffixId]) -> Bool {
 
 // Whether each of the affixes that needs another has one.
 pub fn Grammar.meets_needs(self, ids: [AffixId]) -> Bool {
+  proved require @knows(ids)
+
   claim result == @has_all_needed(ids)
 
   ids.all(id => @needs[id].is_empty() or @needs[id].any(needed => ids.has(needed)))
@@ -192,6 +204,8 @@ pub fn Grammar.combinations(self, allowed: [AffixId]) -> List<List<AffixId>> {
 
 // Attaches each affix in turn. Returns none if one of them has no rule that fits.
 pub fn Grammar.attach_all(self, stem: Str, ids: [AffixId]) -> Text? {
+  proved require @knows(ids)
+
   claim result == @attached(stem, ids)
 
   var word: Text = stem
@@ -241,6 +255,8 @@ pub fn Grammar.peel(self, word: Str) -> List<Peeling> {
 
 // Takes one more affix off each of the peelings that it combines with.
 fn Grammar.peel_further(self, peelings: [Peeling], inner: AffixId) -> List<Peeling> {
+  proved require inner < @spellings.size
+
   claim every deeper: Peeling {
     if any peeling in peelings { @is_peeled_from(deeper, peeling, inner) } { result.has(deeper) }
   }
@@ -267,8 +283,12 @@ pub spec fn is_ascending(ids: [AffixId]) -> Bool {
   }
 }
 
+pub spec fn Grammar.knows(self, ids: [AffixId]) -> Bool {
+  every id in ids { id < @names.size }
+}
+
 pub spec fn Grammar.resolves_to(self, names: [Text], ids: [AffixId]) -> Bool {
-  is_ascending(ids) and every id: AffixId {
+  @knows(ids) and is_ascending(ids) and every id: AffixId {
     ids.has(id) == any name in names { @stands_for(name, id) }
   }
 }

@@ -30,7 +30,9 @@ pub type Lexeme {
 
 pub fn Lexeme.new(grammar: Grammar, entry: Entry) -> Lexeme fails Invalid {
   claim if succeeds {
-    result.is_made_from(grammar, entry) and has_distinct_stems(result.stems)
+    result.is_made_from(grammar, entry)
+      and result.fits(grammar)
+      and has_distinct_stems(result.stems)
   }
 
   allowed = grammar.resolve(entry.classes, entry.word)
@@ -44,6 +46,8 @@ pub fn Lexeme.new(grammar: Grammar, entry: Entry) -> Lexeme fails Invalid {
 }
 
 fn Lexeme.problem(self, grammar: Grammar) -> Problem? {
+  proved require @fits(grammar)
+
   claim if result is none { has_distinct_stems(@stems) }
 
   for at, stem in @stems {
@@ -67,6 +71,10 @@ fn Lexeme.problem(self, grammar: Grammar) -> Problem? {
 // a regular form that the other suppresses. This returns their affixes, unless the entry has a form
 // for them together.
 fn Lexeme.gap_between(self, grammar: Grammar, a: Stem, b: Stem) -> List<AffixId>? {
+  proved require grammar.knows(a.ids) and grammar.knows(b.ids)
+
+  claim if result is some(ids) { grammar.knows(ids) }
+
   both = (a.ids + b.ids.filter(id => not a.ids.has(id))).sorted()
   is_shared =
     grammar.is_combination(both) and a.underlies(grammar, both) and b.underlies(grammar, both)
@@ -79,6 +87,8 @@ fn Lexeme.allows(self, ids: [AffixId]) -> Bool { ids.all(id => @allowed.has(id))
 // affixes, and no other between one of them and the base. So "did" underlies "undid", but
 // "children" doesn't underlie "childhoods".
 fn Stem.underlies(self, grammar: Grammar, ids: [AffixId]) -> Bool {
+  proved require grammar.knows(ids)
+
   claim result == @is_under(grammar, ids)
 
   @ids.all(own => ids.has(own) and ids.all(id => @ids.has(id) or not grammar.is_inside(id, own)))
@@ -87,6 +97,8 @@ fn Stem.underlies(self, grammar: Grammar, ids: [AffixId]) -> Bool {
 // Returns the position of the stem that includes the most of these affixes, which suppresses the
 // others.
 fn Lexeme.stem_for(self, grammar: Grammar, ids: [AffixId]) -> Size {
+  proved require grammar.knows(ids)
+
   claim result < @stems.size
   claim every at in 0..@stems.size { @is_stem_for(grammar, at, ids) == (at == result) }
 
@@ -104,6 +116,8 @@ fn Lexeme.stem_for(self, grammar: Grammar, ids: [AffixId]) -> Size {
 }
 
 pub fn Lexeme.is_irregular(self, grammar: Grammar, ids: [AffixId]) -> Bool {
+  proved require grammar.knows(ids)
+
   claim result == not @is_stem_for(grammar, 0, ids)
 
   @stem_for(grammar, ids) != 0
@@ -112,6 +126,8 @@ pub fn Lexeme.is_irregular(self, grammar: Grammar, ids: [AffixId]) -> Bool {
 // Returns the ways to spell the word with these affixes, which is none if it doesn't take them.
 // This alone decides what's a form, whether it's being generated or analyzed.
 pub fn Lexeme.spell(self, grammar: Grammar, ids: [AffixId]) -> List<Text> {
+  proved require @fits(grammar)
+
   claim every word: Text { result.has(word) == @spells(grammar, ids, word) }
 
   if not @allows(ids) or not grammar.is_combination(ids) or not grammar.meets_needs(ids) {
@@ -172,6 +188,10 @@ fn Stem.with_outer(self, outer: [AffixId]) -> List<AffixId> {
 }
 
 // The claims are written in terms of these definitions, which are never compiled.
+
+pub spec fn Lexeme.fits(self, grammar: Grammar) -> Bool {
+  grammar.knows(@allowed) and every stem in @stems { grammar.knows(stem.ids) }
+}
 
 pub spec fn Lexeme.is_made_from(self, grammar: Grammar, entry: Entry) -> Bool {
   @word == entry.word

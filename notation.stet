@@ -60,7 +60,7 @@ pub fn parse_grammar(text: Str) -> Grammar fails BadLine {
 fn Definitions.add_line(edit self, line: Str) -> Text? fails Problem {
   if line.starts_with("-") or line.starts_with("+") {
     if not @is_in_affix { fail :expected("a prefix or suffix line above this rule") }
-    edit affix = @affixes[@affixes.size - 1]
+    edit affix = @affixes.last() else panic("an affix has been opened")
     affix.rules.push(parse_rule(line, affix.side))
     return none
   }

@@ -18,18 +18,20 @@ pub proof fn every_analysis_regenerates(dictionary: Dictionary, word: Str) {
 // The dictionary's forms are just those that `spell` returns, so the laws below hold for them too.
 
 pub proof fn base_word_is_a_form(entry: Lexeme, grammar: Grammar) {
+  require entry.fits(grammar)
+
   claim if entry.spell(grammar, []) returns words { words.has(entry.word) }
 }
 
 pub proof fn forbidden_affix_gives_no_form(entry: Lexeme, grammar: Grammar, ids: [AffixId]) {
-  require any id in ids { not entry.allowed.has(id) }
+  require entry.fits(grammar), any id in ids { not entry.allowed.has(id) }
 
   claim entry.spell(grammar, ids).is_empty()
 }
 
 // Whatever the rules would make, the only forms for an irregular's affixes are the ones it lists.
 pub proof fn irregular_suppresses_regular(entry: Lexeme, grammar: Grammar, irregular: Stem) {
-  require has_distinct_stems(entry.stems), entry.stems.has(irregular)
+  require entry.fits(grammar), has_distinct_stems(entry.stems), entry.stems.has(irregular)
 
   claim every word in entry.spell(grammar, irregular.ids) { irregular.spellings.has(word) }
 
@@ -54,6 +56,7 @@ pub proof fn irregular_reaches_longer_words(
   irregular: Stem,
   ids: [AffixId],
 ) {
+  require entry.fits(grammar)
   require entry.stems.has(irregular), irregular.ids.size > 0, irregular.is_under(grammar, ids)
 
   claim every word in entry.spell(grammar, ids) {
