@@ -152,7 +152,6 @@ fn Dictionary.candidates(self, word: Str) -> Set<(Size, List<AffixId>)> {
   var found = Set<(Size, List<AffixId>)>()
   peelings = @grammar.peel(word)
   for count, peeling in peelings {
-    invariant every candidate in found { candidate.0 < @lexemes.size }
     invariant every at, entry in @lexemes {
       every ids: List<AffixId> {
         if any done in peelings[..count] { entry.splits_into(ids, done) } { found.has((at, ids)) }

@@ -233,21 +233,7 @@ pub fn Grammar.peel(self, word: Str) -> List<Peeling> {
       if @leads_to(peeling, word) and every id in peeling.ids { id >= inner } { found.has(peeling) }
     }
 
-    deeper = @peel_further(found, inner)
-    prove every peeling: Peeling {
-      if @leads_to(peeling, word) and peeling.ids.first() == inner { deeper.has(peeling) }
-    } by {
-      spec next = @spellings[inner].attach(peeling.stem) else ""
-      spec shallower = Peeling { stem: next, ids: peeling.ids[1..] }
-      prove @all_combine(shallower.ids)
-      prove @leads_to(shallower, word)
-      prove every id in shallower.ids { @pairs.has((inner, id)) }
-      prove found.has(shallower)
-      prove peeling.ids == [inner] + shallower.ids
-      prove @is_peeled_from(peeling, shallower, inner)
-    }
-
-    found.append(deeper)
+    found.append(@peel_further(found, inner))
   }
 
   found

@@ -51,8 +51,6 @@ fn Lexeme.problem(self, grammar: Grammar) -> Problem? {
   claim if result is none { has_distinct_stems(@stems) }
 
   for at, stem in @stems {
-    invariant has_distinct_stems(@stems[..at])
-
     if stem.spellings.any(spelling => spelling.is_empty()) { return :empty_word }
     if not @allows(stem.ids) { return :irregular_not_allowed(grammar.names_of(stem.ids)) }
     if not grammar.is_combination(stem.ids) { return :not_combinable(grammar.names_of(stem.ids)) }
@@ -156,11 +154,7 @@ pub fn Lexeme.complete(self, peeling: Peeling) -> List<List<AffixId>> {
   }
 
   var found = List<List<AffixId>>()
-  for at, stem in @stems {
-    invariant every ids: List<AffixId> {
-      if any done in @stems[..at] { done.splits_into(ids, peeling) } { found.has(ids) }
-    }
-
+  for stem in @stems {
     if stem.spellings.has(peeling.stem) { found.push(stem.with_outer(peeling.ids)) }
   }
 
@@ -177,10 +171,7 @@ fn Stem.with_outer(self, outer: [AffixId]) -> List<AffixId> {
     if is_ascending(@ids) and @leaves(ids, outer) { all == ids }
   } by {
     spec own = ids.filter(id => @ids.has(id))
-    prove is_ascending(own)
     same_members_sorted(own, @ids, (a, b) => a < b)
-    permutation_partition(ids, id => @ids.has(id), id => not @ids.has(id))
-    prove is_permutation(ids, @ids + outer)
     permutation_sorted(all, ids, (a, b) => a < b)
   }
 
@@ -279,9 +270,5 @@ pub proof fn form_can_be_peeled(lexeme: Lexeme, grammar: Grammar, ids: List<Affi
         }
       }
     }
-  } by {
-    spec peeling = Peeling { stem: spelling, ids: ids.filter(id => not stem.ids.has(id)) }
-    prove grammar.all_combine(peeling.ids)
-    prove grammar.leads_to(peeling, word) and lexeme.splits_into(ids, peeling)
   }
 }

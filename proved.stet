@@ -35,18 +35,12 @@ pub proof fn irregular_suppresses_regular(entry: Lexeme, grammar: Grammar, irreg
 
   claim every word in entry.spell(grammar, irregular.ids) { irregular.spellings.has(word) }
 
-  prove irregular.is_under(grammar, irregular.ids)
   prove every at, stem in entry.stems {
     if entry.is_stem_for(grammar, at, irregular.ids) { stem == irregular }
   } by {
-    prove stem.ids.size >= irregular.ids.size
     spec own = irregular.ids.filter(id => stem.ids.has(id))
     same_members_sorted(own, stem.ids, (a, b) => a < b)
-    prove own.size == irregular.ids.size
-    prove own == irregular.ids
   }
-
-  filter_none(irregular.ids, id => not irregular.ids.has(id))
 }
 
 // If an irregular form is under some affixes, as "did" is under "undid", the base word isn't used.

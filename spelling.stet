@@ -33,7 +33,6 @@ pub fn Spelling.detach(self, word: Str) -> List<Text> {
 
   var stems = List<Text>()
   for at, change in @changes {
-    invariant every stem in stems { @attach(stem) == word }
     invariant every stem: Text {
       if @attach(stem) == word and any done in @changes[..at] { @side.links(done, stem, word) } {
         stems.has(stem)
