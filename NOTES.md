@@ -16,11 +16,12 @@
 
 ## Other rules that a user would notice
 - A rule may strip the whole word, but doesn't fit if nothing would be left after its addition.
-- Outside a set, a condition refuses the operators of a regular expression, such as `$`, `*` and `|`.
+- Outside a set, a condition refuses the operators of a regular expression, such as `$`, `*` and `|`, and also `,` and `;`.
+- A rule that's a lone `-` is refused, since in a word list that means "no such form".
 - An entry that gives an irregular form for an affix that its classes don't allow is refused.
 - An irregular form is only a word by itself if its affixes have what they need. Otherwise it's just a stem, as "gangen" is in "gegangen".
 - `is_irregular` is true of every spelling that an irregular form lists, even one that the rules would also make.
 - Two forms with different affixes or senses are both returned, even if they're spelled alike.
 - `inflect` refuses a name that isn't an affix's, including a class's. For affixes that the word doesn't take, it returns an empty list.
 - In a word list, an entry of several words needs its colon, so that a forgotten colon is reported.
-- The text formats can't hold an affix with a space in it, or a base word with `:`, `;` or `(`. The records can.
+- The text formats can't hold an affix with a space, `+`, `,` or `;` in it, or a base word with `:`, `;` or `(`. The records can.

@@ -5,9 +5,11 @@ pub type Condition { sets: List<LetterSet> = [] }
 
 type LetterSet { ranges: List<(Char, Char)>, is_negated: Bool = false }
 
-// Whoever writes one of these expects a regular expression. If it were read as a letter, their rule
-// would silently never fit.
-const operators: List<Char> = ['^', '$', '*', '+', '?', '|', '(', ')', '{', '}', ']', '\\']
+// Whoever writes one of these expects a regular expression or a list. If it were read as a letter,
+// their rule would silently never fit.
+const operators: List<Char> = [
+  '^', '$', '*', '+', '?', '|', '(', ')', '{', '}', ']', '\\', ',', ';',
+]
 
 // Reads letters, "." for any letter, and sets such as "[a-fx]" or "[^aeiou]". Returns none if the
 // pattern is malformed.

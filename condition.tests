@@ -20,6 +20,7 @@ test "sets have ranges and can be negated" {
 test "punctuation stands for itself in a set" {
   expect parsed("[.*-]").matches_end(each(".", "*", "-"))
   expect not parsed("[.*-]").matches_end("a")
+  expect parsed("[,;]").matches_end(each(",", ";"))
 }
 
 test "a letter is a character and not a byte" {
@@ -29,4 +30,5 @@ test "a letter is a character and not a byte" {
 
 test "a malformed pattern is refused" {
   expect Condition.parse(each("[ab", "ab]", "[]", "[^]", "[z-a]", "a|b", "y$", "^a", "a*")) is none
+  expect Condition.parse(each("s,x", "[sx];")) is none
 }

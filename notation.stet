@@ -123,8 +123,18 @@ fn parse_rule(line: Str, side: Side) -> Rule fails Problem {
     else => fail :expected("-STRIP +ADD {keyword} CONDITION")
   }
 
+  // Otherwise "+s;" and "+s,+es" would put their punctuation in words.
+  if rule.add.has('+') or [rule.strip, rule.add].any(part => part.has(',') or part.has(';')) {
+    fail :expected("one rule on a line, with no comma or semicolon")
+  }
+
   // Otherwise "-y+ies" would be a rule that never fits.
   if rule.strip.has('+') { fail :expected("a space between -STRIP and +ADD") }
+
+  // In a word list a lone - says that there's no form, but here it would make one.
+  if words.first() == "-" and words.get(1)?.starts_with("+") != true {
+    fail :expected("letters after the -, or a lone + to change nothing")
+  }
 
   // The grammar would refuse this too, but couldn't say which line it's on.
   if Condition.parse(rule.condition) is none { fail :bad_condition(rule.condition) }

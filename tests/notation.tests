@@ -34,6 +34,11 @@ test "every part of the rules is read" {
   expect forms("use: able un", "use") == ["use", "usable", "unusable"]
 }
 
+test "a rule may have an empty strip, and punctuation that belongs in words" {
+  dictionary = Dictionary.parse("suffix a\n- +'s after [,;t]\n-- +:n.", "cat: a\nEU-: a")
+  expect dictionary.base_words("cat's") == ["cat"] and dictionary.base_words("EU:n.") == ["EU-"]
+}
+
 test "every part of an entry is read" {
   expect forms("the", "the") == ["the"]
   expect forms("C#  # A language.", "C#") == ["C#"]
@@ -64,6 +69,16 @@ test "a mistake in the rules is reported with its line" {
     ("+s before x", "expected -STRIP +ADD after CONDITION"),
     ("+ies -y", "expected -STRIP +ADD after CONDITION"),
     ("-y+ies", "expected a space between -STRIP and +ADD"),
+    ("+s;", "expected one rule on a line, with no comma or semicolon"),
+    ("+s,+es", "expected one rule on a line, with no comma or semicolon"),
+    ("+s,es", "expected one rule on a line, with no comma or semicolon"),
+    ("+s+es", "expected one rule on a line, with no comma or semicolon"),
+    ("-y, +ies", "expected one rule on a line, with no comma or semicolon"),
+    ("-y;", "expected one rule on a line, with no comma or semicolon"),
+    ("-", "expected letters after the -, or a lone + to change nothing"),
+    ("- after x", "expected letters after the -, or a lone + to change nothing"),
+    ("+es after s,x", "the condition \"s,x\" isn't made of letters, . and [sets]"),
+    ("+es after [sx];", "the condition \"[sx];\" isn't made of letters, . and [sets]"),
     ("+s after [x", "the condition \"[x\" isn't made of letters, . and [sets]"),
   )
 
