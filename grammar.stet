@@ -70,7 +70,16 @@ pub fn Grammar.new(affixes: [Affix], classes: [Class] = []) -> Grammar fails Inv
     grammar.needs[id] = needed
   }
 
+  for affix in affixes { check_rules(affix) }
   grammar
+}
+
+// Either mistake would leave out forms that the rules' author expects.
+fn check_rules(affix: Affix) fails Invalid {
+  if affix.rules.is_empty() { fail Invalid { subject: affix.name, problem: :no_rules } }
+  if affix.rules[..affix.rules.size - 1].any(rule => rule.strip == "" and rule.condition == "") {
+    fail Invalid { subject: affix.name, problem: :rule_never_used }
+  }
 }
 
 fn spelling_of(affix: Affix) -> Spelling {

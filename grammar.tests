@@ -52,3 +52,20 @@ test "a mistake in the rules is refused" {
     Affix { name: "a", side: :prefix, rules: [Rule { condition: "[x" }] },
   ]) fails Invalid { subject: "a", problem: :bad_condition("[x") }
 }
+
+test "an affix needs a rule" {
+  expect Grammar([suffix("a"), Affix { name: "b", side: :prefix, rules: [] }]) fails Invalid {
+    subject: "b",
+    problem: :no_rules,
+  }
+}
+
+test "a rule that always fits has to be the last" {
+  always_fits = Rule { add: "s" }
+  other = each(Rule { strip: "y", add: "ies" }, Rule { add: "es", condition: "s" })
+  expect Grammar([Affix { name: "a", side: :suffix, rules: [other, always_fits] }]) succeeds
+  expect Grammar([Affix { name: "a", side: :suffix, rules: [always_fits, other] }]) fails Invalid {
+    subject: "a",
+    problem: :rule_never_used,
+  }
+}

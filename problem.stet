@@ -7,6 +7,8 @@ pub type Problem =
   | not_an_affix(Text)
   | bad_condition(Text)
   | need_never_met
+  | no_rules
+  | rule_never_used
   | empty_word
   | entry_listed_twice
   // The rest are about an irregular form, and hold its affixes.
@@ -24,6 +26,8 @@ Problem is Shown {
       :not_an_affix(name) => "no affix is named \"{name}\""
       :bad_condition(pattern) => "the condition \"{pattern}\" isn't made of letters, . and [sets]"
       :need_never_met => "what it needs has to include another affix"
+      :no_rules => "an affix needs at least one rule"
+      :rule_never_used => "a rule with no strip and no condition always fits, so it has to be last"
       :empty_word => "a word can't be empty"
       :entry_listed_twice => "the word is already listed, so give this entry a sense of its own"
       :irregular_not_allowed(names) => "the entry's classes don't allow {names.join("+")}"

@@ -17,11 +17,16 @@ fn some_of(edit rng: random.Rng, all: [Text], quarters: Int) -> List<Text> {
 }
 
 fn made_up_affix(edit rng: random.Rng, name: Str) -> Affix {
-  rules = List.filled_by(1 + rng.below(3), _ => Rule {
+  var rules = List.filled_by(1 + rng.below(3), _ => Rule {
     strip: pick(edit rng, pieces[..4]),
     add: pick(edit rng, pieces[1..]),
     condition: pick(edit rng, ["", "", "", "a", "[^a]", ".é"]),
   })
+
+  // Rules below one that always fits would be refused.
+  if rules.find_where(rule => rule.strip == "" and rule.condition == "") is some(at) {
+    rules.truncate(at + 1)
+  }
 
   side: affixes.Side = if rng.below(3) == 0 { :prefix } else { :suffix }
   others = names.filter(other => other != name)

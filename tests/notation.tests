@@ -85,6 +85,16 @@ test "a mistake in the rules is reported with its line" {
   expect refusal("suffix a\n\n{text}", "") == "line 3 of the rules: {message}"
 }
 
+test "an affix with no rule under it is reported" {
+  expect refusal("suffix a\n+a\nsuffix b\n{each("", "# +b", "suffix c\n+c", "class c: b")}", "")
+    == "line 3 of the rules: an affix needs at least one rule"
+}
+
+test "a rule that could never be used is reported at its affix" {
+  expect refusal("\nsuffix plural\n+s\n+es", "")
+    == "line 2 of the rules: a rule with no strip and no condition always fits, so it has to be last"
+}
+
 test "a rule has to follow its affix" {
   expect refusal(each("\n\n+s", "suffix a\nclass c: a\n+s"), "")
     == "line 3 of the rules: expected a prefix or suffix line above this rule"
