@@ -24,4 +24,4 @@
 - Two forms with different affixes or senses are both returned, even if they're spelled alike.
 - `inflect` refuses a name that isn't an affix's, including a class's. For affixes that the word doesn't take, it returns an empty list.
 - In a word list, an entry of several words needs its colon, so that a forgotten colon is reported.
-- The text formats can't hold an affix with a space, `+`, `,` or `;` in it, or a base word with `:`, `;` or `(`. The records can.
+- The text formats can't hold an affix with a space, `+`, `,` or `;` in it, a word with `;`, `(` or `)`, a base word with `:`, or an irregular form with `,` or `=`. The records can.

@@ -169,15 +169,32 @@ pub fn parse_entry(line: Str) -> Entry fails Problem {
 
 fn parse_title(title: Str) -> (Str, Str) fails Problem {
   (word, rest) = title.cut('(')
+  if word.has(')') { fail :expected("WORD (SENSE)") }
   bracketed = rest else return (word, "")
   sense = bracketed.strip_suffix(")") else fail :expected("WORD (SENSE)")
+  if not is_balanced(sense) { fail :expected("WORD (SENSE)") }
   (unicode.trim(word), unicode.trim(sense))
+}
+
+// Whether each bracket is closed, and only after it has been opened.
+fn is_balanced(text: Str) -> Bool {
+  var depth = 0
+  for byte in text.bytes {
+    if byte == '(' { depth += 1 }
+    if byte == ')' { depth -= 1 }
+    if depth < 0 { return false }
+  }
+
+  depth == 0
 }
 
 // Reads a clause such as "past = dreamt, dreamed", "un+comparative = worse" or "plural = -".
 fn parse_irregular(clause: Str) -> Irregular fails Problem {
   [names, spellings] =
     clause.split('=').list() else fail :expected("AFFIX = FORMS after each semicolon")
+
+  // Otherwise the note in "plural = brethren (archaic)" would be part of the word.
+  if spellings.has('(') or spellings.has(')') { fail :expected("forms with no brackets") }
 
   forms = trimmed_parts(spellings, ',')
   if forms.size > 1 and forms.has("-") { fail :expected("either forms or a lone -") }

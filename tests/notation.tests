@@ -48,6 +48,9 @@ test "every part of an entry is read" {
 
   lie = Dictionary.parse(rules, "lie (recline): past; past = lay\nlie (an untruth)")
   expect lie.generate("lie").map(form => form.sense) == ["recline", "recline", "an untruth"]
+
+  bass = Dictionary.parse(rules, "bass (a (sea) fish)")
+  expect bass.generate("bass").map(form => form.sense) == ["a (sea) fish"]
 }
 
 test "a file from a Windows editor is read the same" {
@@ -104,6 +107,12 @@ test "a mistake in the word list is reported with its line" {
   (text, message) = each(
     ("go verb", "expected a colon after the word"),
     ("go (move: verb", "expected WORD (SENSE)"),
+    ("go (a) (b): verb", "expected WORD (SENSE)"),
+    ("go (a)): verb", "expected WORD (SENSE)"),
+    ("go ((a): verb", "expected WORD (SENSE)"),
+    ("go move): verb", "expected WORD (SENSE)"),
+    ("go: verb; past = went (move)", "expected forms with no brackets"),
+    ("go: verb; past = went)", "expected forms with no brackets"),
     (": verb", "a word can't be empty"),
     ("go: noun", "no affix or class is named \"noun\""),
     ("try", "the word is already listed, so give this entry a sense of its own"),
