@@ -22,6 +22,6 @@
 - An irregular form is only a word by itself if its affixes have what they need. Otherwise it's just a stem, as "gangen" is in "gegangen".
 - `is_irregular` is true of every spelling that an irregular form lists, even one that the rules would also make.
 - Two forms with different affixes or senses are both returned, even if they're spelled alike.
-- `inflect` refuses a name that isn't an affix's, including a class's. For affixes that the word doesn't take, it returns an empty list.
+- `inflect` refuses a name that isn't an affix's, including a class's, and a name that's given twice. For affixes that the word doesn't take, it returns an empty list.
 - In a word list, an entry of several words needs its colon, so that a forgotten colon is reported.
 - The text formats can't hold an affix with a space, `+`, `,` or `;` in it, a word with `;`, `(` or `)`, a base word with `:`, or an irregular form with `,` or `=`. The records can.

@@ -69,6 +69,13 @@ test "one form can be asked for by its affixes" {
   }
 }
 
+test "an affix can't be asked for twice" {
+  expect english().inflect("happy", ["un", "superlative", "un"]) fails Invalid {
+    subject: "happy",
+    problem: :affix_repeated("un"),
+  }
+}
+
 test "a bad entry is refused, and changes nothing" {
   var dictionary = english()
   expect dictionary.add(Entry { word: "" }) fails Invalid { problem: :empty_word, .. }

@@ -121,12 +121,13 @@ pub fn Grammar.resolve(self, names: [Text], subject: Str) -> List<AffixId> fails
   ids
 }
 
-// Like `resolve`, where a class would make no sense.
+// Like `resolve`, for the affixes of one word, where a class or a repeat would make no sense.
 pub fn Grammar.resolve_affixes(self, names: [Text], subject: Str) -> List<AffixId> fails Invalid {
   claim if succeeds { @resolves_to(names, result) }
 
-  for name in names {
+  for at, name in names {
     if not @is_affix(name) { fail Invalid { subject, problem: :not_an_affix(name) } }
+    if names[..at].has(name) { fail Invalid { subject, problem: :affix_repeated(name) } }
   }
 
   @resolve(names, subject)

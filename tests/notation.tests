@@ -121,6 +121,7 @@ test "a mistake in the word list is reported with its line" {
     ("go: verb; past =", "a word can't be empty"),
     ("go: verb; past = went, -", "expected either forms or a lone -"),
     ("go: verb; verb = went", "no affix is named \"verb\""),
+    ("go: verb; past+past = went", "a word can only have \"past\" once"),
     ("go: re; past = went", "the entry's classes don't allow past"),
     ("go: verb able; past+able = x", "the rules don't let able+past combine"),
     ("go: verb; past = went; past = x", "the forms for past are given twice"),
