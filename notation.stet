@@ -32,7 +32,9 @@ pub fn numbered_lines(text: Str) -> List<(Int, Str)> {
 // A # only starts a comment at the start of a word, so "C#" can be listed.
 fn without_comment(line: Str) -> Str {
   for at, byte in line.bytes {
-    if byte == '#' and (at == 0 or line[at - 1].is_space()) { return line[..at] }
+    if byte != '#' { continue }
+    var before = line[..at]
+    if (before.next_back() else ' ').is_space() { return line[..at] }
   }
 
   line
@@ -47,7 +49,10 @@ pub fn parse_grammar(text: Str) -> Grammar fails BadLine {
       fail BadLine { source: :rules, line_number, problem }
     }
 
-    if defined is some(name) { defined_on[name] = line_number }
+    // The grammar's refusals are traced to their lines by name, so each name has to have just one.
+    if defined is some(name) and defined_on.put(name, line_number) is not none {
+      fail BadLine { source: :rules, line_number, problem: :name_defined_twice(name) }
+    }
   }
 
   Grammar(definitions.affixes, definitions.classes) catch invalid {
@@ -65,7 +70,7 @@ fn Definitions.add_line(edit self, line: Str) -> Text? fails Problem {
     return none
   }
 
-  @is_in_affix = line.words().first() != "class"
+  @is_in_affix = unicode.words(line).first() != "class"
   if @is_in_affix {
     affix = parse_affix(line)
     @affixes.push(affix)
@@ -80,7 +85,7 @@ fn Definitions.add_line(edit self, line: Str) -> Text? fails Problem {
 // Reads a line such as "prefix un; with superlative; needs able".
 fn parse_affix(line: Str) -> Affix fails Problem {
   (head, clauses) = split_clauses(line)
-  var affix = match head.words().list() {
+  var affix = match unicode.words(head) {
     ["prefix", name] => Affix { name, side: :prefix, rules: [] }
     ["suffix", name] => Affix { name, side: :suffix, rules: [] }
     else => fail :expected("prefix NAME, suffix NAME, class NAME: or a rule")
@@ -100,7 +105,7 @@ fn parse_affix(line: Str) -> Affix fails Problem {
 
 // Reads a line such as "-y +ies after [^aeiou]".
 fn parse_rule(line: Str, side: Side) -> Rule fails Problem {
-  words = line.words().list()
+  words = unicode.words(line)
   var rule = Rule {}, rest = words[..]
   if rest.first()?.strip_prefix("-") is some(strip) {
     rule.strip = strip
@@ -144,7 +149,7 @@ fn parse_rule(line: Str, side: Side) -> Rule fails Problem {
 // Reads a line such as "class noun: plural possessive".
 fn parse_class(line: Str) -> Class fails Problem {
   (head, members) = line.cut(':')
-  if head.words().list() is [_, name] and members is some(names) {
+  if unicode.words(head) is [_, name] and members is some(names) {
     return Class { name, members: owned_words(names) }
   }
 
@@ -158,7 +163,7 @@ pub fn parse_entry(line: Str) -> Entry fails Problem {
   (word, sense) = parse_title(unicode.trim(title))
 
   // Otherwise "cat noun", with its colon forgotten, would be listed as a word.
-  if classes is none and word.words().count() > 1 { fail :expected("a colon after the word") }
+  if classes is none and unicode.words(word).size > 1 { fail :expected("a colon after the word") }
   Entry {
     word,
     sense,
@@ -206,7 +211,7 @@ fn split_clauses(line: Str) -> (Str, List<Str>) {
   (head, (rest else "").split(';').filter(clause => not clause.is_blank()))
 }
 
-fn owned_words(text: Str) -> List<Text> { text.words().map(word => "{word}") }
+fn owned_words(text: Str) -> List<Text> { unicode.words(text).map(word => "{word}") }
 
 fn trimmed_parts(text: Str, separator: Ascii) -> List<Text> {
   text.split(separator).map(part => "{unicode.trim(part)}")

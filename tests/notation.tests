@@ -59,6 +59,15 @@ test "a file from a Windows editor is read the same" {
   expect dictionary.base_words("cats") == ["cat"] and dictionary.base_words("dog") == ["dog"]
 }
 
+test "a no-break space separates words as any other space does" {
+  rules_text = "suffix s\n+es after x\n+s #Usual.\nclass noun: s".replace(" ", "\u{a0}")
+  word_list = "box: noun\nox: noun s; s = oxen # Old.".replace(" ", "\u{a0}")
+  dictionary = Dictionary.parse(rules_text, word_list)
+  expect dictionary.base_words("boxes") == ["box"] and dictionary.base_words("oxen") == ["ox"]
+  expect refusal(rules, "go\u{a0}verb")
+    == "line 1 of the word list: expected a colon after the word"
+}
+
 test "a mistake in the rules is reported with its line" {
   (text, message) = each(
     ("sufix b", "expected prefix NAME, suffix NAME, class NAME: or a rule"),
@@ -96,6 +105,11 @@ test "an affix with no rule under it is reported" {
 test "a rule that could never be used is reported at its affix" {
   expect refusal("\nsuffix plural\n+s\n+es", "")
     == "line 2 of the rules: a rule with no strip and no condition always fits, so it has to be last"
+}
+
+test "a name that's defined twice doesn't move another mistake to the wrong line" {
+  expect refusal("class c: typo\nclass c:\nclass c:", "")
+    == "line 2 of the rules: \"c\" is already the name of an affix or a class"
 }
 
 test "a rule has to follow its affix" {
