@@ -1,13 +1,14 @@
 // Compares the package with a slow model of the spec, which tries every set of affixes on every
 // entry. The languages are made up and have two letters, so their words collide all the time.
-import affixes { Affix, Dictionary, Entry, Form, Invalid, Irregular, Rule }
+import affixes { Affix, Class, Dictionary, Entry, Form, Invalid, Irregular, Rule }
 import random
 
-data Language { affixes: List<Affix>, entries: List<Entry> }
+data Language { affixes: List<Affix>, classes: List<Class>, entries: List<Entry> }
 
 const pieces: List<Text> = ["", "", "a", "é", "aé", "éé"]
 const bases: List<Text> = ["a", "é", "aa", "aé", "éa", "aéé"]
 const names: List<Text> = ["p", "q", "r", "s", "t"]
+const class_names: List<Text> = ["X", "Y", "Z"]
 
 fn pick(edit rng: random.Rng, choices: [Text]) -> Text { choices[rng.below(choices.size)] }
 
@@ -16,7 +17,25 @@ fn some_of(edit rng: random.Rng, all: [Text], quarters: Int) -> List<Text> {
   all.filter(_ => rng.below(4) < quarters)
 }
 
-fn made_up_affix(edit rng: random.Rng, name: Str) -> Affix {
+// A class may be empty, and may have the classes before it as members.
+fn made_up_classes(edit rng: random.Rng) -> List<Class> {
+  List.filled_by(class_names.size, at => Class {
+    name: class_names[at],
+    members: some_of(edit rng, class_names[..at], 2) + some_of(edit rng, names, 1),
+  })
+}
+
+// The names of the affixes that some affixes and classes stand for.
+fn expanded(given: [Text], classes: [Class]) -> List<Text> {
+  var reached = Set.of(given)
+  for class in reverse classes {
+    if reached.has(class.name) { reached.extend(class.members) }
+  }
+
+  names.filter(name => reached.has(name))
+}
+
+fn made_up_affix(edit rng: random.Rng, name: Str, classes: [Class]) -> Affix {
   var rules = List.filled_by(1 + rng.below(3), _ => Rule {
     strip: pick(edit rng, pieces[..4]),
     add: pick(edit rng, pieces[1..]),
@@ -29,29 +48,49 @@ fn made_up_affix(edit rng: random.Rng, name: Str) -> Affix {
   }
 
   side: affixes.Side = if rng.below(3) == 0 { :prefix } else { :suffix }
-  others = names.filter(other => other != name)
+
+  // An affix can need a class that it's in, as long as the class has another member.
+  others = (names + class_names).filter(other => expanded([other], classes).any(one => one != name))
   needs = some_of(edit rng, others, if rng.below(4) == 0 { 2 } else { 0 })
-  Affix { name, side, rules, combines_with: some_of(edit rng, names, 2), needs }
+  combines_with = some_of(edit rng, names, 2) + some_of(edit rng, class_names, 1)
+  Affix { name, side, rules, combines_with, needs }
 }
 
-fn made_up_entry(edit rng: random.Rng, sense: Str) -> Entry {
-  classes = some_of(edit rng, names, 3)
+fn made_up_entry(edit rng: random.Rng, sense: Str, classes: [Class]) -> Entry {
+  allowed = some_of(edit rng, names, 2) + some_of(edit rng, class_names, 2)
   var irregulars = List<Irregular>()
   for _ in 0..rng.below(4) {
-    replaced = some_of(edit rng, classes, 1)
+    replaced = some_of(edit rng, expanded(allowed, classes), 1)
     if replaced.is_empty() or irregulars.any(other => other.affixes == replaced) { continue }
     forms = List.filled_by(rng.below(3), _ => pick(edit rng, bases))
     irregulars.push(Irregular { affixes: replaced, forms })
   }
 
-  Entry { word: pick(edit rng, bases), sense, classes, irregulars }
+  Entry { word: pick(edit rng, bases), sense, classes: allowed, irregulars }
 }
 
 fn made_up_language(seed: u32) -> Language {
   var rng = random.new(seed)
+  classes = made_up_classes(edit rng)
   Language {
-    affixes: names.map(name => made_up_affix(edit rng, name)),
-    entries: List.filled_by(4, number => made_up_entry(edit rng, "{number}")),
+    affixes: names.map(name => made_up_affix(edit rng, name, classes)),
+    classes,
+    entries: List.filled_by(4, number => made_up_entry(edit rng, "{number}", classes)),
+  }
+}
+
+// The same language, with each class written out as its affixes. The rest of the model takes this.
+fn without_classes(language: Language) -> Language {
+  Language {
+    affixes: language.affixes.map(affix => Affix {
+      ..affix,
+      combines_with: expanded(affix.combines_with, language.classes),
+      needs: expanded(affix.needs, language.classes).filter(name => name != affix.name),
+    }),
+    classes: [],
+    entries: language.entries.map(entry => {
+      Entry { ..entry, classes: expanded(entry.classes, language.classes) }
+    }),
   }
 }
 
@@ -153,17 +192,14 @@ fn in_any_order(forms: [Form]) -> List<Text> {
   forms.map(form => "{form} {form.is_irregular}").sorted()
 }
 
-test "generating, inflecting and analyzing agree with the model" (seed: u32) {
-  language = made_up_language(seed)
-  var dictionary = Dictionary(language.affixes)
-  entries = language.entries.filter(entry => is_sound(entry, language.affixes))
-  for entry in language.entries {
-    if entries.has(entry) {
-      dictionary.add(entry)
-    } else {
-      expect dictionary.add(entry) fails Invalid { .. }
-    }
-  }
+fn sound_entries(language: Language) -> List<Entry> {
+  language.entries.filter(entry => is_sound(entry, without_classes(language).affixes))
+}
+
+// The dictionary has to have the language's sound entries, and no others.
+fn expect_agreement(dictionary: Dictionary, given: Language) {
+  language = without_classes(given)
+  entries = sound_entries(language)
 
   // The words to analyze include those that would be forms if nothing were forbidden.
   var forms = List<Form>(), words = Set.of(pieces)
@@ -179,13 +215,31 @@ test "generating, inflecting and analyzing agree with the model" (seed: u32) {
   }
 
   for base in bases {
-    expect in_any_order(dictionary.generate(base))
-      == in_any_order(forms.filter(form => form.base == base))
+    generated = dictionary.generate(base)
+    expect in_any_order(generated) == in_any_order(forms.filter(form => form.base == base))
+    if generated.first() is some(first) { expect first.word == base and first.affixes.is_empty() }
   }
 
   words.extend(forms.map(form => form.word))
   for word in words {
-    expect in_any_order(dictionary.analyze(word))
-      == in_any_order(forms.filter(form => form.word == word))
+    analyses = dictionary.analyze(word)
+    expected = forms.filter(form => form.word == word)
+    expect in_any_order(analyses) == in_any_order(expected)
+    expect analyses.map(form => form.affixes.size).is_sorted()
+    expect dictionary.base_words(word) == Set.of(analyses.map(form => form.base)).keys()
   }
+}
+
+test "a dictionary that's built from records agrees with the model" (seed: u32) {
+  language = made_up_language(seed)
+  var dictionary = Dictionary(language.affixes, language.classes)
+  for entry in language.entries {
+    if sound_entries(language).has(entry) {
+      dictionary.add(entry)
+    } else {
+      expect dictionary.add(entry) fails Invalid { .. }
+    }
+  }
+
+  expect_agreement(dictionary, language)
 }
