@@ -1,6 +1,6 @@
 // Compares the package with a slow model of the spec, which tries every set of affixes on every
 // entry. The languages are made up and have two letters, so their words collide all the time.
-import affixes { Affix, Class, Dictionary, Entry, Form, Invalid, Irregular, Rule }
+import affixes { Affix, BadLine, Class, Dictionary, Entry, Form, Invalid, Irregular, Rule }
 import random
 
 data Language { affixes: List<Affix>, classes: List<Class>, entries: List<Entry> }
@@ -242,4 +242,114 @@ test "a dictionary that's built from records agrees with the model" (seed: u32) 
   }
 
   expect_agreement(dictionary, language)
+}
+
+// The rest writes a language as the two texts, in any of the layouts that the formats allow.
+
+fn gap(edit rng: random.Rng) -> Text { pick(edit rng, [" ", " ", "  ", "\t", "\u{a0}"]) }
+
+fn padded(edit rng: random.Rng, mark: Str) -> Text {
+  pick(edit rng, ["", " "]) + mark + pick(edit rng, ["", " "])
+}
+
+fn rule_line(edit rng: random.Rng, rule: Rule, side: affixes.Side) -> Text {
+  var words = List<Text>()
+  if rule.strip != "" { words.push("-{rule.strip}") }
+  if rule.add != "" or rule.strip == "" or rng.below(2) == 0 { words.push("+{rule.add}") }
+  if rule.condition != "" {
+    words.append([if side == :prefix { "before" } else { "after" }, rule.condition])
+  }
+
+  words.join(gap(edit rng))
+}
+
+fn affix_line(edit rng: random.Rng, affix: Affix) -> Text {
+  // The names can share one `with`, or have one each.
+  var clauses = affix.combines_with.chunks(1 + rng.below(4))
+    .map(some_names => { "with {some_names.join(gap(edit rng))}" })
+
+  if affix.needs.size > 0 { clauses.push("needs {affix.needs.join(gap(edit rng))}") }
+  rng.shuffle(edit clauses)
+  clauses.insert(0, "{affix.side}{gap(edit rng)}{affix.name}")
+  clauses.join(padded(edit rng, ";"))
+}
+
+// A class may come before or after the affixes that it names.
+fn rules_lines(edit rng: random.Rng, language: Language) -> List<Text> {
+  var lines = List<Text>()
+  classes_at = rng.below(language.affixes.size + 1)
+  for at in 0..=language.affixes.size {
+    for class in language.classes {
+      if at != classes_at { break }
+      lines.push("class {class.name}{padded(edit rng, ":")}{class.members.join(gap(edit rng))}")
+    }
+
+    affix = language.affixes.get(at) else break
+    lines.push(affix_line(edit rng, affix))
+    for rule in affix.rules { lines.push(rule_line(edit rng, rule, affix.side)) }
+  }
+
+  lines
+}
+
+fn entry_line(edit rng: random.Rng, entry: Entry) -> Text {
+  var line = "{entry.word}{padded(edit rng, "(")}{entry.sense}{padded(edit rng, ")")}"
+  if entry.classes.size > 0 {
+    line.add(":{gap(edit rng)}{entry.classes.join(gap(edit rng))}")
+  }
+
+  for irregular in entry.irregulars {
+    line.add(padded(edit rng, ";") + irregular.affixes.reversed().join(padded(edit rng, "+")))
+    line.add(padded(edit rng, "="))
+    line.add(
+      if irregular.forms.size > 0 { irregular.forms.join(padded(edit rng, ",")) } else { "-" }
+    )
+  }
+
+  line + pick(edit rng, ["", "", ";"])
+}
+
+// Follows each line with a blank one or a comment, so the line at position n is line 2n + 1.
+fn laid_out(edit rng: random.Rng, lines: [Text]) -> Text {
+  ending = pick(edit rng, ["\n", "\r\n"])
+  with_comments = lines.flat_map(line => [
+    pick(edit rng, ["", "  "]) + line + pick(edit rng, ["", " ", " # a: p; +a"]),
+    pick(edit rng, ["", "\t", "#+a", " # é"]),
+  ])
+
+  with_comments.join(ending).trim_end() + pick(edit rng, ["", ending])
+}
+
+test "a dictionary that's read from the two texts agrees with the model" (seed: u32, layout: u32) {
+  language = made_up_language(seed)
+  var rng = random.new(layout)
+  rules = laid_out(edit rng, rules_lines(edit rng, language))
+  word_list = laid_out(edit rng, sound_entries(language).map(entry => entry_line(edit rng, entry)))
+  expect_agreement(Dictionary.parse(rules, word_list), language)
+}
+
+test "a slip at the end of any line is reported at that line" (seed: u32, layout: u32) {
+  language = made_up_language(seed)
+  var rng = random.new(layout)
+  rules = rules_lines(edit rng, language)
+  word_list = sound_entries(language).map(entry => entry_line(edit rng, entry))
+
+  var lines = rules + word_list
+  at = rng.below(lines.size)
+  lines[at].add(pick(edit rng, [" (typo)", "; typo", "; typo = a", " after [)"]))
+  (source, position): (affixes.Source, Int) = if at < rules.size {
+    (:rules, at)
+  } else {
+    (:word_list, at - rules.size)
+  }
+
+  _ = Dictionary.parse(
+    laid_out(edit rng, lines[..rules.size]),
+    laid_out(edit rng, lines[rules.size..]),
+  ) catch BadLine(bad) {
+    expect bad.source == source and bad.line_number == 2 * position + 1
+    return
+  }
+
+  panic("the slip was accepted")
 }
