@@ -48,8 +48,13 @@ fn parse_set(inside: Str) -> LetterSet? {
 }
 
 pub fn Condition.matches_start(self, text: Str) -> Bool {
+  claim result == @begins(utf8_chars(text))
+
   var rest = text
-  for set in @sets {
+  for at, set in @sets {
+    invariant at <= utf8_chars(text).size and utf8_chars(rest) == utf8_chars(text)[at..]
+    invariant every done in 0..at { @sets[done].includes(utf8_chars(text)[done]) }
+
     letter = rest.next_char() else return false
     if not set.has(letter) { return false }
   }
@@ -58,9 +63,21 @@ pub fn Condition.matches_start(self, text: Str) -> Bool {
 }
 
 pub fn Condition.matches_end(self, text: Str) -> Bool {
+  spec letters = utf8_chars(text)
+  spec start = letters.size - @sets.size
+
+  claim result == @ends(letters)
+
   var rest = text
-  for set in reverse @sets {
+  for at, set in reverse @sets {
+    invariant start + at >= 0 and utf8_chars(rest) == letters[..start + at]
+    invariant every done in at..@sets.size { @sets[done].includes(letters[start + done]) }
+
+    spec before = rest
     letter = rest.next_back() else return false
+    proof last_letter(before, rest.size)
+    prove utf8_chars(before) == utf8_chars(rest) + [Int(letter)]
+    prove start + at >= 0 and letters[start + at] == Int(letter)
     if not set.has(letter) { return false }
   }
 
@@ -68,5 +85,34 @@ pub fn Condition.matches_end(self, text: Str) -> Bool {
 }
 
 fn LetterSet.has(self, letter: Char) -> Bool {
+  claim result == @includes(Int(letter))
+
   @ranges.any(((first, last)) => first <= letter <= last) != @is_negated
+}
+
+// The claims are written in terms of these definitions, which are never compiled. A letter is a
+// code point.
+
+pub spec fn Condition.begins(self, letters: [Int]) -> Bool {
+  @sets.size <= letters.size and every at, set in @sets { set.includes(letters[at]) }
+}
+
+pub spec fn Condition.ends(self, letters: [Int]) -> Bool {
+  start = letters.size - @sets.size
+  start >= 0 and every at, set in @sets { set.includes(letters[start + at]) }
+}
+
+spec fn LetterSet.includes(self, letter: Int) -> Bool {
+  is_listed = any range in @ranges { Int(range.0) <= letter <= Int(range.1) }
+  if @is_negated { not is_listed } else { is_listed }
+}
+
+proof fn last_letter(text: Str, at: Int) {
+  require 0 <= at < text.size, text.is_boundary(at)
+  require at + utf8_width(text[at]) == text.size, utf8_whole(text, at)
+
+  claim utf8_chars(text) == utf8_chars(text.bytes[..at]) + [utf8_point(text, at)]
+
+  utf8_chars_cut(text, at)
+  prove utf8_chars(text.bytes[at..]) == [utf8_point(text, at)]
 }

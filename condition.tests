@@ -32,3 +32,31 @@ test "a malformed pattern is refused" {
   expect Condition.parse(each("[ab", "ab]", "[]", "[^]", "[z-a]", "a|b", "y$", "^a", "a*")) is none
   expect Condition.parse(each("s,x", "[sx];")) is none
 }
+
+// Each part of a pattern, with the letters of "ac-é" that it matches.
+table Part | pattern: Str | letters: Str {
+  letter   | "é"          | "é"
+  hyphen   | "-"          | "-"
+  anything | "."          | "ac-é"
+  listed   | "[éa]"       | "aé"
+  range    | "[a-c]"      | "ac"
+  ranges   | "[b-dà-ü]"   | "cé"
+  trailing | "[c-]"       | "c-"
+  negated  | "[^-a]"      | "cé"
+  outside  | "[^b-z]"     | "a-é"
+}
+
+test "every pattern of up to two parts matches just the letters that it lists" {
+  parts = [each(Part.all), each(Part.all)].first_items(each(1, 2))
+  condition = parsed(parts.map(part => part.pattern).join(""))
+  for first in "ac-é".chars {
+    for last in "ac-é".chars {
+      letters = [first, last]
+      expect condition.matches_start("{first}{last}")
+        == every at, part in parts { part.letters.chars.has(letters[at]) }
+
+      expect condition.matches_end("{first}{last}")
+        == every at, part in parts { part.letters.chars.has(letters[2 - parts.size + at]) }
+    }
+  }
+}
