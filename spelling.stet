@@ -15,7 +15,14 @@ pub fn Spelling.attach(self, stem: Str) -> Text? {
     any change in @changes { @side.links(change, stem, word) }
   }
 
-  for change in @changes {
+  claim (result is none) == every change in @changes { not change.fits(@side, stem) }
+  claim every at, change in @changes {
+    if @is_first_to_fit(at, stem) { result is some(word) and word == change.applied(@side, stem) }
+  }
+
+  for at, change in @changes {
+    invariant every earlier in @changes[..at] { not earlier.fits(@side, stem) }
+
     rest = @side.without(stem, change.strip) else continue
     if rest.is_empty() and change.add.is_empty() { continue }
     if @side.meets(rest, change.condition) { return @side.joined(rest, change.add) }
@@ -49,11 +56,6 @@ pub fn Spelling.detach(self, word: Str) -> List<Text> {
   stems
 }
 
-// Whether a stem and a word differ only by this change.
-spec fn Side.links(self, change: Change, stem: Str, word: Str) -> Bool {
-  @without(stem, change.strip) is some(rest) and @without(word, change.add) == rest
-}
-
 fn Side.without(self, word: Str, part: Str) -> Str? {
   match self {
     :prefix => word.strip_prefix(part)
@@ -73,4 +75,35 @@ fn Side.meets(self, rest: Str, condition: Condition) -> Bool {
     :prefix => condition.matches_start(rest)
     :suffix => condition.matches_end(rest)
   }
+}
+
+// The claims are written in terms of these definitions, which are never compiled.
+
+spec fn Spelling.is_first_to_fit(self, at: Int, stem: [u8]) -> Bool {
+  0 <= at < @changes.size
+    and @changes[at].fits(@side, stem)
+    and every earlier in @changes[..at] { not earlier.fits(@side, stem) }
+}
+
+// Whether the stem has the strip at this side, the rest meets the condition, and a word is left.
+spec fn Change.fits(self, side: Side, stem: [u8]) -> Bool {
+  kept = stem.size - @strip.size
+  kept >= 0 and kept + @add.size > 0 and match side {
+    :prefix => stem[..@strip.size] == @strip and @condition.begins(utf8_chars(stem[@strip.size..]))
+    :suffix => stem[kept..] == @strip and @condition.ends(utf8_chars(stem[..kept]))
+  }
+}
+
+spec fn Change.applied(self, side: Side, stem: [u8]) -> [u8] {
+  require @strip.size <= stem.size
+
+  match side {
+    :prefix => @add.bytes + stem[@strip.size..]
+    :suffix => stem[..stem.size - @strip.size] + @add.bytes
+  }
+}
+
+// Whether a stem and a word differ only by this change.
+spec fn Side.links(self, change: Change, stem: Str, word: Str) -> Bool {
+  @without(stem, change.strip) is some(rest) and @without(word, change.add) == rest
 }
