@@ -55,6 +55,10 @@ pub type Dictionary {
 
 // Makes a dictionary that has no words yet. Affixes are attached in the order that they're given.
 pub fn Dictionary.new(affixes: [Affix], classes: [Class] = []) -> Dictionary fails Invalid {
+  claim if succeeds {
+    result.has_rules(affixes, classes) and result.has_entries([])
+  }
+
   Dictionary { grammar: Grammar(affixes, classes), lexemes: [], by_stem: Map() }
 }
 
@@ -87,6 +91,10 @@ pub fn Dictionary.add(edit self, entry: Entry) fails Invalid {
     @lexemes.last() is some(last)
       and last.is_made_from(@grammar, entry)
       and @lexemes == old @lexemes + [last]
+  }
+
+  claim every entries: List<Entry> {
+    if succeeds and (old self).has_entries(entries) { @has_entries(entries + [entry]) }
   }
 
   claim identical(@grammar, old @grammar)
@@ -275,6 +283,16 @@ fn Dictionary.forms_of(self, at: Size, ids: [AffixId]) -> List<Form> {
 }
 
 // The claims are written in terms of these definitions, which are never compiled.
+
+pub spec fn Dictionary.has_rules(self, affixes: [Affix], classes: [Class]) -> Bool {
+  @grammar.is_made_from(affixes, classes)
+}
+
+// Whether the word list has these entries, in this order, and no others.
+pub spec fn Dictionary.has_entries(self, entries: [Entry]) -> Bool {
+  @lexemes.size == entries.size
+    and every at, entry in entries { @lexemes[at].is_made_from(@grammar, entry) }
+}
 
 pub spec fn Dictionary.has_form(self, form: Form) -> Bool {
   any at in 0..@lexemes.size { @entry_has_form(at, form) }

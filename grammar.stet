@@ -1,5 +1,6 @@
 // A language's affixes and classes, and which affixes may share a word.
 import ./condition { Condition }
+import ./meaning { any_covers, covers, invites, may_share_a_word }
 import ./problem { Invalid }
 import ./spelling { Change, Side, Spelling }
 
@@ -44,6 +45,10 @@ pub type Grammar {
   }
 
 pub fn Grammar.new(affixes: [Affix], classes: [Class] = []) -> Grammar fails Invalid {
+  claim if succeeds {
+    result.is_made_from(affixes, classes) and result.has_own_names()
+  }
+
   var grammar = Grammar {
     names: affixes.map(affix => affix.name),
     spellings: affixes.map(spelling_of),
@@ -52,15 +57,25 @@ pub fn Grammar.new(affixes: [Affix], classes: [Class] = []) -> Grammar fails Inv
     needs: List.filled(affixes.size, []),
   }
 
-  for id, affix in affixes { grammar.define(affix.name, [id]) }
-  for class in classes {
-    grammar.define(class.name, grammar.resolve(class.members, class.name))
-  }
-
+  grammar.define_affixes(affixes)
+  grammar.define_classes(affixes, classes)
   for id, affix in affixes {
-    for other in grammar.resolve(affix.combines_with + affix.needs, affix.name) {
-      if other != id { grammar.pairs.add((min(id, other), max(id, other))) }
+    invariant grammar.has_affixes(affixes) and grammar.has_members(affixes, classes)
+    invariant grammar.has_own_names()
+    invariant every a: AffixId {
+      every b: AffixId {
+        grammar.pairs.has((a, b))
+          == (a < b
+            and ((a < id and invites(affixes, classes, a, b))
+              or (b < id and invites(affixes, classes, b, a))))
+      }
     }
+
+    invariant every done in 0..id { grammar.has_needs_of(affixes, classes, done) }
+
+    partners = grammar.resolve(affix.combines_with + affix.needs, affix.name)
+    prove every other: AffixId { partners.has(other) == invites(affixes, classes, id, other) }
+    add_pairs(edit grammar.pairs, id, partners)
 
     needed = grammar.resolve(affix.needs, affix.name).filter(other => other != id)
     if needed.is_empty() and not affix.needs.is_empty() {
@@ -74,6 +89,53 @@ pub fn Grammar.new(affixes: [Affix], classes: [Class] = []) -> Grammar fails Inv
   grammar
 }
 
+fn Grammar.define_affixes(edit self, affixes: [Affix]) {
+  proved require @members.size == 0 and @has_affixes(affixes)
+
+  claim if succeeds { @has_members(affixes, []) and @has_own_names() }
+  claim identical(self, Grammar { ..old self, members: @members })
+
+  for id, affix in affixes {
+    invariant identical(self, Grammar { ..old self, members: @members })
+    invariant every done in 0..id { @has_own_name(done) }
+    invariant every name: Text {
+      every other: AffixId {
+        @stands_for(name, other) == (other < id and affixes[other].name == name)
+      }
+    }
+
+    @define(affix.name, [id])
+  }
+}
+
+fn Grammar.define_classes(edit self, affixes: [Affix], classes: [Class]) {
+  proved require @has_members(affixes, []) and @has_own_names()
+
+  claim if succeeds { @has_members(affixes, classes) and @has_own_names() }
+  claim identical(self, Grammar { ..old self, members: @members })
+
+  for at, class in classes {
+    invariant identical(self, Grammar { ..old self, members: @members })
+    invariant @has_members(affixes, classes[..at]) and @has_own_names()
+
+    @define(class.name, @resolve(class.members, class.name))
+  }
+}
+
+fn add_pairs(edit pairs: Set<(AffixId, AffixId)>, id: AffixId, partners: [AffixId]) {
+  claim every a: AffixId {
+    every b: AffixId {
+      pairs.has((a, b))
+        == ((old pairs).has((a, b))
+          or (a < b and ((a == id and partners.has(b)) or (b == id and partners.has(a)))))
+    }
+  }
+
+  for other in partners {
+    if other != id { pairs.add((min(id, other), max(id, other))) }
+  }
+}
+
 // Either mistake would leave out forms that the rules' author expects.
 fn check_rules(affix: Affix) fails Invalid {
   if affix.rules.is_empty() { fail Invalid { subject: affix.name, problem: :no_rules } }
@@ -83,6 +145,8 @@ fn check_rules(affix: Affix) fails Invalid {
 }
 
 fn spelling_of(affix: Affix) -> Spelling {
+  claim if succeeds { spells_as(result, affix) }
+
   changes = affix.rules.map(rule => {
     condition = Condition.parse(rule.condition)
       else fail Invalid { subject: affix.name, problem: :bad_condition(rule.condition) }
@@ -272,6 +336,61 @@ fn Grammar.peel_further(self, peelings: [Peeling], inner: AffixId) -> List<Peeli
 }
 
 // The claims are written in terms of these definitions, which are never compiled.
+
+// Whether the grammar has all that these affixes and classes say, and nothing else.
+pub spec fn Grammar.is_made_from(self, affixes: [Affix], classes: [Class]) -> Bool {
+  @has_affixes(affixes)
+    and @has_members(affixes, classes)
+    and (every id in 0..affixes.size { @has_needs_of(affixes, classes, id) })
+    and every a: AffixId {
+      every b: AffixId {
+        @pairs.has((a, b)) == (a < b and may_share_a_word(affixes, classes, a, b))
+      }
+    }
+}
+
+spec fn Grammar.has_affixes(self, affixes: [Affix]) -> Bool {
+  @names.size == affixes.size and @spellings.size == affixes.size and every id, affix in affixes {
+    @names[id] == affix.name and spells_as(@spellings[id], affix)
+  }
+}
+
+spec fn spells_as(spelling: Spelling, affix: Affix) -> Bool {
+  spelling.side == affix.side
+    and spelling.changes.size == affix.rules.size
+    and every at, rule in affix.rules {
+      spelling.changes[at].strip == rule.strip
+        and spelling.changes[at].add == rule.add
+        and Condition.parse(rule.condition) == spelling.changes[at].condition
+    }
+}
+
+spec fn Grammar.has_members(self, affixes: [Affix], classes: [Class]) -> Bool {
+  every name: Text {
+    every id: AffixId { @stands_for(name, id) == covers(affixes, classes, name, id) }
+  }
+}
+
+spec fn Grammar.has_needs_of(self, affixes: [Affix], classes: [Class], id: Int) -> Bool {
+  @needs.get(id) is some(needed)
+    and affixes.get(id) is some(affix)
+    and (needed.size == 0) == (affix.needs.size == 0)
+    and every other: AffixId {
+      needed.has(other) == (other != id and any_covers(affixes, classes, affix.needs, other))
+    }
+}
+
+// Whether each affix's name stands for that affix alone, so no other affix or class has it.
+pub spec fn Grammar.has_own_names(self) -> Bool {
+  every id in 0..@names.size { @has_own_name(id) }
+}
+
+spec fn Grammar.has_own_name(self, id: Int) -> Bool {
+  @names.get(id) is some(name)
+    and @members.get(name) is some(ids)
+    and ids.size == 1
+    and ids[0] == id
+}
 
 pub spec fn is_ascending(ids: [AffixId]) -> Bool {
   every j in 0..ids.size {

@@ -1,0 +1,32 @@
+// What the user's affixes and classes say, with no mention of how they're loaded. The claims are
+// written in terms of these definitions, which are never compiled.
+import ./grammar { Affix, Class }
+
+// Whether a name is that of the affix at `id`, or of a class that has it at any depth.
+pub spec fn covers(affixes: [Affix], classes: [Class], name: Str, id: Int) -> Bool {
+  decreases classes.size
+
+  if classes.size == 0 { return 0 <= id < affixes.size and affixes[id].name == name }
+  last = classes[classes.size - 1]
+  earlier = classes[..classes.size - 1]
+  if last.name == name {
+    any member in last.members { covers(affixes, earlier, member, id) }
+  } else {
+    covers(affixes, earlier, name, id)
+  }
+}
+
+pub spec fn any_covers(affixes: [Affix], classes: [Class], names: [Text], id: Int) -> Bool {
+  any name in names { covers(affixes, classes, name, id) }
+}
+
+// Whether the affix at `id` has the other in its `with` or its `needs`.
+pub spec fn invites(affixes: [Affix], classes: [Class], id: Int, other: Int) -> Bool {
+  0 <= id < affixes.size
+    and (any_covers(affixes, classes, affixes[id].combines_with, other)
+      or any_covers(affixes, classes, affixes[id].needs, other))
+}
+
+pub spec fn may_share_a_word(affixes: [Affix], classes: [Class], a: Int, b: Int) -> Bool {
+  invites(affixes, classes, a, b) or invites(affixes, classes, b, a)
+}
