@@ -64,13 +64,33 @@ pub fn Dictionary.new(affixes: [Affix], classes: [Class] = []) -> Dictionary fai
 
 // Reads a dictionary from the texts of its rules and its word list, and stops at the first mistake.
 pub fn Dictionary.parse(rules: Str, word_list: Str) -> Dictionary fails BadLine {
+  claim if succeeds {
+    notation.parse_definitions(rules) returns given
+      and result.has_rules(given.affixes, given.classes)
+  }
+
+  // Each line that says something becomes an entry, and there are no others.
+  claim if succeeds {
+    result.entry_count() == notation.numbered_lines(word_list).size
+      and every at, line in notation.numbered_lines(word_list) {
+        notation.parse_entry(line.1) returns entry and result.has_entry(at, entry)
+      }
+  }
+
   var dictionary = Dictionary {
     grammar: notation.parse_grammar(rules),
     lexemes: [],
     by_stem: Map(),
   }
 
-  for (line_number, line) in notation.numbered_lines(word_list) {
+  spec loaded = dictionary.grammar
+  lines = notation.numbered_lines(word_list)
+  for count, (line_number, line) in lines {
+    invariant identical(dictionary.grammar, loaded) and dictionary.entry_count() == count
+    invariant every at in 0..count {
+      notation.parse_entry(lines[at].1) returns entry and dictionary.has_entry(at, entry)
+    }
+
     dictionary.add(notation.parse_entry(line)) catch error {
       reason = match error {
         Problem(reason) => reason
@@ -290,8 +310,13 @@ pub spec fn Dictionary.has_rules(self, affixes: [Affix], classes: [Class]) -> Bo
 
 // Whether the word list has these entries, in this order, and no others.
 pub spec fn Dictionary.has_entries(self, entries: [Entry]) -> Bool {
-  @lexemes.size == entries.size
-    and every at, entry in entries { @lexemes[at].is_made_from(@grammar, entry) }
+  @entry_count() == entries.size and every at, entry in entries { @has_entry(at, entry) }
+}
+
+pub spec fn Dictionary.entry_count(self) -> Int { @lexemes.size }
+
+pub spec fn Dictionary.has_entry(self, at: Int, entry: Entry) -> Bool {
+  @lexemes.get(at) is some(stored) and stored.is_made_from(@grammar, entry)
 }
 
 pub spec fn Dictionary.has_form(self, form: Form) -> Bool {

@@ -20,17 +20,43 @@ BadLine is Shown {
 
 // Returns the lines that say something, with their numbers and without their comments.
 pub fn numbered_lines(text: Str) -> List<(Int, Str)> {
+  spec all = text.lines()
+
+  claim every at, line in all {
+    content_of(line) == "" or result.has((at + 1, content_of(line)))
+  }
+
+  claim every line in result {
+    1 <= line.0 <= all.size and line.1 == content_of(all[line.0 - 1]) and line.1 != ""
+  }
+
+  claim every at in 1..result.size { result[at - 1].0 < result[at].0 }
+
   var lines = List<(Int, Str)>()
-  for at, line in text.trim_prefix("\u{feff}").lines() {
-    content = unicode.trim(without_comment(line))
+  for at, line in text.lines() {
+    invariant every done in 0..at {
+      content_of(all[done]) == "" or lines.has((done + 1, content_of(all[done])))
+    }
+
+    invariant every kept in lines {
+      1 <= kept.0 <= at and kept.1 == content_of(all[kept.0 - 1]) and kept.1 != ""
+    }
+
+    invariant every i in 1..lines.size { lines[i - 1].0 < lines[i].0 }
+
+    content = content_of(line)
     if not content.is_empty() { lines.push((at + 1, content)) }
   }
 
   lines
 }
 
+fn content_of(line: Str) -> Str { unicode.trim(without_comment(line)) }
+
 // A # only starts a comment at the start of a word, so "C#" can be listed.
 fn without_comment(line: Str) -> Str {
+  claim result == line or (line.starts_with(result) and line[result.size] == '#')
+
   for at, byte in line.bytes {
     if byte != '#' { continue }
     var before = line[..at]
@@ -40,29 +66,58 @@ fn without_comment(line: Str) -> Str {
   line
 }
 
-type Definitions { affixes: List<Affix> = [], classes: List<Class> = [], is_in_affix: Bool = false }
+pub data Definitions {
+  affixes: List<Affix> = [],
+  classes: List<Class> = [],
+  // The line that defines each name.
+  defined_on: Map<Text, Int> = Map(),
+  is_in_affix: Bool = false,
+}
 
 pub fn parse_grammar(text: Str) -> Grammar fails BadLine {
-  var definitions = Definitions {}, defined_on = Map<Text, Int>()
-  for (line_number, line) in numbered_lines(text) {
+  claim if succeeds {
+    parse_definitions(text) returns given
+      and result.is_made_from(given.affixes, given.classes)
+      and result.has_own_names()
+  }
+
+  definitions = parse_definitions(text)
+  Grammar(definitions.affixes, definitions.classes) catch invalid {
+    line_number =
+      definitions.defined_on.get(invalid.subject) else panic("a refusal is about a defined name")
+    fail BadLine { source: :rules, line_number, problem: invalid.problem }
+  }
+}
+
+pub fn parse_definitions(text: Str) -> Definitions fails BadLine {
+  // There's an affix, a rule or a class for each line.
+  claim if succeeds { result.count() == numbered_lines(text).size }
+
+  var definitions = Definitions {}
+  for count, (line_number, line) in numbered_lines(text) {
+    invariant definitions.count() == count
+
     defined = definitions.add_line(line) catch problem {
       fail BadLine { source: :rules, line_number, problem }
     }
 
     // The grammar's refusals are traced to their lines by name, so each name has to have just one.
-    if defined is some(name) and defined_on.put(name, line_number) is not none {
+    if defined is some(name) and definitions.defined_on.put(name, line_number) is not none {
       fail BadLine { source: :rules, line_number, problem: :name_defined_twice(name) }
     }
   }
 
-  Grammar(definitions.affixes, definitions.classes) catch invalid {
-    line_number = defined_on.get(invalid.subject) else panic("a refusal is about a defined name")
-    fail BadLine { source: :rules, line_number, problem: invalid.problem }
-  }
+  definitions
+}
+
+spec fn Definitions.count(self) -> Int {
+  @affixes.size + @affixes.sum(affix => affix.rules.size) + @classes.size
 }
 
 // Returns the name that the line defines, or none if it's a rule.
 fn Definitions.add_line(edit self, line: Str) -> Text? fails Problem {
+  claim if succeeds { @count() == (old self).count() + 1 }
+
   if line.starts_with("-") or line.starts_with("+") {
     if not @is_in_affix { fail :expected("a prefix or suffix line above this rule") }
     edit affix = @affixes.last() else panic("an affix has been opened")
@@ -84,6 +139,8 @@ fn Definitions.add_line(edit self, line: Str) -> Text? fails Problem {
 
 // Reads a line such as "prefix un; with superlative; needs able".
 fn parse_affix(line: Str) -> Affix fails Problem {
+  claim if succeeds { result.rules.is_empty() }
+
   (head, clauses) = split_clauses(line)
   var affix = match unicode.words(head) {
     ["prefix", name] => Affix { name, side: :prefix, rules: [] }
