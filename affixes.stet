@@ -51,7 +51,10 @@ pub type Dictionary {
 }
   claim every at, entry in @lexemes { is_indexed(@by_stem, entry.stems, at) }
   claim every entry in @lexemes { entry.fits(@grammar) and has_distinct_stems(entry.stems) }
-  claim lists_only_below(@by_stem, @lexemes.size)
+  claim lists_only_below(@by_stem, @lexemes.size) and lists_once(@by_stem)
+  // No two affixes have the same name, and no two entries have the same word and sense.
+  claim @grammar.has_own_names()
+  claim @lexemes.all_distinct(entry => (entry.word, entry.sense))
 
 // Makes a dictionary that has no words yet. Affixes are attached in the order that they're given.
 pub fn Dictionary.new(affixes: [Affix], classes: [Class] = []) -> Dictionary fails Invalid {
@@ -129,18 +132,18 @@ pub fn Dictionary.add(edit self, entry: Entry) fails Invalid {
 }
 
 fn index(edit by_stem: Map<Text, List<Size>>, stems: [Stem], position: Size) {
-  proved require lists_only_below(by_stem, position + 1)
+  proved require lists_only_below(by_stem, position + 1) and lists_once(by_stem)
 
   claim is_indexed(by_stem, stems, position) and keeps_all(old by_stem, by_stem)
-  claim lists_only_below(by_stem, position + 1)
+  claim lists_only_below(by_stem, position + 1) and lists_once(by_stem)
 
   for at, stem in stems {
     invariant is_indexed(by_stem, stems[..at], position) and keeps_all(old by_stem, by_stem)
-    invariant lists_only_below(by_stem, position + 1)
+    invariant lists_only_below(by_stem, position + 1) and lists_once(by_stem)
 
     for count, text in stem.spellings {
       invariant is_indexed(by_stem, stems[..at], position) and keeps_all(old by_stem, by_stem)
-      invariant lists_only_below(by_stem, position + 1)
+      invariant lists_only_below(by_stem, position + 1) and lists_once(by_stem)
       invariant every done in stem.spellings[..count] { lists(by_stem, done, position) }
 
       by_stem.get_or_insert(text, []).push_unique(position)
@@ -151,6 +154,8 @@ fn index(edit by_stem: Map<Text, List<Size>>, stems: [Stem], position: Size) {
 // Returns every way that a word can be made from an entry, with the fewest affixes first.
 pub fn Dictionary.analyze(self, word: Str) -> List<Form> {
   claim every form: Form { result.has(form) == (form.word == word and @has_form(form)) }
+  claim result.all_distinct(form => form)
+  claim every at in 1..result.size { result[at - 1].affixes.size <= result[at].affixes.size }
 
   var forms = List<Form>()
   candidates = @candidates(word).keys()
@@ -161,7 +166,17 @@ pub fn Dictionary.analyze(self, word: Str) -> List<Form> {
           and any done in candidates[..count] { @is_form_of(form, done.0, done.1) })
     }
 
-    forms.append(@forms_of(at, ids).filter(form => form.word == word))
+    invariant forms.all_distinct(form => form)
+
+    found = @forms_of(at, ids).filter(form => form.word == word)
+    prove every form in found {
+      every done in candidates[..count] { not @is_form_of(form, done.0, done.1) }
+    } by {
+      form_has_one_source(self, form, at, ids, done.0, done.1)
+    }
+
+    prove every form in found { not forms.has(form) }
+    forms.append(found)
   }
 
   forms.sort_by(form => form.affixes.size)
@@ -237,6 +252,7 @@ pub fn Dictionary.base_words(self, word: Str) -> List<Text> {
 // is only empty if there's no such entry.
 pub fn Dictionary.generate(self, base: Str) -> List<Form> {
   claim every form: Form { result.has(form) == (form.base == base and @has_form(form)) }
+  claim result.all_distinct(form => form)
 
   var forms = List<Form>()
   positions = @entries_for(base)
@@ -245,7 +261,12 @@ pub fn Dictionary.generate(self, base: Str) -> List<Form> {
       forms.has(form) == any done in positions[..count] { @entry_has_form(done, form) }
     }
 
-    forms.append(@all_forms_of(at))
+    invariant forms.all_distinct(form => form)
+
+    found = @all_forms_of(at)
+    prove every form in found { form.sense == @lexemes[at].sense }
+    prove every form in forms { form.sense != @lexemes[at].sense }
+    forms.append(found)
   }
 
   forms
@@ -255,6 +276,7 @@ fn Dictionary.all_forms_of(self, at: Size) -> List<Form> {
   proved require at < @lexemes.size
 
   claim every form: Form { result.has(form) == @entry_has_form(at, form) }
+  claim result.all_distinct(form => form)
 
   var forms = List<Form>()
   combinations = @grammar.combinations(@lexemes[at].allowed)
@@ -263,7 +285,17 @@ fn Dictionary.all_forms_of(self, at: Size) -> List<Form> {
       forms.has(form) == any done in combinations[..count] { @is_form_of(form, at, done) }
     }
 
-    forms.append(@forms_of(at, ids))
+    invariant forms.all_distinct(form => form)
+
+    found = @forms_of(at, ids)
+    prove every form in found {
+      every done in combinations[..count] { not @is_form_of(form, at, done) }
+    } by {
+      form_has_one_source(self, form, at, ids, at, done)
+    }
+
+    prove every form in found { not forms.has(form) }
+    forms.append(found)
   }
 
   forms
@@ -280,6 +312,8 @@ fn Dictionary.entries_for(self, base: Str) -> List<Size> {
     result.has(at) == (at < @lexemes.size and @lexemes[at].word == base)
   }
 
+  claim result.all_distinct(at => at)
+
   @entries_with_stem(base).filter(at => @lexemes[at].word == base)
 }
 
@@ -292,6 +326,7 @@ fn Dictionary.forms_of(self, at: Size, ids: [AffixId]) -> List<Form> {
   proved require at < @lexemes.size
 
   claim every form: Form { result.has(form) == @is_form_of(form, at, ids) }
+  claim result.all_distinct(form => form)
 
   entry = @lexemes[at]
   words = entry.spell(@grammar, ids)
@@ -346,6 +381,10 @@ spec fn lists_only_below(by_stem: Map<Text, List<Size>>, limit: Int) -> Bool {
   }
 }
 
+spec fn lists_once(by_stem: Map<Text, List<Size>>) -> Bool {
+  every _, positions in by_stem { positions.all_distinct(position => position) }
+}
+
 spec fn is_indexed(by_stem: Map<Text, List<Size>>, stems: [Stem], position: Int) -> Bool {
   every stem in stems {
     every text in stem.spellings { lists(by_stem, text, position) }
@@ -357,5 +396,20 @@ spec fn keeps_all(before: Map<Text, List<Size>>, after: Map<Text, List<Size>>) -
     every position: Size {
       if lists(before, text, position) { lists(after, text, position) }
     }
+  }
+}
+
+// A form's base word and sense tell which entry it's from, and its affixes' names tell their ids.
+proof fn form_has_one_source(
+  dictionary: Dictionary,
+  form: Form,
+  at: Int,
+  ids: [AffixId],
+  other_at: Int,
+  other_ids: [AffixId],
+) {
+  claim if dictionary.is_form_of(form, at, ids)
+      and dictionary.is_form_of(form, other_at, other_ids) {
+    at == other_at and ids == other_ids
   }
 }

@@ -246,8 +246,15 @@ pub fn Grammar.combinations(self, allowed: [AffixId]) -> List<List<AffixId>> {
     if @all_combine(ids) and every id in ids { allowed.has(id) } { result.has(ids) }
   }
 
+  claim result.all_distinct(ids => ids)
+
   var found: List<List<AffixId>> = [[]]
   for at, outer in allowed {
+    invariant found.all_distinct(ids => ids)
+    invariant every ids in found {
+      every id in ids { allowed[..at].has(id) }
+    }
+
     invariant every ids: List<AffixId> {
       if @all_combine(ids) and every id in ids { allowed[..at].has(id) } { found.has(ids) }
     }
@@ -270,6 +277,11 @@ pub fn Grammar.combinations(self, allowed: [AffixId]) -> List<List<AffixId>> {
       prove ids == rest + [outer]
     }
 
+    prove inner.all_distinct(ids => ids)
+    prove every i in 0..longer.size { longer[i][..longer[i].size - 1] == inner[i] }
+    prove longer.all_distinct(ids => ids)
+    prove every ids in longer { ids.has(outer) }
+    prove every ids in found { not ids.has(outer) }
     found.append(longer)
   }
 

@@ -127,6 +127,7 @@ pub fn Lexeme.spell(self, grammar: Grammar, ids: [AffixId]) -> List<Text> {
   proved require @fits(grammar)
 
   claim every word: Text { result.has(word) == @spells(grammar, ids, word) }
+  claim result.all_distinct(word => word)
 
   if not @allows(ids) or not grammar.is_combination(ids) or not grammar.meets_needs(ids) {
     return []
@@ -140,6 +141,8 @@ pub fn Lexeme.spell(self, grammar: Grammar, ids: [AffixId]) -> List<Text> {
     invariant every word: Text {
       words.has(word) == any done in stem.spellings[..at] { grammar.attached(done, outer) == word }
     }
+
+    invariant words.all_distinct(word => word)
 
     if grammar.attach_all(spelling, outer) is some(word) { words.push_unique(word) }
   }
