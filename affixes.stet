@@ -243,8 +243,25 @@ fn Dictionary.candidates_from(self, peeling: Peeling) -> List<(Size, List<AffixI
 
 // Returns the base words of a word's analyses, once each.
 pub fn Dictionary.base_words(self, word: Str) -> List<Text> {
+  claim every base: Text {
+    result.has(base)
+      == any form: Form { form.word == word and form.base == base and @has_form(form) }
+  }
+
+  claim result.all_distinct(base => base)
+
   var bases = List<Text>()
-  for form in @analyze(word) { bases.push_unique(form.base) }
+  forms = @analyze(word)
+  for count, form in forms {
+    invariant every base: Text {
+      bases.has(base) == any done in forms[..count] { done.base == base }
+    }
+
+    invariant bases.all_distinct(base => base)
+
+    bases.push_unique(form.base)
+  }
+
   bases
 }
 
@@ -303,8 +320,42 @@ fn Dictionary.all_forms_of(self, at: Size) -> List<Form> {
 
 // Returns the forms of a base word that have exactly these affixes, which may be in any order.
 pub fn Dictionary.inflect(self, base: Str, affixes: [Text]) -> List<Form> fails Invalid {
+  claim succeeds == @grammar.are_distinct_affixes(affixes)
+  claim if succeeds {
+    every form: Form {
+      result.has(form) == (form.base == base and form.has_exactly(affixes) and @has_form(form))
+    }
+  }
+
+  claim if succeeds { result.all_distinct(form => form) }
+
   ids = @grammar.resolve_affixes(affixes, base)
-  @entries_for(base).flat_map(at => @forms_of(at, ids))
+  var forms = List<Form>()
+  positions = @entries_for(base)
+  for count, at in positions {
+    invariant every form: Form {
+      forms.has(form) == any done in positions[..count] { @is_form_of(form, done, ids) }
+    }
+
+    invariant forms.all_distinct(form => form)
+
+    found = @forms_of(at, ids)
+    prove every form in found { form.sense == @lexemes[at].sense }
+    prove every form in forms { form.sense != @lexemes[at].sense }
+    forms.append(found)
+  }
+
+  prove every form: Form {
+    every at in 0..@lexemes.size {
+      every own: List<AffixId> {
+        if @is_form_of(form, at, own) { form.has_exactly(affixes) == (own == ids) }
+      }
+    }
+  } by {
+    grammar.names_tell_ids(@grammar, own, form.affixes, ids, affixes)
+  }
+
+  forms
 }
 
 fn Dictionary.entries_for(self, base: Str) -> List<Size> {
@@ -338,6 +389,10 @@ fn Dictionary.forms_of(self, at: Size, ids: [AffixId]) -> List<Form> {
 }
 
 // The claims are written in terms of these definitions, which are never compiled.
+
+pub spec fn Form.has_exactly(self, names: [Text]) -> Bool {
+  grammar.have_same_names(@affixes, names)
+}
 
 pub spec fn Dictionary.has_rules(self, affixes: [Affix], classes: [Class]) -> Bool {
   @grammar.is_made_from(affixes, classes)

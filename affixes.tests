@@ -69,6 +69,11 @@ test "one form can be asked for by its affixes" {
   }
 }
 
+test "a class of one affix isn't an affix" {
+  dictionary = Dictionary([suffix("past", "ed")], [Class { name: "verb", members: ["past"] }])
+  expect dictionary.inflect("go", ["verb"]) fails Invalid { problem: :not_an_affix("verb"), .. }
+}
+
 test "an affix can't be asked for twice" {
   expect english().inflect("happy", ["un", "superlative", "un"]) fails Invalid {
     subject: "happy",

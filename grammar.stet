@@ -170,6 +170,7 @@ fn Grammar.define(edit self, name: Str, take members: List<AffixId>) {
 // Returns the affixes that some names of affixes and classes stand for, in order and once each.
 pub fn Grammar.resolve(self, names: [Text], subject: Str) -> List<AffixId> fails Invalid {
   claim if succeeds { @resolves_to(names, result) }
+  claim succeeds == every name in names { @members.has(name) }
 
   var ids = List<AffixId>()
   for at, name in names {
@@ -188,8 +189,13 @@ pub fn Grammar.resolve(self, names: [Text], subject: Str) -> List<AffixId> fails
 // Like `resolve`, for the affixes of one word, where a class or a repeat would make no sense.
 pub fn Grammar.resolve_affixes(self, names: [Text], subject: Str) -> List<AffixId> fails Invalid {
   claim if succeeds { @resolves_to(names, result) }
+  claim if @has_own_names() { succeeds == @are_distinct_affixes(names) }
+  claim if @has_own_names() and succeeds { @picks(names, result) }
 
   for at, name in names {
+    invariant @are_distinct_affixes(names[..at])
+    invariant every done in names[..at] { @is_affix(done) }
+
     if not @is_affix(name) { fail Invalid { subject, problem: :not_an_affix(name) } }
     if names[..at].has(name) { fail Invalid { subject, problem: :affix_repeated(name) } }
   }
@@ -197,9 +203,9 @@ pub fn Grammar.resolve_affixes(self, names: [Text], subject: Str) -> List<AffixI
   @resolve(names, subject)
 }
 
-// The affixes were defined first, and the classes after them.
+// A class may have just one member too, but has a name of its own.
 fn Grammar.is_affix(self, name: Str) -> Bool {
-  @members.position(name) is some(at) and at < @names.size
+  @members.get(name) is some([id]) and @names[id] == name
 }
 
 pub fn Grammar.names_of(self, ids: [AffixId]) -> List<Text> {
@@ -404,6 +410,21 @@ spec fn Grammar.has_own_name(self, id: Int) -> Bool {
     and ids[0] == id
 }
 
+pub spec fn Grammar.are_distinct_affixes(self, names: [Text]) -> Bool {
+  names.all_distinct(name => name) and every name in names { @names.has(name) }
+}
+
+// Whether the ids are those of the affixes that have these names, in whatever order the names are.
+pub spec fn Grammar.picks(self, names: [Text], ids: [AffixId]) -> Bool {
+  @are_distinct_affixes(names)
+    and is_ascending(ids)
+    and every id: AffixId { ids.has(id) == (id < @names.size and names.has(@names[id])) }
+}
+
+pub spec fn have_same_names(a: [Text], b: [Text]) -> Bool {
+  (every name in a { b.has(name) }) and every name in b { a.has(name) }
+}
+
 pub spec fn is_ascending(ids: [AffixId]) -> Bool {
   every j in 0..ids.size {
     every i in 0..j { ids[i] < ids[j] }
@@ -457,4 +478,23 @@ spec fn Grammar.is_peeled_from(self, deeper: Peeling, peeling: Peeling, inner: A
     and (every outer in peeling.ids { @pairs.has((inner, outer)) })
     and @spellings.get(inner) is some(spelling)
     and spelling.attach(deeper.stem) == peeling.stem
+}
+
+// A form has just the affixes that some names pick if, and only if, it has just those names.
+pub proof fn names_tell_ids(
+  grammar: Grammar,
+  own: [AffixId],
+  own_names: [Text],
+  picked: [AffixId],
+  names: [Text],
+) {
+  require grammar.has_own_names(), grammar.all_combine(own), grammar.are_named(own, own_names)
+  require grammar.picks(names, picked)
+
+  claim have_same_names(own_names, names) == (own == picked)
+
+  prove is_ascending(own)
+  prove every id in 0..grammar.names.size { own.has(id) == own_names.has(grammar.names[id]) }
+
+  if have_same_names(own_names, names) { same_members_sorted(own, picked, (a, b) => a < b) }
 }
