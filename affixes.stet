@@ -44,8 +44,8 @@ Form is Shown {
 }
 
 pub type Dictionary {
-  grammar: Grammar,
-  lexemes: List<Lexeme>,
+  internal readonly grammar: Grammar,
+  internal readonly lexemes: List<Lexeme>,
   // The positions in `lexemes` of the entries that have each base word or irregular form.
   by_stem: Map<Text, List<Size>>,
 }
@@ -417,7 +417,7 @@ spec fn Dictionary.entry_has_form(self, at: Int, form: Form) -> Bool {
   any ids: List<AffixId> { @is_form_of(form, at, ids) }
 }
 
-spec fn Dictionary.is_form_of(self, form: Form, at: Int, ids: [AffixId]) -> Bool {
+internal spec fn Dictionary.is_form_of(self, form: Form, at: Int, ids: [AffixId]) -> Bool {
   @lexemes.get(at) is some(entry)
     and entry.spells(@grammar, ids, form.word)
     and form.base == entry.word

@@ -498,3 +498,50 @@ pub proof fn names_tell_ids(
 
   if have_same_names(own_names, names) { same_members_sorted(own, picked, (a, b) => a < b) }
 }
+
+pub proof fn needs_are_as_given(
+  grammar: Grammar,
+  affixes: [Affix],
+  classes: [Class],
+  ids: [AffixId],
+  names: [Text],
+) {
+  require grammar.is_made_from(affixes, classes), grammar.has_own_names()
+  require grammar.are_named(ids, names)
+
+  claim grammar.has_all_needed(ids) == meaning.has_what_it_needs(affixes, classes, names)
+
+  prove every id, affix in affixes { ids.has(id) == names.has(affix.name) }
+  prove every id in ids { grammar.has_needs_of(affixes, classes, id) }
+}
+
+// Names that are all affixes' resolve to just those affixes.
+pub proof fn names_resolve_to_their_ids(
+  grammar: Grammar,
+  names: [Text],
+  resolved: [AffixId],
+  own: [AffixId],
+  own_names: [Text],
+) {
+  require grammar.has_own_names(), grammar.resolves_to(names, resolved)
+  require grammar.all_combine(own), grammar.are_named(own, own_names)
+  require have_same_names(own_names, names)
+
+  claim own == resolved
+
+  prove is_ascending(own)
+  prove every id in own {
+    grammar.stands_for(grammar.names[id], id) and names.has(grammar.names[id])
+  }
+
+  prove every id in own { resolved.has(id) }
+  prove every name in own_names {
+    every id in resolved {
+      if grammar.stands_for(name, id) { own.has(id) }
+    }
+  }
+
+  prove every id in resolved { own.has(id) }
+
+  same_members_sorted(own, resolved, (a, b) => a < b)
+}

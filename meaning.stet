@@ -30,3 +30,14 @@ pub spec fn invites(affixes: [Affix], classes: [Class], id: Int, other: Int) -> 
 pub spec fn may_share_a_word(affixes: [Affix], classes: [Class], a: Int, b: Int) -> Bool {
   invites(affixes, classes, a, b) or invites(affixes, classes, b, a)
 }
+
+// Whether each of a word's affixes that has a `needs` is joined by another that it names there.
+pub spec fn has_what_it_needs(affixes: [Affix], classes: [Class], names: [Text]) -> Bool {
+  every id, affix in affixes {
+    if names.has(affix.name) and affix.needs.size > 0 {
+      any other, needed in affixes {
+        other != id and names.has(needed.name) and any_covers(affixes, classes, affix.needs, other)
+      }
+    }
+  }
+}

@@ -1,7 +1,8 @@
 // The package's laws. This file is only here for its proofs, and users can't import it.
-import ./affixes { Dictionary }
+import ./affixes { Affix, Class, Dictionary, Entry, Form, Irregular }
 import ./grammar { AffixId, Grammar }
 import ./lexeme { Lexeme, Stem, has_distinct_stems }
+import ./meaning { any_covers, has_what_it_needs, may_share_a_word }
 
 pub proof fn every_form_analyzes_back(dictionary: Dictionary, base: Str) {
   claim every form in dictionary.generate(base) {
@@ -13,6 +14,117 @@ pub proof fn every_analysis_regenerates(dictionary: Dictionary, word: Str) {
   claim every form in dictionary.analyze(word) {
     form.word == word and if dictionary.generate(form.base) returns forms { forms.has(form) }
   }
+}
+
+// The next laws are in terms of the records that the user gave. Every lookup returns only forms
+// that the dictionary has, so they hold for `analyze`, `generate`, `inflect` and `base_words`.
+
+pub proof fn entry_allows_every_affix(
+  dictionary: Dictionary,
+  affixes: [Affix],
+  classes: [Class],
+  entries: [Entry],
+  form: Form,
+) {
+  require dictionary.has_rules(affixes, classes), dictionary.has_entries(entries)
+  require dictionary.has_form(form)
+
+  claim every name in form.affixes {
+    any affix in affixes { affix.name == name }
+  }
+
+  claim any entry in entries {
+    entry.word == form.base and entry.sense == form.sense and every id, affix in affixes {
+      if form.affixes.has(affix.name) { any_covers(affixes, classes, entry.classes, id) }
+    }
+  }
+}
+
+pub proof fn affixes_share_a_word_only_if_the_rules_say(
+  dictionary: Dictionary,
+  affixes: [Affix],
+  classes: [Class],
+  form: Form,
+) {
+  require dictionary.has_rules(affixes, classes), dictionary.has_form(form)
+
+  claim form.affixes.all_distinct(name => name)
+  claim every b in 0..affixes.size {
+    every a in 0..b {
+      if form.affixes.has(affixes[a].name) and form.affixes.has(affixes[b].name) {
+        may_share_a_word(affixes, classes, a, b)
+      }
+    }
+  }
+}
+
+pub proof fn affix_never_lacks_what_it_needs(
+  dictionary: Dictionary,
+  affixes: [Affix],
+  classes: [Class],
+  form: Form,
+) {
+  require dictionary.has_rules(affixes, classes), dictionary.has_form(form)
+
+  claim has_what_it_needs(affixes, classes, form.affixes)
+
+  prove every ids: List<AffixId> {
+    if dictionary.grammar.are_named(ids, form.affixes) and dictionary.grammar.has_all_needed(ids) {
+      has_what_it_needs(affixes, classes, form.affixes)
+    }
+  } by {
+    grammar.needs_are_as_given(dictionary.grammar, affixes, classes, ids, form.affixes)
+  }
+}
+
+pub proof fn irregular_form_is_the_only_one(
+  dictionary: Dictionary,
+  at: Int,
+  entry: Entry,
+  irregular: Irregular,
+  form: Form,
+) {
+  require dictionary.has_entry(at, entry), entry.irregulars.has(irregular)
+  require dictionary.has_form(form), form.base == entry.word, form.sense == entry.sense
+  require form.has_exactly(irregular.affixes)
+
+  claim irregular.forms.has(form.word)
+
+  spec stored = dictionary.lexemes[at]
+  prove every source in 0..dictionary.lexemes.size {
+    every ids: List<AffixId> {
+      every number in 0..entry.irregulars.size {
+        if dictionary.is_form_of(form, source, ids) and entry.irregulars[number] == irregular {
+          irregular.forms.has(form.word)
+        }
+      }
+    }
+  } by {
+    prove source == at
+    spec stem = stored.stems[number + 1]
+    grammar.names_resolve_to_their_ids(
+      dictionary.grammar, irregular.affixes, stem.ids, ids, form.affixes,
+    )
+    own_stem_is_used(stored, dictionary.grammar, stem)
+  }
+}
+
+pub proof fn listed_word_is_found(dictionary: Dictionary, at: Int, entry: Entry) {
+  require dictionary.has_entry(at, entry)
+
+  claim if dictionary.base_words(entry.word) returns bases { bases.has(entry.word) }
+
+  spec form = Form {
+    word: entry.word,
+    base: entry.word,
+    sense: entry.sense,
+    affixes: [],
+    is_irregular: false,
+  }
+
+  prove dictionary.lexemes[at].is_stem_for(dictionary.grammar, 0, [])
+  prove dictionary.is_form_of(form, at, [])
+  prove dictionary.has_form(form)
 }
 
 // The dictionary's forms are just those that `spell` returns, so the laws below hold for them too.
@@ -34,6 +146,16 @@ pub proof fn irregular_suppresses_regular(entry: Lexeme, grammar: Grammar, irreg
   require entry.fits(grammar), has_distinct_stems(entry.stems), entry.stems.has(irregular)
 
   claim every word in entry.spell(grammar, irregular.ids) { irregular.spellings.has(word) }
+
+  own_stem_is_used(entry, grammar, irregular)
+}
+
+proof fn own_stem_is_used(entry: Lexeme, grammar: Grammar, irregular: Stem) {
+  require has_distinct_stems(entry.stems), entry.stems.has(irregular)
+
+  claim every word: Text {
+    if entry.spells(grammar, irregular.ids, word) { irregular.spellings.has(word) }
+  }
 
   prove every at, stem in entry.stems {
     if entry.is_stem_for(grammar, at, irregular.ids) { stem == irregular }
