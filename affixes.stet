@@ -251,17 +251,7 @@ pub fn Dictionary.base_words(self, word: Str) -> List<Text> {
   claim result.all_distinct(base => base)
 
   var bases = List<Text>()
-  forms = @analyze(word)
-  for count, form in forms {
-    invariant every base: Text {
-      bases.has(base) == any done in forms[..count] { done.base == base }
-    }
-
-    invariant bases.all_distinct(base => base)
-
-    bases.push_unique(form.base)
-  }
-
+  for form in @analyze(word) { bases.push_unique(form.base) }
   bases
 }
 
@@ -278,9 +268,9 @@ pub fn Dictionary.generate(self, base: Str) -> List<Form> {
       forms.has(form) == any done in positions[..count] { @entry_has_form(done, form) }
     }
 
-    invariant forms.all_distinct(form => form)
-
     found = @all_forms_of(at)
+
+    // These are new, since each entry for a base word has its own sense.
     prove every form in found { form.sense == @lexemes[at].sense }
     prove every form in forms { form.sense != @lexemes[at].sense }
     forms.append(found)
@@ -302,8 +292,6 @@ fn Dictionary.all_forms_of(self, at: Size) -> List<Form> {
       forms.has(form) == any done in combinations[..count] { @is_form_of(form, at, done) }
     }
 
-    invariant forms.all_distinct(form => form)
-
     found = @forms_of(at, ids)
     prove every form in found {
       every done in combinations[..count] { not @is_form_of(form, at, done) }
@@ -311,7 +299,6 @@ fn Dictionary.all_forms_of(self, at: Size) -> List<Form> {
       form_has_one_source(self, form, at, ids, at, done)
     }
 
-    prove every form in found { not forms.has(form) }
     forms.append(found)
   }
 
@@ -337,10 +324,7 @@ pub fn Dictionary.inflect(self, base: Str, affixes: [Text]) -> List<Form> fails 
       forms.has(form) == any done in positions[..count] { @is_form_of(form, done, ids) }
     }
 
-    invariant forms.all_distinct(form => form)
-
     found = @forms_of(at, ids)
-    prove every form in found { form.sense == @lexemes[at].sense }
     prove every form in forms { form.sense != @lexemes[at].sense }
     forms.append(found)
   }

@@ -114,5 +114,4 @@ proof fn last_letter(text: Str, at: Int) {
   claim utf8_chars(text) == utf8_chars(text.bytes[..at]) + [utf8_point(text, at)]
 
   utf8_chars_cut(text, at)
-  prove utf8_chars(text.bytes[at..]) == [utf8_point(text, at)]
 }

@@ -96,13 +96,7 @@ fn Grammar.define_affixes(edit self, affixes: [Affix]) {
   claim identical(self, Grammar { ..old self, members: @members })
 
   for id, affix in affixes {
-    invariant identical(self, Grammar { ..old self, members: @members })
     invariant every done in 0..id { @has_own_name(done) }
-    invariant every name: Text {
-      every other: AffixId {
-        @stands_for(name, other) == (other < id and affixes[other].name == name)
-      }
-    }
 
     @define(affix.name, [id])
   }
@@ -115,7 +109,6 @@ fn Grammar.define_classes(edit self, affixes: [Affix], classes: [Class]) {
   claim identical(self, Grammar { ..old self, members: @members })
 
   for at, class in classes {
-    invariant identical(self, Grammar { ..old self, members: @members })
     invariant @has_members(affixes, classes[..at]) and @has_own_names()
 
     @define(class.name, @resolve(class.members, class.name))
@@ -193,9 +186,6 @@ pub fn Grammar.resolve_affixes(self, names: [Text], subject: Str) -> List<AffixI
   claim if @has_own_names() and succeeds { @picks(names, result) }
 
   for at, name in names {
-    invariant @are_distinct_affixes(names[..at])
-    invariant every done in names[..at] { @is_affix(done) }
-
     if not @is_affix(name) { fail Invalid { subject, problem: :not_an_affix(name) } }
     if names[..at].has(name) { fail Invalid { subject, problem: :affix_repeated(name) } }
   }
@@ -493,9 +483,6 @@ pub proof fn names_tell_ids(
 
   claim have_same_names(own_names, names) == (own == picked)
 
-  prove is_ascending(own)
-  prove every id in 0..grammar.names.size { own.has(id) == own_names.has(grammar.names[id]) }
-
   if have_same_names(own_names, names) { same_members_sorted(own, picked, (a, b) => a < b) }
 }
 
@@ -530,18 +517,5 @@ pub proof fn names_resolve_to_their_ids(
   claim own == resolved
 
   prove is_ascending(own)
-  prove every id in own {
-    grammar.stands_for(grammar.names[id], id) and names.has(grammar.names[id])
-  }
-
-  prove every id in own { resolved.has(id) }
-  prove every name in own_names {
-    every id in resolved {
-      if grammar.stands_for(name, id) { own.has(id) }
-    }
-  }
-
   prove every id in resolved { own.has(id) }
-
-  same_members_sorted(own, resolved, (a, b) => a < b)
 }

@@ -34,15 +34,9 @@ pub fn numbered_lines(text: Str) -> List<(Int, Str)> {
 
   var lines = List<(Int, Str)>()
   for at, line in text.lines() {
-    invariant every done in 0..at {
-      content_of(all[done]) == "" or lines.has((done + 1, content_of(all[done])))
-    }
-
     invariant every kept in lines {
       1 <= kept.0 <= at and kept.1 == content_of(all[kept.0 - 1]) and kept.1 != ""
     }
-
-    invariant every i in 1..lines.size { lines[i - 1].0 < lines[i].0 }
 
     content = content_of(line)
     if not content.is_empty() { lines.push((at + 1, content)) }
@@ -94,9 +88,7 @@ pub fn parse_definitions(text: Str) -> Definitions fails BadLine {
   claim if succeeds { result.count() == numbered_lines(text).size }
 
   var definitions = Definitions {}
-  for count, (line_number, line) in numbered_lines(text) {
-    invariant definitions.count() == count
-
+  for (line_number, line) in numbered_lines(text) {
     defined = definitions.add_line(line) catch problem {
       fail BadLine { source: :rules, line_number, problem }
     }

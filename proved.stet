@@ -100,7 +100,6 @@ pub proof fn irregular_form_is_the_only_one(
       }
     }
   } by {
-    prove source == at
     spec stem = stored.stems[number + 1]
     grammar.names_resolve_to_their_ids(
       dictionary.grammar, irregular.affixes, stem.ids, ids, form.affixes,
