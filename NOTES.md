@@ -4,6 +4,8 @@
 - **Can one affix bring in another that the entry doesn't list,** as Hunspell's continuation classes do? The spec says that an affix is accepted only on entries that allow it, so here the entry has to allow every affix in the word.
 - **How far does an irregular form reach?** Here it also carries into the words that are built on it, so "did" gives "undid" and rules out "undoed". It doesn't reach past another affix on the same side, so "children" leaves "childhoods" alone.
 - **Should "Unhappiest" find "happy"?** Here it doesn't. Words are compared exactly, since an analysis has to regenerate the very word that it came from.
+- **May an affix have only irregular forms?** Here it needs at least one rule, in the records too, since a forgotten rule is the likelier cause. Such an affix can be given one of its forms as a rule, as in `-go +went`.
+- **What counts as a mistake in rule 7?** Here it's what the formats don't allow, or what contradicts itself. A slip that leaves a sound line can't be told from what was meant, such as `-s` for `+s`, or a comma that's missing between two forms. A rule that earlier ones hide is only refused if one of them has no strip and no condition.
 
 ## Rules that must always hold
 1. Every form that's generated for a word analyzes back to that word.
@@ -23,5 +25,7 @@
 - `is_irregular` is true of every spelling that an irregular form lists, even one that the rules would also make.
 - Two forms with different affixes or senses are both returned, even if they're spelled alike.
 - `inflect` refuses a name that isn't an affix's, including a class's, and a name that's given twice. For affixes that the word doesn't take, it returns an empty list.
+- A sense may have brackets inside it, if they're balanced.
+- In both texts, any Unicode space separates words, including a no-break space.
 - In a word list, an entry of several words needs its colon, so that a forgotten colon is reported.
 - The text formats can't hold an affix with a space, `+`, `,` or `;` in it, a word with `;`, `(` or `)`, a base word with `:`, or an irregular form with `,` or `=`. The records can.
