@@ -144,3 +144,29 @@ test "a mistake in the word list is reported with its line" {
 
   expect refusal(rules, "# Verbs\ntry: verb\n{text}") == "line 3 of the word list: {message}"
 }
+
+const french = """
+  suffix future
+    +
+  suffix je; needs future
+    +ai
+  class verb: future je
+  """
+
+test "an irregular form that no word could be built on is reported" {
+  // Every word with je has future inside it, which a form for je alone doesn't reach past.
+  line = each("aller: verb; je = irai", "neiger: verb; je = -", "aller: je; je = irai")
+  expect refusal(french, line)
+    == "line 1 of the word list: the form for je could never be used, "
+      + "since an affix that it needs isn't allowed, or is attached first and isn't named"
+
+  dictionary = Dictionary.parse(french, "aller: verb; future+je = irai")
+  expect dictionary.base_words("irai") == ["aller"] and dictionary.analyze("allerai").is_empty()
+}
+
+test "two irregular forms don't clash if what they need keeps them out of the same word" {
+  // A word with a has to have b, which doesn't combine with c.
+  rules_text = "suffix a; needs b\n+a\nsuffix b\n+b\nprefix c; with a\n+c"
+  dictionary = Dictionary.parse(rules_text, "x: a b c; a = A; c = C")
+  expect dictionary.generate("x").map(form => form.word) == ["x", "xb", "Ab", "C"]
+}
