@@ -51,6 +51,7 @@ pub type Dictionary {
 }
   claim every at, entry in @lexemes { is_indexed(@by_stem, entry.stems, at) }
   claim every entry in @lexemes { entry.fits(@grammar) and has_distinct_stems(entry.stems) }
+  claim every entry in @lexemes { entry.uses_every_stem(@grammar) }
   claim lists_only_below(@by_stem, @lexemes.size) and lists_once(@by_stem)
   // No two affixes have the same name, and no two entries have the same word and sense.
   claim @grammar.has_own_names()

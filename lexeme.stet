@@ -33,6 +33,7 @@ pub fn Lexeme.new(grammar: Grammar, entry: Entry) -> Lexeme fails Invalid {
     result.is_made_from(grammar, entry)
       and result.fits(grammar)
       and has_distinct_stems(result.stems)
+      and result.uses_every_stem(grammar)
   }
 
   allowed = grammar.resolve(entry.classes, entry.word)
@@ -204,14 +205,27 @@ pub spec fn has_distinct_stems(stems: [Stem]) -> Bool {
   }
 }
 
-// Whether this word is one of the entry's forms for these affixes.
-pub spec fn Lexeme.spells(self, grammar: Grammar, ids: [AffixId], word: Str) -> Bool {
+// Whether a word of this entry may have just these affixes.
+spec fn Lexeme.takes(self, grammar: Grammar, ids: [AffixId]) -> Bool {
   (every id in ids { @allowed.has(id) })
     and grammar.all_combine(ids)
     and grammar.has_all_needed(ids)
-    and any at, stem in @stems {
-      @is_stem_for(grammar, at, ids) and stem.spells(grammar, ids, word)
-    }
+}
+
+// Whether each irregular form stands in for the base word with some affixes that the entry takes.
+pub spec fn Lexeme.uses_every_stem(self, grammar: Grammar) -> Bool {
+  every stem in @stems { @uses(grammar, stem) }
+}
+
+spec fn Lexeme.uses(self, grammar: Grammar, stem: Stem) -> Bool {
+  any ids: List<AffixId> { @takes(grammar, ids) and stem.is_under(grammar, ids) }
+}
+
+// Whether this word is one of the entry's forms for these affixes.
+pub spec fn Lexeme.spells(self, grammar: Grammar, ids: [AffixId], word: Str) -> Bool {
+  @takes(grammar, ids) and any at, stem in @stems {
+    @is_stem_for(grammar, at, ids) and stem.spells(grammar, ids, word)
+  }
 }
 
 pub spec fn Stem.spells(self, grammar: Grammar, ids: [AffixId], word: Str) -> Bool {

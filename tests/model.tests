@@ -162,19 +162,27 @@ fn overriding(irregulars: [Irregular]) -> Irregular? {
   })
 }
 
-// An entry has to be refused if one of its irregular forms is for affixes that don't combine, or if
-// there's a word for which none of them overrides the others.
+fn makes_a_word(chosen: [Affix]) -> Bool {
+  all_combine(chosen) and not chosen.any(affix => is_needy(affix, chosen))
+}
+
+fn takes(entry: Entry, chosen: [Affix]) -> Bool {
+  chosen.all(affix => entry.classes.has(affix.name)) and makes_a_word(chosen)
+}
+
+// An entry has to be refused if one of its irregular forms applies to none of its words, or if it
+// has a word for which none of them overrides the others.
 fn is_sound(entry: Entry, all: [Affix]) -> Bool {
-  entry.irregulars.all(one => all_combine(all.filter(affix => one.affixes.has(affix.name))))
-    and subsets(all).filter(all_combine).all(chosen => {
-      applying = innermost_irregulars(entry, chosen)
-      applying.is_empty() or overriding(applying) is not none
-    })
+  by_word = subsets(all)
+    .filter(chosen => takes(entry, chosen))
+    .map(chosen => innermost_irregulars(entry, chosen))
+
+  entry.irregulars.all(one => by_word.any(applying => applying.has(one)))
+    and by_word.all(applying => applying.is_empty() or overriding(applying) is not none)
 }
 
 fn model_forms(entry: Entry, chosen: [Affix]) -> List<Form> {
-  if not chosen.all(affix => entry.classes.has(affix.name)) or not all_combine(chosen) { return [] }
-  if chosen.any(affix => is_needy(affix, chosen)) { return [] }
+  if not takes(entry, chosen) { return [] }
   start = overriding(innermost_irregulars(entry, chosen))
     else Irregular { affixes: [], forms: [entry.word] }
 
@@ -193,7 +201,10 @@ fn in_any_order(forms: [Form]) -> List<Text> {
 }
 
 fn sound_entries(language: Language) -> List<Entry> {
-  language.entries.filter(entry => is_sound(entry, without_classes(language).affixes))
+  all = without_classes(language).affixes
+  language.entries.filter(entry => {
+    is_sound(Entry { ..entry, classes: expanded(entry.classes, language.classes) }, all)
+  })
 }
 
 // The dictionary has to have the language's sound entries, and no others.
