@@ -230,7 +230,35 @@ pub fn Grammar.meets_needs(self, ids: [AffixId]) -> Bool {
 
   claim result == @has_all_needed(ids)
 
-  ids.all(id => @needs[id].is_empty() or @needs[id].any(needed => ids.has(needed)))
+  @first_in_need(ids) is none
+}
+
+fn Grammar.first_in_need(self, ids: [AffixId]) -> AffixId? {
+  proved require @knows(ids)
+
+  try ids.first_where(id => not @needs[id].is_empty() and not @needs[id].any(one => ids.has(one)))
+}
+
+// Adds some of the spare affixes to these, so that they all combine and each has what it needs.
+// Returns none if that can't be done.
+pub fn Grammar.with_needs_met(self, ids: [AffixId], spare: [AffixId]) -> List<AffixId>? {
+  proved require @knows(ids) and @knows(spare)
+
+  claim if result is some(all) { @completes(all, ids, spare) }
+
+  decreases spare.size
+
+  if not @is_combination(ids) { return none }
+  needy = @first_in_need(ids) else return copy ids
+  for needed in @needs[needy] {
+    at = spare.find(needed) else continue
+    others = spare[..at] + spare[at + 1..]
+
+    // allow(deep-input): each level adds an affix that combines with all of the word's others.
+    if @with_needs_met((ids + [needed]).sorted(), others) is some(all) { return all }
+  }
+
+  none
 }
 
 // Returns every combination of the allowed affixes, which have to be in order. That includes the
@@ -445,6 +473,14 @@ pub spec fn Grammar.has_all_needed(self, ids: [AffixId]) -> Bool {
   every id in ids {
     @needs.get(id) is some(needed) and (needed.size == 0 or any other in needed { ids.has(other) })
   }
+}
+
+// Whether `all` has these affixes and only spare ones besides, and a word may have just those.
+pub spec fn Grammar.completes(self, all: [AffixId], ids: [AffixId], spare: [AffixId]) -> Bool {
+  @all_combine(all)
+    and @has_all_needed(all)
+    and (every id in ids { all.has(id) })
+    and every id in all { ids.has(id) or spare.has(id) }
 }
 
 pub spec fn Grammar.are_named(self, ids: [AffixId], names: [Text]) -> Bool {

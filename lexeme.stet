@@ -49,12 +49,15 @@ pub fn Lexeme.new(grammar: Grammar, entry: Entry) -> Lexeme fails Invalid {
 fn Lexeme.problem(self, grammar: Grammar) -> Problem? {
   proved require @fits(grammar)
 
-  claim if result is none { has_distinct_stems(@stems) }
+  claim if result is none { has_distinct_stems(@stems) and @uses_every_stem(grammar) }
 
   for at, stem in @stems {
+    invariant every done in @stems[..at] { @uses(grammar, done) }
+
     if stem.spellings.any(spelling => spelling.is_empty()) { return :empty_word }
     if not @allows(stem.ids) { return :irregular_not_allowed(grammar.names_of(stem.ids)) }
     if not grammar.is_combination(stem.ids) { return :not_combinable(grammar.names_of(stem.ids)) }
+    if not @has_word_on(grammar, stem) { return :irregular_never_used(grammar.names_of(stem.ids)) }
     for earlier in @stems[..at] {
       if earlier.ids == stem.ids { return :form_given_twice(grammar.names_of(stem.ids)) }
       if @gap_between(grammar, earlier, stem) is some(ids) {
@@ -70,14 +73,37 @@ fn Lexeme.problem(self, grammar: Grammar) -> Problem? {
 // a regular form that the other suppresses. This returns their affixes, unless the entry has a form
 // for them together.
 fn Lexeme.gap_between(self, grammar: Grammar, a: Stem, b: Stem) -> List<AffixId>? {
-  proved require grammar.knows(a.ids) and grammar.knows(b.ids)
+  proved require @fits(grammar) and grammar.knows(a.ids) and grammar.knows(b.ids)
 
   claim if result is some(ids) { grammar.knows(ids) }
 
   both = (a.ids + b.ids.filter(id => not a.ids.has(id))).sorted()
   is_shared =
     grammar.is_combination(both) and a.underlies(grammar, both) and b.underlies(grammar, both)
-  if is_shared and not @stems.any(stem => stem.ids == both) { both } else { none }
+  if not is_shared or @stems.any(stem => stem.ids == both) { return none }
+  if @has_word_on(grammar, Stem { ids: both, spellings: [] }) { both } else { none }
+}
+
+// Whether the stem underlies any word of this entry. It doesn't if what its affixes need isn't
+// allowed, or would come between them and the base.
+fn Lexeme.has_word_on(self, grammar: Grammar, stem: Stem) -> Bool {
+  proved require @fits(grammar) and grammar.knows(stem.ids)
+
+  claim if result and @allows(stem.ids) { @uses(grammar, stem) }
+
+  // Most stems need nothing, and this saves going through a large class for each of them.
+  if grammar.meets_needs(stem.ids) { return grammar.is_combination(stem.ids) }
+
+  outer = @allowed.filter(id => not stem.ids.any(own => grammar.is_inside(id, own)))
+  prove every id in outer { @allowed.has(id) }
+  prove every id in outer {
+    every own in stem.ids { id >= own or grammar.side_of(id) != grammar.side_of(own) }
+  }
+
+  ids = grammar.with_needs_met(stem.ids, outer) else return false
+  prove stem.is_under(grammar, ids)
+  prove if @allows(stem.ids) { @takes(grammar, ids) }
+  true
 }
 
 fn Lexeme.allows(self, ids: [AffixId]) -> Bool { ids.all(id => @allowed.has(id)) }

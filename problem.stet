@@ -15,6 +15,7 @@ pub type Problem =
   // The rest are about an irregular form, and hold its affixes.
   | irregular_not_allowed(List<Text>)
   | not_combinable(List<Text>)
+  | irregular_never_used(List<Text>)
   | form_given_twice(List<Text>)
   | irregulars_clash(List<Text>)
 
@@ -34,6 +35,9 @@ Problem is Shown {
       :entry_listed_twice => "the word is already listed, so give this entry a sense of its own"
       :irregular_not_allowed(names) => "the entry's classes don't allow {names.join("+")}"
       :not_combinable(names) => "the rules don't let {names.join("+")} combine"
+      :irregular_never_used(names) =>
+        "the form for {names.join("+")} could never be used, since an affix that it needs "
+          + "isn't allowed, or is attached first and isn't named"
       :form_given_twice([]) => "an irregular form needs at least one affix"
       :form_given_twice(names) => "the forms for {names.join("+")} are given twice"
       :irregulars_clash(names) =>
