@@ -170,3 +170,13 @@ test "two irregular forms don't clash if what they need keeps them out of the sa
   dictionary = Dictionary.parse(rules_text, "x: a b c; a = A; c = C")
   expect dictionary.generate("x").map(form => form.word) == ["x", "xb", "Ab", "C"]
 }
+
+test "an affix that no word could have is reported" {
+  // A word with in has to have ble, and so theme too.
+  rules_text = "suffix theme\n+a\nsuffix ble; needs theme\n+ble\nprefix in; needs ble"
+  expect refusal("{rules_text}\n+in", "")
+    == "line 5 of the rules: no word could have it, since its needs and theirs don't all combine"
+
+  dictionary = Dictionary.parse("{rules_text}; with theme\n+in", "cur: theme ble in")
+  expect dictionary.base_words("incurable") == ["cur"]
+}
