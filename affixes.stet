@@ -51,11 +51,12 @@ pub type Dictionary {
 }
   claim every at, entry in @lexemes { is_indexed(@by_stem, entry.stems, at) }
   claim every entry in @lexemes { entry.fits(@grammar) and has_distinct_stems(entry.stems) }
-  claim every entry in @lexemes { entry.uses_every_stem(@grammar) }
   claim lists_only_below(@by_stem, @lexemes.size) and lists_once(@by_stem)
   // No two affixes have the same name, and no two entries have the same word and sense.
   claim @grammar.has_own_names()
   claim @lexemes.all_distinct(entry => (entry.word, entry.sense))
+  // Needs never keep an affix or an irregular form out of every word.
+  claim @grammar.uses_every_affix() and every entry in @lexemes { entry.uses_every_stem(@grammar) }
 
 // Makes a dictionary that has no words yet. Affixes are attached in the order that they're given.
 pub fn Dictionary.new(affixes: [Affix], classes: [Class] = []) -> Dictionary fails Invalid {

@@ -46,7 +46,7 @@ pub type Grammar {
 
 pub fn Grammar.new(affixes: [Affix], classes: [Class] = []) -> Grammar fails Invalid {
   claim if succeeds {
-    result.is_made_from(affixes, classes) and result.has_own_names()
+    result.is_made_from(affixes, classes) and result.has_own_names() and result.uses_every_affix()
   }
 
   var grammar = Grammar {
@@ -426,6 +426,15 @@ spec fn Grammar.has_own_name(self, id: Int) -> Bool {
     and @members.get(name) is some(ids)
     and ids.size == 1
     and ids[0] == id
+}
+
+// Whether each affix is among some that all combine and have what they need.
+pub spec fn Grammar.uses_every_affix(self) -> Bool {
+  every id in 0..@names.size { @uses(id) }
+}
+
+spec fn Grammar.uses(self, id: Int) -> Bool {
+  any ids: List<AffixId> { ids.has(id) and @all_combine(ids) and @has_all_needed(ids) }
 }
 
 pub spec fn Grammar.are_distinct_affixes(self, names: [Text]) -> Bool {

@@ -73,6 +73,7 @@ pub fn parse_grammar(text: Str) -> Grammar fails BadLine {
     parse_definitions(text) returns given
       and result.is_made_from(given.affixes, given.classes)
       and result.has_own_names()
+      and result.uses_every_affix()
   }
 
   definitions = parse_definitions(text)

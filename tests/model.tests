@@ -79,6 +79,18 @@ fn made_up_language(seed: u32) -> Language {
   }
 }
 
+// Most of its affixes need one or two others and combine with few, so that needs form chains.
+fn needy_language(seed: u32) -> Language {
+  var language = made_up_language(seed), rng = random.new(seed)
+  for edit affix in language.affixes {
+    others = names.filter(name => name != affix.name)
+    affix.needs = List.filled_by(rng.below(3), _ => pick(edit rng, others))
+    affix.combines_with = some_of(edit rng, others, 1)
+  }
+
+  language
+}
+
 // The same language, with each class written out as its affixes. The rest of the model takes this.
 fn without_classes(language: Language) -> Language {
   Language {
@@ -166,6 +178,23 @@ fn makes_a_word(chosen: [Affix]) -> Bool {
   all_combine(chosen) and not chosen.any(affix => is_needy(affix, chosen))
 }
 
+// The rules have to be refused if there's an affix that no word could have.
+fn unusable_affixes(language: Language) -> List<Text> {
+  words = subsets(without_classes(language).affixes).filter(makes_a_word)
+  names.filter(name => not words.any(chosen => chosen.any(affix => affix.name == name)))
+}
+
+// The same language, except that an unusable affix only combines with what it needed.
+fn mended(language: Language) -> Language {
+  unusable = unusable_affixes(language)
+  usable = language.affixes.map(affix => {
+    if not unusable.has(affix.name) { return affix }
+    Affix { ..affix, combines_with: partners(affix), needs: [] }
+  })
+
+  Language { ..language, affixes: usable }
+}
+
 fn takes(entry: Entry, chosen: [Affix]) -> Bool {
   chosen.all(affix => entry.classes.has(affix.name)) and makes_a_word(chosen)
 }
@@ -241,8 +270,19 @@ fn expect_agreement(dictionary: Dictionary, given: Language) {
   }
 }
 
+test "rules are refused just when they have an affix that no word could have" (seed: u32) {
+  language = each(made_up_language(seed), needy_language(seed))
+  unusable = unusable_affixes(language)
+  _ = Dictionary(language.affixes, language.classes) catch Invalid(invalid) {
+    expect unusable.first() == invalid.subject
+    return
+  }
+
+  expect unusable.is_empty()
+}
+
 test "a dictionary that's built from records agrees with the model" (seed: u32) {
-  language = made_up_language(seed)
+  language = mended(each(made_up_language(seed), needy_language(seed)))
   var dictionary = Dictionary(language.affixes, language.classes)
   for entry in language.entries {
     if sound_entries(language).has(entry) {
@@ -332,7 +372,7 @@ fn laid_out(edit rng: random.Rng, lines: [Text]) -> Text {
 }
 
 test "a dictionary that's read from the two texts agrees with the model" (seed: u32, layout: u32) {
-  language = made_up_language(seed)
+  language = mended(made_up_language(seed))
   var rng = random.new(layout)
   rules = laid_out(edit rng, rules_lines(edit rng, language))
   word_list = laid_out(edit rng, sound_entries(language).map(entry => entry_line(edit rng, entry)))
@@ -340,7 +380,7 @@ test "a dictionary that's read from the two texts agrees with the model" (seed: 
 }
 
 test "a slip at the end of any line is reported at that line" (seed: u32, layout: u32) {
-  language = made_up_language(seed)
+  language = mended(made_up_language(seed))
   var rng = random.new(layout)
   rules = rules_lines(edit rng, language)
   word_list = sound_entries(language).map(entry => entry_line(edit rng, entry))
