@@ -86,6 +86,7 @@ pub fn Grammar.new(affixes: [Affix], classes: [Class] = []) -> Grammar fails Inv
   }
 
   for affix in affixes { check_rules(affix) }
+  grammar.check_needs()
   grammar
 }
 
@@ -134,6 +135,20 @@ fn check_rules(affix: Affix) fails Invalid {
   if affix.rules.is_empty() { fail Invalid { subject: affix.name, problem: :no_rules } }
   if affix.rules[..affix.rules.size - 1].any(rule => rule.strip == "" and rule.condition == "") {
     fail Invalid { subject: affix.name, problem: :rule_never_used }
+  }
+}
+
+// What an affix needs may have needs of its own, and it has to combine with those too.
+fn Grammar.check_needs(self) fails Invalid {
+  claim if succeeds { @uses_every_affix() }
+
+  all: List<AffixId> = List.filled_by(@names.size, id => id)
+  for id, name in @names {
+    invariant every done in 0..id { @uses(done) }
+
+    if @with_needs_met([id], all) is none {
+      fail Invalid { subject: name, problem: :needs_never_combine }
+    }
   }
 }
 
@@ -250,15 +265,36 @@ pub fn Grammar.with_needs_met(self, ids: [AffixId], spare: [AffixId]) -> List<Af
 
   if not @is_combination(ids) { return none }
   needy = @first_in_need(ids) else return copy ids
+  partners = @possible_partners(ids, spare)
   for needed in @needs[needy] {
-    at = spare.find(needed) else continue
-    others = spare[..at] + spare[at + 1..]
+    at = partners.find(needed) else continue
+    others = partners[..at] + partners[at + 1..]
 
     // allow(deep-input): each level adds an affix that combines with all of the word's others.
     if @with_needs_met((ids + [needed]).sorted(), others) is some(all) { return all }
   }
 
   none
+}
+
+// Leaves out the spare affixes that don't combine with these, and then any that need those. Without
+// this, every path along a chain of needs would be tried before a break at its end was found.
+fn Grammar.possible_partners(self, ids: [AffixId], spare: [AffixId]) -> List<AffixId> {
+  proved require @knows(spare)
+
+  claim result.size <= spare.size and every id in result { spare.has(id) }
+
+  var partners = spare.filter(other => ids.all(id => @pairs.has((min(id, other), max(id, other)))))
+  loop {
+    invariant partners.size <= spare.size and every id in partners { spare.has(id) }
+    decreases partners.size
+
+    var at_hand = Set.of(partners)
+    at_hand.extend(ids)
+    kept = partners.filter(id => @needs[id].is_empty() or @needs[id].any(one => at_hand.has(one)))
+    if kept.size == partners.size { return kept }
+    partners = kept
+  }
 }
 
 // Returns every combination of the allowed affixes, which have to be in order. That includes the

@@ -69,3 +69,23 @@ test "a rule that always fits has to be the last" {
     problem: :rule_never_used,
   }
 }
+
+test "a break at the end of a long chain of needs is found without trying every path" {
+  // Each of ten slots has ten affixes, which need one from the slot before.
+  slots: List<Text> = List.filled_by(10, slot => "slot {slot}")
+  var affixes = List<Affix>(), classes = List<Class>()
+  for at, slot in slots {
+    members: List<Text> = List.filled_by(10, number => "{slot}.{number}")
+    needs = copy slots[..at].last_items(1)
+    affixes.append(members.map(name => Affix { ..suffix(name, copy slots[..at]), needs }))
+    classes.push(Class { name: slot, members })
+  }
+
+  last = Affix { ..suffix("last", slots), needs: ["slot 9"] }
+  expect Grammar(affixes + [last], classes) succeeds
+  broken = Affix { ..last, combines_with: copy slots[1..] }
+  expect Grammar(affixes + [broken], classes) fails Invalid {
+    subject: "last",
+    problem: :needs_never_combine,
+  }
+}

@@ -8,6 +8,7 @@ pub type Problem =
   | affix_repeated(Text)
   | bad_condition(Text)
   | need_never_met
+  | needs_never_combine
   | no_rules
   | rule_never_used
   | empty_word
@@ -29,6 +30,7 @@ Problem is Shown {
       :affix_repeated(name) => "a word can only have \"{name}\" once"
       :bad_condition(pattern) => "the condition \"{pattern}\" isn't made of letters, . and [sets]"
       :need_never_met => "what it needs has to include another affix"
+      :needs_never_combine => "no word could have it, since its needs and theirs don't all combine"
       :no_rules => "an affix needs at least one rule"
       :rule_never_used => "a rule with no strip and no condition always fits, so it has to be last"
       :empty_word => "a word can't be empty"
