@@ -59,6 +59,20 @@ test "a file from a Windows editor is read the same" {
   expect dictionary.base_words("cats") == ["cat"] and dictionary.base_words("dog") == ["dog"]
 }
 
+test "a line may end with a lone carriage return, as in a file from an old Mac" {
+  rules_text = "suffix s\r+es after x # As in boxes.\r+s\r"
+  word_list = "# Nouns\rcat: s\rox: s; s = oxen\rbox: s\r"
+  dictionary = Dictionary.parse(each(rules_text.replace("\r", "\n"), rules_text), word_list)
+  expect dictionary.base_words("cats") == ["cat"] and dictionary.base_words("oxen") == ["ox"]
+  expect refusal(rules_text, "the\r\rcat: typo")
+    == "line 3 of the word list: no affix or class is named \"typo\""
+}
+
+test "two files that each begin with a byte order mark can be joined" {
+  word_list = "\u{feff}cat: s\r\n" + "\u{feff}dog: s\r\n"
+  expect Dictionary.parse("suffix s\n+s", word_list).base_words("dogs") == ["dog"]
+}
+
 test "a no-break space separates words as any other space does" {
   rules_text = "suffix s\n+es after x\n+s #Usual.\nclass noun: s".replace(" ", "\u{a0}")
   word_list = "box: noun\nox: noun s; s = oxen # Old.".replace(" ", "\u{a0}")
