@@ -362,13 +362,16 @@ fn entry_line(edit rng: random.Rng, entry: Entry) -> Text {
 
 // Follows each line with a blank one or a comment, so the line at position n is line 2n + 1.
 fn laid_out(edit rng: random.Rng, lines: [Text]) -> Text {
-  ending = pick(edit rng, ["\n", "\r\n"])
+  ending = pick(edit rng, ["\n", "\n", "\r\n", "\r\n", "\r", "\u{85}", "\u{2028}", "\u{2029}"])
   with_comments = lines.flat_map(line => [
     pick(edit rng, ["", "  "]) + line + pick(edit rng, ["", " ", " # a: p; +a"]),
     pick(edit rng, ["", "\t", "#+a", " # é"]),
   ])
 
-  with_comments.join(ending).trim_end() + pick(edit rng, ["", ending])
+  // The text may be joined from files that each begin with a byte order mark, even empty ones.
+  marked =
+    with_comments.map(line => pick(edit rng, ["", "", "\u{feff}", "\u{feff}\u{feff}"]) + line)
+  marked.join(ending).trim_end() + pick(edit rng, ["", ending])
 }
 
 test "a dictionary that's read from the two texts agrees with the model" (seed: u32, layout: u32) {
