@@ -28,5 +28,6 @@
 - `inflect` refuses a name that isn't an affix's, including a class's, and a name that's given twice. For affixes that the word doesn't take, it returns an empty list.
 - A sense may have brackets inside it, if they're balanced.
 - In both texts, any Unicode space separates words, including a no-break space.
+- A line may end with LF, CR LF, a lone CR, or Unicode's next line, line separator or paragraph separator. A byte order mark at either end of a line is ignored, so files can be joined.
 - In a word list, an entry of several words needs its colon, so that a forgotten colon is reported.
 - The text formats can't hold an affix with a space, `+`, `,` or `;` in it, a word with `;`, `(` or `)`, a base word with `:`, or an irregular form with `,` or `=`. The records can.

@@ -20,7 +20,7 @@ BadLine is Shown {
 
 // Returns the lines that say something, with their numbers and without their comments.
 pub fn numbered_lines(text: Str) -> List<(Int, Str)> {
-  spec all = text.lines()
+  spec all = text.lines().flat_map(split_at_other_endings)
 
   claim every at, line in all {
     content_of(line) == "" or result.has((at + 1, content_of(line)))
@@ -33,7 +33,7 @@ pub fn numbered_lines(text: Str) -> List<(Int, Str)> {
   claim every at in 1..result.size { result[at - 1].0 < result[at].0 }
 
   var lines = List<(Int, Str)>()
-  for at, line in text.lines() {
+  for at, line in text.lines().flat_map(split_at_other_endings) {
     invariant every kept in lines {
       1 <= kept.0 <= at and kept.1 == content_of(all[kept.0 - 1]) and kept.1 != ""
     }
@@ -45,7 +45,16 @@ pub fn numbered_lines(text: Str) -> List<(Int, Str)> {
   lines
 }
 
-fn content_of(line: Str) -> Str { unicode.trim(without_comment(line)) }
+// `lines` only knows LF and CR LF. If these were taken for spaces, a comment would hide the lines
+// below it.
+fn split_at_other_endings(line: Str) -> List<Str> {
+  unicode.split_where(line, letter => letter is '\r' | '\u{85}' | '\u{2028}' | '\u{2029}')
+}
+
+// Where files have been joined, any line may begin with a byte order mark.
+fn content_of(line: Str) -> Str {
+  unicode.trim(without_comment(unicode.trim_where(line, letter => letter == '\u{feff}')))
+}
 
 // A # only starts a comment at the start of a word, so "C#" can be listed.
 fn without_comment(line: Str) -> Str {
