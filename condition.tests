@@ -33,6 +33,10 @@ test "a malformed pattern is refused" {
   expect Condition.parse(each("s,x", "[sx];")) is none
 }
 
+test "a set that runs into the next one, or has an escape, is refused" {
+  expect Condition.parse(each("[^aeiou[aeiou]p", `[a\-z]`, `[\d]`)) is none
+}
+
 // Each part of a pattern, with the letters of "ac-é" that it matches.
 table Part | pattern: Str | letters: Str {
   letter   | "é"          | "é"
