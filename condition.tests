@@ -1,3 +1,5 @@
+import unicode
+
 fn parsed(pattern: Str) -> Condition { Condition.parse(pattern) else panic("a bad pattern") }
 
 test "a condition looks at one end of the text" {
@@ -61,6 +63,16 @@ test "every pattern of up to two parts matches just the letters that it lists" {
 
       expect condition.matches_end("{first}{last}")
         == every at, part in parts { part.letters.chars.has(letters[2 - parts.size + at]) }
+    }
+  }
+}
+
+test "a pattern is refused if any one bracket is lost, or a backslash is put anywhere" {
+  pattern = [each(Part.all), each(Part.all), each(Part.all)].map(part => part.pattern).join("")
+  for (at, letter) in unicode.char_indices(pattern) {
+    expect Condition.parse("{pattern[..at]}\\{pattern[at..]}") is none
+    if letter is '[' | ']' {
+      expect Condition.parse(pattern[..at] + pattern[at + 1..]) is none
     }
   }
 }
