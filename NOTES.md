@@ -18,7 +18,7 @@
 
 ## Other rules that a user would notice
 - A rule may strip the whole word, but doesn't fit if nothing would be left after its addition.
-- Outside a set, a condition refuses the operators of a regular expression, such as `$`, `*` and `|`, and also `,` and `;`.
+- Outside a set, a condition refuses the operators of a regular expression, such as `$`, `*` and `|`, and also `,` and `;`. Inside one, it refuses `[` and a backslash.
 - A rule that's a lone `-` is refused, since in a word list that means "no such form".
 - An entry that gives an irregular form for an affix that its classes don't allow is refused.
 - An irregular form is only a word by itself if its affixes have what they need. Otherwise it's just a stem, as "gangen" is in "gegangen". If it can't be either, the entry is refused.

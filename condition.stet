@@ -36,6 +36,10 @@ fn parse_set(inside: Str) -> LetterSet? {
   letters = inside.trim_prefix("^").char_list()
   if letters.is_empty() { return none }
 
+  // A [ means that this set was left open, and a backslash is meant as an escape. If either were
+  // read as a letter, the rule would silently fit the wrong words.
+  if letters.has('[') or letters.has('\\') { return none }
+
   var ranges = List<(Char, Char)>(), at = 0
   while at < letters.size {
     last = if at + 2 < letters.size and letters[at + 1] == '-' { at + 2 } else { at }
