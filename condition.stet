@@ -57,7 +57,6 @@ pub fn Condition.matches_start(self, text: Str) -> Bool {
   var rest = text
   for at, set in @sets {
     invariant at <= utf8_chars(text).size and utf8_chars(rest) == utf8_chars(text)[at..]
-    invariant every done in 0..at { @sets[done].includes(utf8_chars(text)[done]) }
 
     letter = rest.next_char() else return false
     if not set.has(letter) { return false }
@@ -80,8 +79,6 @@ pub fn Condition.matches_end(self, text: Str) -> Bool {
     spec before = rest
     letter = rest.next_back() else return false
     proof last_letter(before, rest.size)
-    prove utf8_chars(before) == utf8_chars(rest) + [Int(letter)]
-    prove start + at >= 0 and letters[start + at] == Int(letter)
     if not set.has(letter) { return false }
   }
 

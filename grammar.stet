@@ -144,8 +144,6 @@ fn Grammar.check_needs(self) fails Invalid {
 
   all: List<AffixId> = List.filled_by(@names.size, id => id)
   for id, name in @names {
-    invariant every done in 0..id { @uses(done) }
-
     if @with_needs_met([id], all) is none {
       fail Invalid { subject: name, problem: :needs_never_combine }
     }

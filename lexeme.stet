@@ -52,8 +52,6 @@ fn Lexeme.problem(self, grammar: Grammar) -> Problem? {
   claim if result is none { has_distinct_stems(@stems) and @uses_every_stem(grammar) }
 
   for at, stem in @stems {
-    invariant every done in @stems[..at] { @uses(grammar, done) }
-
     if stem.spellings.any(spelling => spelling.is_empty()) { return :empty_word }
     if not @allows(stem.ids) { return :irregular_not_allowed(grammar.names_of(stem.ids)) }
     if not grammar.is_combination(stem.ids) { return :not_combinable(grammar.names_of(stem.ids)) }

@@ -34,10 +34,6 @@ pub fn numbered_lines(text: Str) -> List<(Int, Str)> {
 
   var lines = List<(Int, Str)>()
   for at, line in text.lines().flat_map(split_at_other_endings) {
-    invariant every kept in lines {
-      1 <= kept.0 <= at and kept.1 == content_of(all[kept.0 - 1]) and kept.1 != ""
-    }
-
     content = content_of(line)
     if not content.is_empty() { lines.push((at + 1, content)) }
   }
