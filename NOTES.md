@@ -2,10 +2,12 @@
 
 ## Open questions about the spec
 - **Can one affix bring in another that the entry doesn't list,** as Hunspell's continuation classes do? The spec says that an affix is accepted only on entries that allow it, so here the entry has to allow every affix in the word.
-- **How far does an irregular form reach?** Here it also carries into the words that are built on it, so "did" gives "undid" and rules out "undoed". It doesn't reach past another affix on the same side, so "children" leaves "childhoods" alone.
-- **Should "Unhappiest" find "happy"?** Here it doesn't. Words are compared exactly, since an analysis has to regenerate the very word that it came from.
-- **May an affix have only irregular forms?** Here it needs at least one rule, in the records too, since a forgotten rule is the likelier cause. Such an affix can be given one of its forms as a rule, as in `-go +went`.
-- **What counts as a mistake in rule 7?** Here it's what the formats don't allow, or what contradicts itself. A slip that leaves a sound line can't be told from what was meant, such as `-s` for `+s`, or a comma that's missing between two forms. A rule that earlier ones hide is only refused if one of them has no strip and no condition.
+- **How far does an irregular form reach?** Here it also carries into the words that are built on it, so "did" gives "undid" and rules out "undoed". It doesn't reach past another affix on the same side, so "children" leaves "childhoods" alone. That holds even if the other affix adds nothing: with a `nominative` of `+` listed before `plural`, "childs" is a form, unless the entry gives `nominative+plural = children` too.
+- **Should "Unhappiest" find "happy"?** Here it doesn't. Words are compared exactly, since an analysis has to regenerate the very word that it came from. That includes their spaces, so "ice cream" doesn't find an entry that was typed with two spaces or a no-break one.
+- **May an affix have only irregular forms?** Here it needs at least one rule, in the records too, since a forgotten rule is the likelier cause. Such an affix can be given one of its forms as a rule, as in `-go +went`, though that also makes "tanwent" if "tango" allows the affix.
+- **What counts as a mistake in rule 7?** Here it's what the formats don't allow, or what contradicts itself. A slip that leaves a sound line can't be told from what was meant, such as `-s` for `+s`, a comma that's missing between two forms, a dash (`–`) for `-`, or a set in a strip, which is read as plain letters.
+- **Should a rule that earlier ones hide be refused?** Here it only is if one of them has no strip and no condition. So `+s after h` above `+es after [cs]h` loads, and gives "churchs". Refusing it would stop some rules from loading that load today.
+- **Should an entry be refused if it allows an affix but not what that needs?** Here it loads and has no form with the affix, since a class may be shared by words that differ in this. So `drink: un_able`, with `able` forgotten, isn't reported.
 
 ## Rules that must always hold
 1. Every form that's generated for a word analyzes back to that word.
@@ -27,7 +29,7 @@
 - Two forms with different affixes or senses are both returned, even if they're spelled alike.
 - `inflect` refuses a name that isn't an affix's, including a class's, and a name that's given twice. For affixes that the word doesn't take, it returns an empty list.
 - A sense may have brackets inside it, if they're balanced.
-- In both texts, any Unicode space separates words, including a no-break space.
+- In both texts, any Unicode space separates the parts of a line, including a no-break space. Inside a base word, a sense or an irregular form, it's kept as it was typed.
 - A line may end with LF, CR LF, a lone CR, or Unicode's next line, line separator or paragraph separator. A byte order mark at either end of a line is ignored, so files can be joined.
 - In a word list, an entry of several words needs its colon, so that a forgotten colon is reported.
-- The text formats can't hold an affix with a space, `+`, `,` or `;` in it, a word with `;`, `(` or `)`, a base word with `:`, or an irregular form with `,` or `=`. The records can.
+- The text formats can't hold an affix with a space, `+`, `,` or `;` in it, a word with `;`, `(` or `)`, a base word with `:`, a sense with `:` or `;`, or an irregular form with `,` or `=`. A `#` after a space always begins a comment, so `number #1: noun` lists just "number". The records can hold all of these.
