@@ -24,7 +24,7 @@
 - A rule that's a lone `-` is refused, since in a word list that means "no such form".
 - An entry that gives an irregular form for an affix that its classes don't allow is refused.
 - An irregular form is only a word by itself if its affixes have what they need. Otherwise it's just a stem, as "gangen" is in "gegangen". If it can't be either, the entry is refused.
-- Two irregular forms don't clash if what their affixes need keeps them out of the same word.
+- Two irregular forms don't clash if what their affixes need keeps them out of the same word. If they can meet, the entry needs a form (or `-`) for just the affixes of both, even if it has one for a longer word.
 - `is_irregular` is true of every spelling that an irregular form lists, even one that the rules would also make.
 - Two forms with different affixes or senses are both returned, even if they're spelled alike.
 - `inflect` refuses a name that isn't an affix's, including a class's, and a name that's given twice. For affixes that the word doesn't take, it returns an empty list.

@@ -199,15 +199,21 @@ fn takes(entry: Entry, chosen: [Affix]) -> Bool {
   chosen.all(affix => entry.classes.has(affix.name)) and makes_a_word(chosen)
 }
 
-// An entry has to be refused if one of its irregular forms applies to none of its words, or if it
-// has a word for which none of them overrides the others.
+fn has_form_for_each_two(irregulars: [Irregular]) -> Bool {
+  irregulars.all(a => irregulars.all(b => {
+    irregulars.any(both => Set.of(both.affixes) == Set.of(a.affixes + b.affixes))
+  }))
+}
+
+// An entry has to be refused if one of its irregular forms applies to none of its words, or if two
+// apply to the same word and there's no form for just the affixes of both.
 fn is_sound(entry: Entry, all: [Affix]) -> Bool {
   by_word = subsets(all)
     .filter(chosen => takes(entry, chosen))
     .map(chosen => innermost_irregulars(entry, chosen))
 
   entry.irregulars.all(one => by_word.any(applying => applying.has(one)))
-    and by_word.all(applying => applying.is_empty() or overriding(applying) is not none)
+    and by_word.all(has_form_for_each_two)
 }
 
 fn model_forms(entry: Entry, chosen: [Affix]) -> List<Form> {

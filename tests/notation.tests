@@ -185,6 +185,15 @@ test "two irregular forms don't clash if what they need keeps them out of the sa
   expect dictionary.generate("x").map(form => form.word) == ["x", "xb", "Ab", "C"]
 }
 
+test "two irregular forms that meet need a form for both, even if a longer one covers their word" {
+  rules_text = "prefix q; needs r\n+q\nsuffix r; needs t\n+r\nsuffix t; needs q\n+t"
+  line = "x: q r t; q = Q; r = R; q+r+t = QRT"
+  expect refusal(rules_text, line)
+    == "line 1 of the word list: two irregular forms meet in q+r, so give its form too"
+
+  expect Dictionary.parse(rules_text, "{line}; q+r = -").base_words("QRT") == ["x"]
+}
+
 test "an affix that no word could have is reported" {
   // A word with in has to have ble, and so theme too.
   rules_text = "suffix theme\n+a\nsuffix ble; needs theme\n+ble\nprefix in; needs ble"
