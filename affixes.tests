@@ -239,3 +239,20 @@ test "an affix can't need only itself" {
     problem: :need_never_met,
   }
 }
+
+test "a rule that an earlier one hides is refused, with its affix and both of their numbers" {
+  rules = [
+    Rule { add: "es", condition: "[sxz]" },
+    Rule { add: "s", condition: "[^sxz]" },
+    Rule { add: "es", condition: "[cs]h" },
+  ]
+
+  _ = Dictionary([Affix { name: "plural", side: :suffix, rules }]) catch invalid {
+    expect "{invalid}"
+      == "plural: rule 3 can never be used, since rule 2 fits every word that it fits"
+
+    return
+  }
+
+  panic("the rules were accepted")
+}

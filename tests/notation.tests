@@ -116,9 +116,54 @@ test "an affix with no rule under it is reported" {
     == "line 3 of the rules: an affix needs at least one rule"
 }
 
-test "a rule that could never be used is reported at its affix" {
-  expect refusal("\nsuffix plural\n+s\n+es", "")
-    == "line 2 of the rules: a rule with no strip and no condition always fits, so it has to be last"
+fn hidden_rule(line_number: Int, hidden_by: Int) -> Text {
+  "line {line_number} of the rules: this rule can never be used, "
+    + "since the one on line {hidden_by} fits every word that it fits"
+}
+
+fn forms_by(rules_text: Str, word_list: Str, base: Str) -> List<Text> {
+  Dictionary.parse(rules_text, word_list).generate(base).map(form => form.word)
+}
+
+test "a rule that an earlier one hides is reported at its own line" {
+  expect refusal("suffix plural\n+es after [sxz]\n+s after [^sxz]\n+es after [cs]h", "")
+    == hidden_rule(4, 3)
+
+  swapped = "suffix plural\n+es after [sxz]\n+es after [cs]h\n+s after [^sxz]"
+  expect forms_by(swapped, "church: plural", "church") == ["church", "churches"]
+}
+
+test "strips and prefixes can hide a rule too, and so can a rule that always fits" {
+  text = each(
+    "suffix plural\n+s after y\n-y +ies after [^aeiou]",
+    "prefix in\n+in before [a-z]\n+im before [bmp]",
+    "suffix plural\n+s\n+es after x",
+    "suffix plural\n+s\n+es",
+    "suffix plural\n+\n+es",
+    // No word is empty.
+    "suffix plural\n+s after .\n+es",
+  )
+
+  expect refusal(text, "") == hidden_rule(3, 2)
+}
+
+test "a hidden rule's lines are right among comments and other affixes" {
+  text = "suffix a\n+s\nclass c: a\n\nsuffix b\n# One.\n+s after h\n+a after a\n\n+es after ch"
+  expect refusal("{text}\nsuffix d\n+d", "") == hidden_rule(10, 7)
+}
+
+test "a rule that some word can reach loads" {
+  plural = "suffix plural\n-y +ies after [^aeiou]\n+s after y"
+  expect forms_by(plural, "city: plural", "city") == ["city", "cities"]
+  expect forms_by(plural, "day: plural", "day") == ["day", "days"]
+
+  // The first rule would leave nothing of "a".
+  expect forms_by("suffix x\n-a\n-a +b", "ca: x", "ca") == ["ca", "c"]
+  expect forms_by("suffix x\n-a\n-a +b", "a: x", "a") == ["a", "b"]
+}
+
+test "a rule that's only hidden by several together loads" {
+  expect refusal("suffix x\n+a after s\n+b after z\n+c after [sz]", "") == "accepted"
 }
 
 test "a name that's defined twice doesn't move another mistake to the wrong line" {
