@@ -36,18 +36,19 @@ fn expanded(given: [Text], classes: [Class]) -> List<Text> {
 }
 
 fn made_up_affix(edit rng: random.Rng, name: Str, classes: [Class]) -> Affix {
-  var rules = List.filled_by(1 + rng.below(3), _ => Rule {
+  drawn = List.filled_by(1 + rng.below(3), _ => Rule {
     strip: pick(edit rng, pieces[..4]),
     add: pick(edit rng, pieces[1..]),
     condition: pick(edit rng, ["", "", "", "a", "[^a]", ".é"]),
   })
 
-  // Rules below one that always fits would be refused.
-  if rules.find_where(rule => rule.strip == "" and rule.condition == "") is some(at) {
-    rules.truncate(at + 1)
-  }
-
   side: affixes.Side = if rng.below(3) == 0 { :prefix } else { :suffix }
+
+  // A hidden rule would be refused, which hiding.tests checks.
+  var rules = List<Rule>()
+  for rule in drawn {
+    if not rules.any(above => hides(above, rule, side == :prefix)) { rules.push(rule) }
+  }
 
   // An affix can need a class that it's in, as long as the class has another member.
   others = (names + class_names).filter(other => expanded([other], classes).any(one => one != name))
@@ -124,13 +125,22 @@ fn with_rule(stem: Str, rule: Rule, is_prefix: Bool) -> Text? {
   near_two = if is_prefix { letters.first_items(2) } else { letters.last_items(2) }
   fits = match rule.condition {
     "a" => near == ['a']
-    "[^a]" => near == ['é']
+    "[^a]" => near is [letter] and letter != 'a'
     ".é" => near_two is [_, 'é']
     else => true
   }
 
   word = if is_prefix { "{rule.add}{rest}" } else { "{rest}{rule.add}" }
   if fits and word != "" { word } else { none }
+}
+
+// No rule looks further than three letters into a word, and z stands for all other letters.
+fn hides(above: Rule, below: Rule, is_prefix: Bool) -> Bool {
+  letters: List<Text> = ["a", "é", "z", ""]
+  letters[..3].all(first => letters.all(second => letters.all(third => {
+    word = first + second + third
+    with_rule(word, below, is_prefix) is none or with_rule(word, above, is_prefix) is not none
+  })))
 }
 
 fn with_affixes(stem: Str, chosen: [Affix]) -> Text? {
