@@ -6,7 +6,6 @@
 - **Should "Unhappiest" find "happy"?** Here it doesn't. Words are compared exactly, since an analysis has to regenerate the very word that it came from. That includes their spaces, so "ice cream" doesn't find an entry that was typed with two spaces or a no-break one.
 - **May an affix have only irregular forms?** Here it needs at least one rule, in the records too, since a forgotten rule is the likelier cause. Such an affix can be given one of its forms as a rule, as in `-go +went`, though that also makes "tanwent" if "tango" allows the affix.
 - **What counts as a mistake in rule 7?** Here it's what the formats don't allow, or what contradicts itself. A slip that leaves a sound line can't be told from what was meant, such as `-s` for `+s`, a comma that's missing between two forms, a dash (`–`) for `-`, or a set in a strip, which is read as plain letters.
-- **Should a rule that earlier ones hide be refused?** Here it only is if one of them has no strip and no condition. So `+s after h` above `+es after [cs]h` loads, and gives "churchs". Refusing it would stop some rules from loading that load today.
 - **Should an entry be refused if it allows an affix but not what that needs?** Here it loads and has no form with the affix, since a class may be shared by words that differ in this. So `drink: un_able`, with `able` forgotten, isn't reported.
 
 ## Rules that must always hold
@@ -17,9 +16,12 @@
 5. Two affixes never share a word unless the rules say that they combine.
 6. An irregular form suppresses the regular one that it replaces.
 7. A mistake in the rules or the word list is reported, and never skipped.
+8. A rule is refused as hidden only if no word could ever use it.
 
 ## Other rules that a user would notice
 - A rule may strip the whole word, but doesn't fit if nothing would be left after its addition.
+- No word is empty, so a rule whose only condition is `.` hides a plain `+s` below it. A rule whose set has no letter at all counts as hidden by any rule above it.
+- If several rules hide one, the message names the first. For records, it numbers an affix's rules from 1.
 - Outside a set, a condition refuses the operators of a regular expression, such as `$`, `*` and `|`, and also `,` and `;`. Inside one, it refuses `[` and a backslash.
 - A rule that's a lone `-` is refused, since in a word list that means "no such form".
 - An entry that gives an irregular form for an affix that its classes don't allow is refused.

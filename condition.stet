@@ -5,6 +5,9 @@ pub type Condition { sets: List<LetterSet> = [] }
 
 type LetterSet { ranges: List<(Char, Char)>, is_negated: Bool = false }
 
+const any_letter = LetterSet { ranges: [], is_negated: true }
+const no_letter = LetterSet { ranges: [] }
+
 // Whoever writes one of these expects a regular expression or a list. If it were read as a letter,
 // their rule would silently never fit.
 const operators: List<Char> = [
@@ -21,7 +24,7 @@ pub fn Condition.parse(pattern: Str) -> Condition? {
       rest = try after
       sets.push(try parse_set(inside))
     } else if letter == '.' {
-      sets.push(LetterSet { ranges: [], is_negated: true })
+      sets.push(any_letter)
     } else if operators.has(letter) {
       return none
     } else {
@@ -89,6 +92,68 @@ fn LetterSet.has(self, letter: Char) -> Bool {
   claim result == @includes(Int(letter))
 
   @ranges.any(((first, last)) => first <= letter <= last) != @is_negated
+}
+
+// Returns a condition that matches just these letters, even if they're operators.
+pub fn Condition.exactly(text: Str) -> Condition {
+  Condition { sets: text.char_list().map(letter => LetterSet { ranges: [(letter, letter)] }) }
+}
+
+pub fn Condition.followed_by(self, next: Condition) -> Condition {
+  Condition { sets: @sets + next.sets }
+}
+
+pub fn Condition.reversed(self) -> Condition { Condition { sets: @sets.reversed() } }
+
+// Returns the same condition, except that it doesn't match an empty text.
+pub fn Condition.with_a_letter(self) -> Condition {
+  if @sets.is_empty() { Condition { sets: [any_letter] } } else { self }
+}
+
+// Returns the position of the first condition that an earlier one covers, and of the first that
+// covers it.
+pub fn first_covered(conditions: [Condition]) -> (Size, Size)? {
+  for at, condition in conditions {
+    example = condition.example() else {
+      // It matches nothing, so any other covers it.
+      if at > 0 { return (at, 0) }
+      continue
+    }
+
+    // Trying one text first is much faster than comparing the sets.
+    found = conditions[..at].find_where(
+      earlier => earlier.matches_start(example) and earlier.covers(condition)
+    )
+
+    if found is some(earlier) { return (at, earlier) }
+  }
+
+  none
+}
+
+// Returns a text that the condition matches, if there is one.
+fn Condition.example(self) -> Text? {
+  var text = ""
+  for set in @sets { text.push_char(try set.letter_outside(no_letter)) }
+  text
+}
+
+// Whether this matches the start of every text whose start the other matches.
+fn Condition.covers(self, other: Condition) -> Bool {
+  @sets.size <= other.sets.size
+    and every at, set in @sets { other.sets[at].letter_outside(set) is none }
+}
+
+// Returns a letter that's in this set and not in the other, if there is one.
+fn LetterSet.letter_outside(self, other: LetterSet) -> Char? {
+  // A run of such letters begins at the edge of a range, or where one of Unicode's two runs does.
+  var edges: List<u32> = [0, 0xe000]
+  for (first, last) in @ranges + other.ranges { edges.extend([u32(first), u32(last) + 1]) }
+  for edge in edges {
+    if Char.of(edge) is some(letter) and @has(letter) and not other.has(letter) { return letter }
+  }
+
+  none
 }
 
 // The claims are written in terms of these definitions, which are never compiled. A letter is a

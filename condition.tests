@@ -39,6 +39,29 @@ test "a set that runs into the next one, or has an escape, is refused" {
   expect Condition.parse(each("[^aeiou[aeiou]p", `[a\-z]`, `[\d]`)) is none
 }
 
+test "a set covers another just when it has all of its letters" {
+  // These include Unicode's first and last letters, and those on either side of its gap.
+  ends = "\0a\u{d7ff}\u{e000}\u{10ffff}".char_list()
+
+  // There's also one from each run of letters that the sets below can tell apart.
+  letters = ends + ['A', 'B', 'b', '\u{e001}']
+  var patterns = List<Text>()
+  for at, first in ends {
+    for last in ends[at..] {
+      for opening in ["[", "[^", "[\0-A", "[^b-\u{d7ff}"] {
+        patterns.push("{opening}{first}-{last}]")
+      }
+    }
+  }
+
+  for above in patterns.map(pattern => parsed(pattern)) {
+    for below in patterns.map(pattern => parsed(pattern)) {
+      expect (first_covered([above, below]) == (1, 0))
+        == letters.all(one => above.matches_start("{one}") or not below.matches_start("{one}"))
+    }
+  }
+}
+
 // Each part of a pattern, with the letters of "ac-é" that it matches.
 table Part | pattern: Str | letters: Str {
   letter   | "é"          | "é"

@@ -85,7 +85,7 @@ pub fn Grammar.new(affixes: [Affix], classes: [Class] = []) -> Grammar fails Inv
     grammar.needs[id] = needed
   }
 
-  for affix in affixes { check_rules(affix) }
+  for id, name in grammar.names { check_rules(name, grammar.spellings[id]) }
   grammar.check_needs()
   grammar
 }
@@ -131,10 +131,10 @@ fn add_pairs(edit pairs: Set<(AffixId, AffixId)>, id: AffixId, partners: [AffixI
 }
 
 // Either mistake would leave out forms that the rules' author expects.
-fn check_rules(affix: Affix) fails Invalid {
-  if affix.rules.is_empty() { fail Invalid { subject: affix.name, problem: :no_rules } }
-  if affix.rules[..affix.rules.size - 1].any(rule => rule.strip == "" and rule.condition == "") {
-    fail Invalid { subject: affix.name, problem: :rule_never_used }
+fn check_rules(name: Str, spelling: Spelling) fails Invalid {
+  if spelling.changes.is_empty() { fail Invalid { subject: name, problem: :no_rules } }
+  if spelling.first_hidden() is some((hidden, above)) {
+    fail Invalid { subject: name, problem: :rule_hidden(hidden + 1, above + 1) }
   }
 }
 

@@ -66,7 +66,7 @@ test "a rule that always fits has to be the last" {
   expect Grammar([Affix { name: "a", side: :suffix, rules: [other, always_fits] }]) succeeds
   expect Grammar([Affix { name: "a", side: :suffix, rules: [always_fits, other] }]) fails Invalid {
     subject: "a",
-    problem: :rule_never_used,
+    problem: :rule_hidden(2, 1),
   }
 }
 

@@ -85,8 +85,22 @@ pub fn parse_grammar(text: Str) -> Grammar fails BadLine {
   Grammar(definitions.affixes, definitions.classes) catch invalid {
     line_number =
       definitions.defined_on.get(invalid.subject) else panic("a refusal is about a defined name")
+    if invalid.problem is :rule_hidden(hidden, above) {
+      fail BadLine {
+        source: :rules,
+        line_number: line_of_rule(text, line_number, hidden),
+        problem: :hidden_by_line(line_of_rule(text, line_number, above)),
+      }
+    }
+
     fail BadLine { source: :rules, line_number, problem: invalid.problem }
   }
+}
+
+// An affix's rules are numbered from 1, and are the next lines below it that say something.
+fn line_of_rule(text: Str, affix_line: Int, rule_number: Int) -> Int {
+  from_affix = numbered_lines(text).filter(line => line.0 >= affix_line)
+  (from_affix.get(rule_number) else panic("each rule has a line")).0
 }
 
 pub fn parse_definitions(text: Str) -> Definitions fails BadLine {

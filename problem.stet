@@ -10,7 +10,10 @@ pub type Problem =
   | need_never_met
   | needs_never_combine
   | no_rules
-  | rule_never_used
+  // Holds the numbers of a rule and of the one that hides it, counting from 1 in their affix.
+  | rule_hidden(Int, Int)
+  // The same mistake in a text, with the line of the rule that hides this one.
+  | hidden_by_line(Int)
   | empty_word
   | entry_listed_twice
   // The rest are about an irregular form, and hold its affixes.
@@ -32,7 +35,10 @@ Problem is Shown {
       :need_never_met => "what it needs has to include another affix"
       :needs_never_combine => "no word could have it, since its needs and theirs don't all combine"
       :no_rules => "an affix needs at least one rule"
-      :rule_never_used => "a rule with no strip and no condition always fits, so it has to be last"
+      :rule_hidden(hidden, above) =>
+        "rule {hidden} can never be used, since rule {above} fits every word that it fits"
+      :hidden_by_line(above) =>
+        "this rule can never be used, since the one on line {above} fits every word that it fits"
       :empty_word => "a word can't be empty"
       :entry_listed_twice => "the word is already listed, so give this entry a sense of its own"
       :irregular_not_allowed(names) => "the entry's classes don't allow {names.join("+")}"

@@ -1,5 +1,5 @@
 // How one affix changes the spelling of a word, in both directions.
-import ./condition { Condition }
+import ./condition { Condition, first_covered }
 
 pub type Side = prefix | suffix
 
@@ -54,6 +54,22 @@ pub fn Spelling.detach(self, word: Str) -> List<Text> {
   }
 
   stems
+}
+
+// Returns the position of the first change that one above it hides, and of the first that hides it.
+// A change hides another if it fits every word that the other fits.
+pub fn Spelling.first_hidden(self) -> (Size, Size)? {
+  first_covered(@changes.map(change => change.pattern(@side)))
+}
+
+// Returns what a word's letters have to match for this change to fit, from the affix's end inward.
+fn Change.pattern(self, side: Side) -> Condition {
+  // No word is empty, either before the change or after it.
+  rest = if @strip == "" or @add == "" { @condition.with_a_letter() } else { @condition }
+  match side {
+    :prefix => Condition.exactly(@strip).followed_by(rest)
+    :suffix => rest.followed_by(Condition.exactly(@strip)).reversed()
+  }
 }
 
 fn Side.without(self, word: Str, part: Str) -> Str? {
