@@ -113,6 +113,7 @@ pub fn Condition.with_a_letter(self) -> Condition {
 // Returns the position of the first condition that an earlier one covers, and of the first that
 // covers it.
 pub fn first_covered(conditions: [Condition]) -> (Size, Size)? {
+  var index = ConditionIndex {}
   for at, condition in conditions {
     example = condition.example() else {
       // It matches nothing, so any other covers it.
@@ -120,22 +121,56 @@ pub fn first_covered(conditions: [Condition]) -> (Size, Size)? {
       continue
     }
 
-    // Trying one text first is much faster than comparing the sets.
-    found = conditions[..at].find_where(
-      earlier => earlier.matches_start(example) and earlier.covers(condition)
-    )
+    // Whatever covers it has to match its example, which is much faster to try.
+    for earlier in index.candidates(example) {
+      above = conditions[..at].get(earlier) else panic("only earlier conditions are indexed")
+      if above.matches_letters(example) and above.covers(condition) { return (at, earlier) }
+    }
 
-    if found is some(earlier) { return (at, earlier) }
+    index.add(condition, example, at)
   }
 
   none
 }
 
-// Returns a text that the condition matches, if there is one.
-fn Condition.example(self) -> Text? {
-  var text = ""
-  for set in @sets { text.push_char(try set.letter_outside(no_letter)) }
-  text
+// Saves comparing every two of an affix's rules, of which there may be thousands. It groups their
+// positions by the places where they allow just one letter, and then by those letters.
+type ConditionIndex { groups: Map<List<Int>, Map<List<Char>, List<Size>>> = Map() }
+
+fn ConditionIndex.add(edit self, condition: Condition, example: [Char], position: Size) {
+  var places = List<Int>()
+  for at, set in condition.sets {
+    if not set.is_negated and set.ranges is [(first, last)] and first == last { places.push(at) }
+  }
+
+  edit group = @groups.get_or_insert(places, Map())
+  group.get_or_insert(letters_at(example, places), []).push(position)
+}
+
+// Returns some positions, in order. They include that of each condition that matches these letters.
+fn ConditionIndex.candidates(self, letters: [Char]) -> List<Size> {
+  var found = List<Size>()
+  for places, group in @groups {
+    if group.get(letters_at(letters, places)) is some(positions) { found.extend(positions) }
+  }
+
+  found.sort()
+  found
+}
+
+fn letters_at(letters: [Char], places: [Int]) -> List<Char> {
+  places.filter_map(at => letters.get(at))
+}
+
+// Returns some letters that the condition matches, if there are any.
+fn Condition.example(self) -> List<Char>? {
+  var letters = List<Char>()
+  for set in @sets { letters.push(try set.letter_outside(no_letter)) }
+  letters
+}
+
+fn Condition.matches_letters(self, letters: [Char]) -> Bool {
+  @sets.size <= letters.size and every at, set in @sets { set.has(letters[at]) }
 }
 
 // Whether this matches the start of every text whose start the other matches.
