@@ -1,4 +1,5 @@
 // A pattern for the letters next to an affix, such as "[^aeiou]" or "[cs]h".
+import unicode { is_scalar_value }
 
 // Has one set for each letter that it looks at. An empty condition matches anything.
 pub type Condition { sets: List<LetterSet> = [] }
@@ -96,23 +97,50 @@ fn LetterSet.has(self, letter: Char) -> Bool {
 
 // Returns a condition that matches just these letters, even if they're operators.
 pub fn Condition.exactly(text: Str) -> Condition {
+  spec own = utf8_chars(text)
+
+  claim result.size() == own.size
+  claim every letters: List<Int> { result.begins(letters) == letters.starts_with(own) }
+  claim every letters: List<Int> { result.ends(letters) == letters.ends_with(own) }
+
   Condition { sets: text.char_list().map(letter => LetterSet { ranges: [(letter, letter)] }) }
 }
 
 pub fn Condition.followed_by(self, next: Condition) -> Condition {
+  claim every letters: List<Int> {
+    result.begins(letters) == (@begins(letters) and next.begins(letters[@size()..]))
+  }
+
+  claim every letters: List<Int> {
+    result.ends(letters) == (next.ends(letters) and @ends(letters[..letters.size - next.size()]))
+  }
+
   Condition { sets: @sets + next.sets }
 }
 
-pub fn Condition.reversed(self) -> Condition { Condition { sets: @sets.reversed() } }
+pub fn Condition.reversed(self) -> Condition {
+  claim every letters: List<Int> { result.begins(letters.reversed()) == @ends(letters) }
+
+  Condition { sets: @sets.reversed() }
+}
 
 // Returns the same condition, except that it doesn't match an empty text.
 pub fn Condition.with_a_letter(self) -> Condition {
+  claim every letters: List<Int> {
+    result.begins(letters) == (letters.size > 0 and @begins(letters))
+      and result.ends(letters) == (letters.size > 0 and @ends(letters))
+  }
+
   if @sets.is_empty() { Condition { sets: [any_letter] } } else { self }
 }
 
 // Returns the position of the first condition that an earlier one covers, and of the first that
 // covers it.
 pub fn first_covered(conditions: [Condition]) -> (Size, Size)? {
+  claim if result is some((at, earlier)) {
+    earlier < at < conditions.size and conditions[at].is_within(conditions[earlier])
+  }
+
   var index = ConditionIndex {}
   for at, condition in conditions {
     example = condition.example() else {
@@ -164,6 +192,10 @@ fn letters_at(letters: [Char], places: [Int]) -> List<Char> {
 
 // Returns some letters that the condition matches, if there are any.
 fn Condition.example(self) -> List<Char>? {
+  claim if result is none {
+    any set in @sets { set.is_within(no_letter) }
+  }
+
   var letters = List<Char>()
   for set in @sets { letters.push(try set.letter_outside(no_letter)) }
   letters
@@ -175,19 +207,31 @@ fn Condition.matches_letters(self, letters: [Char]) -> Bool {
 
 // Whether this matches the start of every text whose start the other matches.
 fn Condition.covers(self, other: Condition) -> Bool {
+  claim if result { other.is_within(self) }
+
   @sets.size <= other.sets.size
     and every at, set in @sets { other.sets[at].letter_outside(set) is none }
 }
 
 // Returns a letter that's in this set and not in the other, if there is one.
 fn LetterSet.letter_outside(self, other: LetterSet) -> Char? {
+  claim if result is none { @is_within(other) }
+
   // A run of such letters begins at the edge of a range, or where one of Unicode's two runs does.
-  var edges: List<u32> = [0, 0xe000]
-  for (first, last) in @ranges + other.ranges { edges.extend([u32(first), u32(last) + 1]) }
-  for edge in edges {
+  ranges = @ranges + other.ranges
+  edges = ranges.map(range => u32(range.0)) + ranges.map(range => u32(range.1) + 1) + [0, 0xe000]
+  for at, edge in edges {
+    invariant every done in edges[..at] { @is_within_at(other, done) }
+
     if Char.of(edge) is some(letter) and @has(letter) and not other.has(letter) { return letter }
   }
 
+  prove every at, range in ranges {
+    edges[at] == u32(range.0) and edges[ranges.size + at] == u32(range.1) + 1
+  }
+
+  prove edges[2 * ranges.size] == 0 and edges[2 * ranges.size + 1] == 0xe000
+  prove every letter: Int { @is_within_at(other, letter) } by { edges_decide(self, other, letter) }
   none
 }
 
@@ -206,6 +250,39 @@ pub spec fn Condition.ends(self, letters: [Int]) -> Bool {
 spec fn LetterSet.includes(self, letter: Int) -> Bool {
   is_listed = any range in @ranges { Int(range.0) <= letter <= Int(range.1) }
   if @is_negated { not is_listed } else { is_listed }
+}
+
+// Whether the other condition begins every text that this one begins.
+pub spec fn Condition.is_within(self, other: Condition) -> Bool {
+  every letters: List<Int> {
+    if (every letter in letters { is_scalar_value(letter) }) and @begins(letters) {
+      other.begins(letters)
+    }
+  }
+}
+
+pub spec fn Condition.size(self) -> Int { @sets.size }
+
+spec fn LetterSet.is_within(self, other: LetterSet) -> Bool {
+  every letter: Int { @is_within_at(other, letter) }
+}
+
+spec fn LetterSet.is_within_at(self, other: LetterSet, letter: Int) -> Bool {
+  if is_scalar_value(letter) and @includes(letter) { other.includes(letter) } else { true }
+}
+
+// A letter that's at no edge is in the same sets as the one before it.
+proof fn edges_decide(set: LetterSet, other: LetterSet, letter: Int) {
+  require set.is_within_at(other, 0), set.is_within_at(other, 0xe000)
+  require every range in set.ranges + other.ranges {
+    set.is_within_at(other, Int(range.0)) and set.is_within_at(other, Int(range.1) + 1)
+  }
+
+  claim set.is_within_at(other, letter)
+
+  decreases max(letter, 0)
+
+  if letter > 0 { edges_decide(set, other, letter - 1) }
 }
 
 proof fn last_letter(text: Str, at: Int) {

@@ -132,6 +132,10 @@ fn add_pairs(edit pairs: Set<(AffixId, AffixId)>, id: AffixId, partners: [AffixI
 
 // Either mistake would leave out forms that the rules' author expects.
 fn check_rules(name: Str, spelling: Spelling) fails Invalid {
+  claim if fails Invalid { problem: :rule_hidden(hidden, above), .. } {
+    spelling.hides(above - 1, hidden - 1)
+  }
+
   if spelling.changes.is_empty() { fail Invalid { subject: name, problem: :no_rules } }
   if spelling.first_hidden() is some((hidden, above)) {
     fail Invalid { subject: name, problem: :rule_hidden(hidden + 1, above + 1) }

@@ -1,4 +1,5 @@
 // How one affix changes the spelling of a word, in both directions.
+import unicode
 import ./condition { Condition, first_covered }
 
 pub type Side = prefix | suffix
@@ -59,11 +60,32 @@ pub fn Spelling.detach(self, word: Str) -> List<Text> {
 // Returns the position of the first change that one above it hides, and of the first that hides it.
 // A change hides another if it fits every word that the other fits.
 pub fn Spelling.first_hidden(self) -> (Size, Size)? {
-  first_covered(@changes.map(change => change.pattern(@side)))
+  claim if result is some((hidden, above)) { @hides(above, hidden) }
+
+  patterns = @changes.map(change => change.pattern(@side))
+  (hidden, above) = try first_covered(patterns)
+  prove every stem: Text {
+    if stem != "" and @changes[hidden].fits(@side, stem) { @changes[above].fits(@side, stem) }
+  } by {
+    fits_by_letters(@changes[hidden], @side, stem)
+    fits_by_letters(@changes[above], @side, stem)
+    unicode.utf8_decodes_to_scalars(stem)
+    prove patterns[hidden].begins(@side.inward(utf8_chars(stem)))
+    prove every letter in @side.inward(utf8_chars(stem)) { unicode.is_scalar_value(letter) }
+    prove patterns[above].begins(@side.inward(utf8_chars(stem)))
+  }
+
+  (hidden, above)
 }
 
 // Returns what a word's letters have to match for this change to fit, from the affix's end inward.
 fn Change.pattern(self, side: Side) -> Condition {
+  claim every letters: List<Int> {
+    if letters.size > 0 {
+      @fits_letters(side, letters) == result.begins(side.inward(letters))
+    }
+  }
+
   // No word is empty, either before the change or after it.
   rest = if @strip == "" or @add == "" { @condition.with_a_letter() } else { @condition }
   match side {
@@ -101,12 +123,33 @@ spec fn Spelling.is_first_to_fit(self, at: Int, stem: [u8]) -> Bool {
     and every earlier in @changes[..at] { not earlier.fits(@side, stem) }
 }
 
+// Whether one change is above another, and fits every word that the other fits.
+pub spec fn Spelling.hides(self, above: Int, hidden: Int) -> Bool {
+  0 <= above < hidden < @changes.size and every stem: Text {
+    if stem != "" and @changes[hidden].fits(@side, stem) { @changes[above].fits(@side, stem) }
+  }
+}
+
+spec fn Side.inward(self, letters: [Int]) -> [Int] {
+  if self == :prefix { letters } else { letters.reversed() }
+}
+
 // Whether the stem has the strip at this side, the rest meets the condition, and a word is left.
 spec fn Change.fits(self, side: Side, stem: [u8]) -> Bool {
   kept = stem.size - @strip.size
   kept >= 0 and kept + @add.size > 0 and match side {
     :prefix => stem[..@strip.size] == @strip and @condition.begins(utf8_chars(stem[@strip.size..]))
     :suffix => stem[kept..] == @strip and @condition.ends(utf8_chars(stem[..kept]))
+  }
+}
+
+// The same, for a stem's letters in place of its bytes.
+spec fn Change.fits_letters(self, side: Side, letters: [Int]) -> Bool {
+  strip = utf8_chars(@strip)
+  kept = letters.size - strip.size
+  kept >= 0 and kept + @add.size > 0 and match side {
+    :prefix => letters[..strip.size] == strip and @condition.begins(letters[strip.size..])
+    :suffix => letters[kept..] == strip and @condition.ends(letters[..kept])
   }
 }
 
@@ -122,4 +165,39 @@ spec fn Change.applied(self, side: Side, stem: [u8]) -> [u8] {
 // Whether a stem and a word differ only by this change.
 spec fn Side.links(self, change: Change, stem: Str, word: Str) -> Bool {
   @without(stem, change.strip) is some(rest) and @without(word, change.add) == rest
+}
+
+proof fn fits_by_letters(change: Change, side: Side, stem: Str) {
+  claim change.fits(side, stem) == change.fits_letters(side, utf8_chars(stem))
+
+  letters = utf8_chars(stem)
+  strip = utf8_chars(change.strip)
+  if change.fits(side, stem) {
+    at = if side == :prefix { 0 } else { stem.size - change.strip.size }
+    utf8_match(stem, change.strip, at)
+    utf8_chars_cut(stem, if side == :prefix { change.strip.size } else { at })
+    prove change.fits_letters(side, letters)
+  } else if change.fits_letters(side, letters) {
+    unicode.utf8_round_trips_text(change.strip)
+    cut_letters(stem, if side == :prefix { strip.size } else { letters.size - strip.size })
+  }
+}
+
+// A text's letters can be cut anywhere, and the two parts spell the two parts of its bytes.
+proof fn cut_letters(text: Str, at: Int) {
+  require 0 <= at <= utf8_chars(text).size
+
+  spec head = unicode.utf8_of_chars(utf8_chars(text)[..at])
+  spec tail = unicode.utf8_of_chars(utf8_chars(text)[at..])
+
+  claim text.bytes == head + tail
+  claim utf8_chars(head) == utf8_chars(text)[..at] and utf8_chars(tail) == utf8_chars(text)[at..]
+
+  unicode.utf8_round_trips_text(text)
+  unicode.utf8_round_trips_chars(utf8_chars(text)[..at])
+  unicode.utf8_round_trips_chars(utf8_chars(text)[at..])
+  utf8_chars_join(head, tail)
+  utf8_join(head, tail)
+  unicode.utf8_round_trips_text(head + tail)
+  prove utf8_chars(head + tail) == utf8_chars(text)
 }
