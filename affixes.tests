@@ -256,3 +256,23 @@ test "a rule that an earlier one hides is refused, with its affix and both of th
 
   panic("the rules were accepted")
 }
+
+test "an entry that names an affix which it can never have is refused, and changes nothing" {
+  var dictionary = Dictionary([
+    suffix("able", "able"),
+    Affix { name: "un_able", side: :prefix, rules: [Rule { add: "un" }], needs: ["able"] },
+  ])
+
+  dictionary.add(Entry { word: "think", classes: ["able", "un_able"] })
+  expect dictionary.add(Entry { word: "drink", classes: ["un_able"] }) fails Invalid {
+    subject: "drink",
+    ..,
+  }
+
+  expect dictionary.analyze("drink").is_empty() and dictionary.generate("think").size == 3
+
+  // A refusal isn't remembered, either for the word or for its affixes.
+  expect dictionary.add(Entry { word: "eat", classes: ["un_able"] }) fails Invalid { .. }
+  dictionary.add(Entry { word: "drink", classes: ["able", "un_able"] })
+  expect dictionary.base_words("undrinkable") == ["drink"]
+}
