@@ -78,7 +78,9 @@ pub fn Dictionary.parse(rules: Str, word_list: Str) -> Dictionary fails BadLine 
   claim if succeeds {
     result.entry_count() == notation.numbered_lines(word_list).size
       and every at, line in notation.numbered_lines(word_list) {
-        notation.parse_entry(line.1) returns entry and result.has_entry(at, entry)
+        notation.parse_entry(line.1) returns entry
+          and result.has_entry(at, entry)
+          and result.can_take_each_named_affix(entry)
       }
   }
 
@@ -93,7 +95,9 @@ pub fn Dictionary.parse(rules: Str, word_list: Str) -> Dictionary fails BadLine 
   for count, (line_number, line) in lines {
     invariant identical(dictionary.grammar, loaded) and dictionary.entry_count() == count
     invariant every at in 0..count {
-      notation.parse_entry(lines[at].1) returns entry and dictionary.has_entry(at, entry)
+      notation.parse_entry(lines[at].1) returns entry
+        and dictionary.has_entry(at, entry)
+        and dictionary.can_take_each_named_affix(entry)
     }
 
     dictionary.add(notation.parse_entry(line)) catch error {
@@ -123,6 +127,7 @@ pub fn Dictionary.add(edit self, entry: Entry) fails Invalid {
   }
 
   claim identical(@grammar, old @grammar)
+  claim if succeeds { @can_take_each_named_affix(entry) }
 
   added = Lexeme(@grammar, entry)
   if @entries_for(entry.word).any(at => @lexemes[at].sense == entry.sense) {
@@ -393,6 +398,11 @@ pub spec fn Dictionary.entry_count(self) -> Int { @lexemes.size }
 
 pub spec fn Dictionary.has_entry(self, at: Int, entry: Entry) -> Bool {
   @lexemes.get(at) is some(stored) and stored.is_made_from(@grammar, entry)
+}
+
+// Whether each affix that the entry lists by its own name is among some that it can take together.
+pub spec fn Dictionary.can_take_each_named_affix(self, entry: Entry) -> Bool {
+  @grammar.uses_each_named(entry.classes)
 }
 
 pub spec fn Dictionary.has_form(self, form: Form) -> Bool {

@@ -475,6 +475,22 @@ spec fn Grammar.uses(self, id: Int) -> Bool {
   any ids: List<AffixId> { ids.has(id) and @all_combine(ids) and @has_all_needed(ids) }
 }
 
+// Whether each affix whose own name is here is among some that all combine and have what they need,
+// out of those that the names stand for.
+pub spec fn Grammar.uses_each_named(self, names: [Text]) -> Bool {
+  every id, name in @names {
+    if names.has(name) { @uses_among(id, names) }
+  }
+}
+
+spec fn Grammar.uses_among(self, id: Int, names: [Text]) -> Bool {
+  any ids: List<AffixId> {
+    ids.has(id) and @all_combine(ids) and @has_all_needed(ids) and every one in ids {
+      any name in names { @stands_for(name, one) }
+    }
+  }
+}
+
 pub spec fn Grammar.are_distinct_affixes(self, names: [Text]) -> Bool {
   names.all_distinct(name => name) and every name in names { @names.has(name) }
 }

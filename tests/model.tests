@@ -245,17 +245,47 @@ fn in_any_order(forms: [Form]) -> List<Text> {
   forms.map(form => "{form} {form.is_irregular}").sorted()
 }
 
-fn sound_entries(language: Language) -> List<Entry> {
-  all = without_classes(language).affixes
-  language.entries.filter(entry => {
-    is_sound(Entry { ..entry, classes: expanded(entry.classes, language.classes) }, all)
+// An entry has to be refused if it lists an affix by its own name, and none of its words has that.
+fn unusable_names(entry: Entry, language: Language) -> List<Text> {
+  allowed = Entry { ..entry, classes: expanded(entry.classes, language.classes) }
+  words = subsets(without_classes(language).affixes).filter(chosen => takes(allowed, chosen))
+  entry.classes.filter(name => {
+    names.has(name) and not words.any(chosen => chosen.any(affix => affix.name == name))
   })
+}
+
+fn has_sound_irregulars(entry: Entry, language: Language) -> Bool {
+  allowed = Entry { ..entry, classes: expanded(entry.classes, language.classes) }
+  is_sound(allowed, without_classes(language).affixes)
+}
+
+fn sound_entries(language: Language) -> List<Entry> {
+  language.entries.filter(entry => {
+    has_sound_irregulars(entry, language) and unusable_names(entry, language).is_empty()
+  })
+}
+
+// Gives each entry that names an affix it can't have a twin, which gets the same through classes.
+fn with_twins(language: Language) -> Language {
+  twins = language.entries
+    .filter(entry => not unusable_names(entry, language).is_empty())
+    .map(entry => Entry {
+      ..entry,
+      sense: "{entry.sense} twin",
+      classes: entry.classes.map(name => if names.has(name) { "just_{name}" } else { name }),
+    })
+
+  Language {
+    ..language,
+    classes: language.classes + names.map(name => Class { name: "just_{name}", members: [name] }),
+    entries: language.entries + twins,
+  }
 }
 
 // The dictionary has to have the language's sound entries, and no others.
 fn expect_agreement(dictionary: Dictionary, given: Language) {
-  language = without_classes(given)
-  entries = sound_entries(language)
+  language = without_classes(Language { ..given, entries: sound_entries(given) })
+  entries = language.entries
 
   // The words to analyze include those that would be forms if nothing were forbidden.
   var forms = List<Form>(), words = Set.of(pieces)
@@ -298,10 +328,11 @@ test "rules are refused just when they have an affix that no word could have" (s
 }
 
 test "a dictionary that's built from records agrees with the model" (seed: u32) {
-  language = mended(each(made_up_language(seed), needy_language(seed)))
+  language = with_twins(mended(each(made_up_language(seed), needy_language(seed))))
   var dictionary = Dictionary(language.affixes, language.classes)
+  sound = sound_entries(language)
   for entry in language.entries {
-    if sound_entries(language).has(entry) {
+    if sound.has(entry) {
       dictionary.add(entry)
     } else {
       expect dictionary.add(entry) fails Invalid { .. }
@@ -391,7 +422,7 @@ fn laid_out(edit rng: random.Rng, lines: [Text]) -> Text {
 }
 
 test "a dictionary that's read from the two texts agrees with the model" (seed: u32, layout: u32) {
-  language = mended(made_up_language(seed))
+  language = with_twins(mended(made_up_language(seed)))
   var rng = random.new(layout)
   rules = laid_out(edit rng, rules_lines(edit rng, language))
   word_list = laid_out(edit rng, sound_entries(language).map(entry => entry_line(edit rng, entry)))
@@ -399,7 +430,7 @@ test "a dictionary that's read from the two texts agrees with the model" (seed: 
 }
 
 test "a slip at the end of any line is reported at that line" (seed: u32, layout: u32) {
-  language = mended(made_up_language(seed))
+  language = with_twins(mended(made_up_language(seed)))
   var rng = random.new(layout)
   rules = rules_lines(edit rng, language)
   word_list = sound_entries(language).map(entry => entry_line(edit rng, entry))
