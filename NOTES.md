@@ -6,7 +6,6 @@
 - **Should "Unhappiest" find "happy"?** Here it doesn't. Words are compared exactly, since an analysis has to regenerate the very word that it came from. That includes their spaces, so "ice cream" doesn't find an entry that was typed with two spaces or a no-break one.
 - **May an affix have only irregular forms?** Here it needs at least one rule, in the records too, since a forgotten rule is the likelier cause. Such an affix can be given one of its forms as a rule, as in `-go +went`, though that also makes "tanwent" if "tango" allows the affix.
 - **What counts as a mistake in rule 7?** Here it's what the formats don't allow, or what contradicts itself. A slip that leaves a sound line can't be told from what was meant, such as `-s` for `+s`, a comma that's missing between two forms, a dash (`–`) for `-`, or a set in a strip, which is read as plain letters.
-- **Should an entry be refused if it allows an affix but not what that needs?** Here it loads and has no form with the affix, since a class may be shared by words that differ in this. So `drink: un_able`, with `able` forgotten, isn't reported.
 
 ## Rules that must always hold
 1. Every form that's generated for a word analyzes back to that word.
@@ -17,6 +16,7 @@
 6. An irregular form suppresses the regular one that it replaces.
 7. A mistake in the rules or the word list is reported, and never skipped.
 8. A rule is refused as hidden only if no word could ever use it.
+9. Every affix that a loaded entry names by its own name is among some that the entry can take together.
 
 ## Other rules that a user would notice
 - A rule may strip the whole word, but doesn't fit if nothing would be left after its addition.
@@ -25,6 +25,7 @@
 - Outside a set, a condition refuses the operators of a regular expression, such as `$`, `*` and `|`, and also `,` and `;`. Inside one, it refuses `[` and a backslash.
 - A rule that's a lone `-` is refused, since in a word list that means "no such form".
 - An entry that gives an irregular form for an affix that its classes don't allow is refused.
+- If an entry names several affixes that it can never have, the message gives the first that it lists. A mistake in its irregular forms is reported before that.
 - An irregular form is only a word by itself if its affixes have what they need. Otherwise it's just a stem, as "gangen" is in "gegangen". If it can't be either, the entry is refused.
 - Two irregular forms don't clash if what their affixes need keeps them out of the same word. If they can meet, the entry needs a form (or `-`) for just the affixes of both, even if it has one for a longer word.
 - `is_irregular` is true of every spelling that an irregular form lists, even one that the rules would also make.

@@ -134,6 +134,10 @@ pub fn Dictionary.add(edit self, entry: Entry) fails Invalid {
     fail Invalid { subject: entry.word, problem: :entry_listed_twice }
   }
 
+  if @grammar.first_unusable(entry.classes, added.allowed) is some(name) {
+    fail Invalid { subject: entry.word, problem: :affix_never_used(name) }
+  }
+
   index(edit @by_stem, added.stems, @lexemes.size)
   @lexemes.push(added)
 }

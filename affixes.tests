@@ -266,7 +266,7 @@ test "an entry that names an affix which it can never have is refused, and chang
   dictionary.add(Entry { word: "think", classes: ["able", "un_able"] })
   expect dictionary.add(Entry { word: "drink", classes: ["un_able"] }) fails Invalid {
     subject: "drink",
-    ..,
+    problem: :affix_never_used("un_able"),
   }
 
   expect dictionary.analyze("drink").is_empty() and dictionary.generate("think").size == 3

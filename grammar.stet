@@ -203,7 +203,7 @@ pub fn Grammar.resolve_affixes(self, names: [Text], subject: Str) -> List<AffixI
   claim if @has_own_names() and succeeds { @picks(names, result) }
 
   for at, name in names {
-    if not @is_affix(name) { fail Invalid { subject, problem: :not_an_affix(name) } }
+    if @affix_named(name) is none { fail Invalid { subject, problem: :not_an_affix(name) } }
     if names[..at].has(name) { fail Invalid { subject, problem: :affix_repeated(name) } }
   }
 
@@ -211,8 +211,8 @@ pub fn Grammar.resolve_affixes(self, names: [Text], subject: Str) -> List<AffixI
 }
 
 // A class may have just one member too, but has a name of its own.
-fn Grammar.is_affix(self, name: Str) -> Bool {
-  @members.get(name) is some([id]) and @names[id] == name
+fn Grammar.affix_named(self, name: Str) -> AffixId? {
+  if @members.get(name) is some([id]) and @names[id] == name { id } else { none }
 }
 
 pub fn Grammar.names_of(self, ids: [AffixId]) -> List<Text> {
@@ -254,6 +254,22 @@ fn Grammar.first_in_need(self, ids: [AffixId]) -> AffixId? {
   proved require @knows(ids)
 
   try ids.first_where(id => not @needs[id].is_empty() and not @needs[id].any(one => ids.has(one)))
+}
+
+// Returns the first affix that's named here, and can't have what it needs among those that the
+// names allow. One that's only in a class is let be, since the words that share a class differ in
+// this.
+pub fn Grammar.first_unusable(self, names: [Text], allowed: [AffixId]) -> Str? {
+  proved require @has_own_names() and @resolves_to(names, allowed)
+
+  claim if result is none { @uses_each_named(names) }
+
+  for name in names {
+    id = @affix_named(name) else continue
+    if not @needs[id].is_empty() and @with_needs_met([id], allowed) is none { return name }
+  }
+
+  none
 }
 
 // Adds some of the spare affixes to these, so that they all combine and each has what it needs.

@@ -16,6 +16,7 @@ pub type Problem =
   | hidden_by_line(Int)
   | empty_word
   | entry_listed_twice
+  | affix_never_used(Text)
   // The rest are about an irregular form, and hold its affixes.
   | irregular_not_allowed(List<Text>)
   | not_combinable(List<Text>)
@@ -41,6 +42,9 @@ Problem is Shown {
         "this rule can never be used, since the one on line {above} fits every word that it fits"
       :empty_word => "a word can't be empty"
       :entry_listed_twice => "the word is already listed, so give this entry a sense of its own"
+      :affix_never_used(name) =>
+        "no form of this entry could have \"{name}\", since an affix that it needs, "
+          + "directly or through another, isn't allowed or doesn't combine"
       :irregular_not_allowed(names) => "the entry's classes don't allow {names.join("+")}"
       :not_combinable(names) => "the rules don't let {names.join("+")} combine"
       :irregular_never_used(names) =>

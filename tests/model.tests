@@ -334,6 +334,13 @@ test "a dictionary that's built from records agrees with the model" (seed: u32) 
   for entry in language.entries {
     if sound.has(entry) {
       dictionary.add(entry)
+    } else if has_sound_irregulars(entry, language) {
+      _ = dictionary.add(entry) catch Invalid(invalid) {
+        expect invalid.problem == :affix_never_used(unusable_names(entry, language)[0])
+        continue
+      }
+
+      panic("the entry was accepted")
     } else {
       expect dictionary.add(entry) fails Invalid { .. }
     }
