@@ -40,6 +40,7 @@ pub type Grammar {
 }
   claim every pair in @pairs { pair.0 < pair.1 }
   claim @spellings.size == @names.size and @needs.size == @names.size
+  claim every ids in @needs { is_ascending(ids) }
   claim every _, ids in @members {
     every id in ids { id < @names.size }
   }
@@ -253,7 +254,9 @@ pub fn Grammar.meets_needs(self, ids: [AffixId]) -> Bool {
 fn Grammar.first_in_need(self, ids: [AffixId]) -> AffixId? {
   proved require @knows(ids)
 
-  try ids.first_where(id => not @needs[id].is_empty() and not @needs[id].any(one => ids.has(one)))
+  try ids.first_where(id => {
+    not @needs[id].is_empty() and ids.all(one => position_in(@needs[id], one) is none)
+  })
 }
 
 // Returns the first affix that's named here, and can't have what it needs among those that the
@@ -275,24 +278,65 @@ pub fn Grammar.first_unusable(self, names: [Text], allowed: [AffixId]) -> Str? {
 // Adds some of the spare affixes to these, so that they all combine and each has what it needs.
 // Returns none if that can't be done.
 pub fn Grammar.with_needs_met(self, ids: [AffixId], spare: [AffixId]) -> List<AffixId>? {
-  proved require @knows(ids) and @knows(spare)
+  proved require @knows(ids) and @knows(spare) and is_ascending(spare)
+
+  claim if result is some(all) { @completes(all, ids, spare) }
+
+  if not @is_combination(ids) { return none }
+
+  // Narrowing the spare affixes takes a step for each of them, and most searches are over sooner.
+  var quick_steps: Size = spare.size
+  @search(ids, spare, edit quick_steps)
+}
+
+fn Grammar.search(
+  self,
+  ids: [AffixId],
+  spare: [AffixId],
+  edit quick_steps: Size,
+) -> List<AffixId>? {
+  proved require @knows(ids) and @knows(spare) and is_ascending(spare) and @all_combine(ids)
 
   claim if result is some(all) { @completes(all, ids, spare) }
 
   decreases spare.size
 
-  if not @is_combination(ids) { return none }
   needy = @first_in_need(ids) else return copy ids
-  partners = @possible_partners(ids, spare)
-  for needed in @needs[needy] {
-    at = partners.find(needed) else continue
-    others = partners[..at] + partners[at + 1..]
+  if quick_steps > 0 {
+    quick_steps -= 1
+  } else {
+    partners = @possible_partners(ids, spare)
+
+    // allow(deep-input): they can't be narrowed again until an affix has been added.
+    if partners.size < spare.size { return @search(ids, partners, edit quick_steps) }
+  }
+
+  // Either list may be a large class, so this goes through the shorter one.
+  choices = @needs[needy][..]
+  shorter = if spare.size < choices.size { spare } else { choices }
+  for needed in shorter {
+    at = position_in(spare, needed) else continue
+    if position_in(choices, needed) is none or not @combines_with(needed, ids) { continue }
+    others = spare[..at] + spare[at + 1..]
 
     // allow(deep-input): each level adds an affix that combines with all of the word's others.
-    if @with_needs_met((ids + [needed]).sorted(), others) is some(all) { return all }
+    if @search((ids + [needed]).sorted(), others, edit quick_steps) is some(all) { return all }
   }
 
   none
+}
+
+fn position_in(ids: [AffixId], id: AffixId) -> Size? {
+  proved require is_ascending(ids)
+
+  claim if result is some(at) { ids.get(at) == id } else { not ids.has(id) }
+
+  at = ids.partition_point(one => one < id)
+  if ids.get(at) == id { at } else { none }
+}
+
+fn Grammar.combines_with(self, other: AffixId, ids: [AffixId]) -> Bool {
+  ids.all(id => @pairs.has((min(id, other), max(id, other))))
 }
 
 // Leaves out the spare affixes that don't combine with these, and then any that need those. Without
@@ -301,10 +345,12 @@ fn Grammar.possible_partners(self, ids: [AffixId], spare: [AffixId]) -> List<Aff
   proved require @knows(spare)
 
   claim result.size <= spare.size and every id in result { spare.has(id) }
+  claim if is_ascending(spare) { is_ascending(result) }
 
-  var partners = spare.filter(other => ids.all(id => @pairs.has((min(id, other), max(id, other)))))
+  var partners = spare.filter(other => @combines_with(other, ids))
   loop {
     invariant partners.size <= spare.size and every id in partners { spare.has(id) }
+    invariant if is_ascending(spare) { is_ascending(partners) }
     decreases partners.size
 
     var at_hand = Set.of(partners)
