@@ -48,6 +48,8 @@ pub type Dictionary {
   internal readonly lexemes: List<Lexeme>,
   // The positions in `lexemes` of the entries that have each base word or irregular form.
   by_stem: Map<Text, List<Size>>,
+  // Entries' lists of classes and affixes that took a search to check. Many words share each one.
+  checked_lists: Set<List<Text>> = Set(),
 }
   claim every at, entry in @lexemes { is_indexed(@by_stem, entry.stems, at) }
   claim every entry in @lexemes { entry.fits(@grammar) and has_distinct_stems(entry.stems) }
@@ -57,6 +59,7 @@ pub type Dictionary {
   claim @lexemes.all_distinct(entry => (entry.word, entry.sense))
   // Needs never keep an affix or an irregular form out of every word.
   claim @grammar.uses_every_affix() and every entry in @lexemes { entry.uses_every_stem(@grammar) }
+  claim every names in @checked_lists { @grammar.uses_each_named(names) }
 
 // Makes a dictionary that has no words yet. Affixes are attached in the order that they're given.
 pub fn Dictionary.new(affixes: [Affix], classes: [Class] = []) -> Dictionary fails Invalid {
@@ -134,8 +137,12 @@ pub fn Dictionary.add(edit self, entry: Entry) fails Invalid {
     fail Invalid { subject: entry.word, problem: :entry_listed_twice }
   }
 
-  if @grammar.first_unusable(entry.classes, added.allowed) is some(name) {
-    fail Invalid { subject: entry.word, problem: :affix_never_used(name) }
+  if not @checked_lists.has(entry.classes) and @grammar.names_any_with_needs(entry.classes) {
+    if @grammar.first_unusable(entry.classes, added.allowed) is some(name) {
+      fail Invalid { subject: entry.word, problem: :affix_never_used(name) }
+    }
+
+    @checked_lists.add(entry.classes)
   }
 
   index(edit @by_stem, added.stems, @lexemes.size)

@@ -259,6 +259,21 @@ fn Grammar.first_in_need(self, ids: [AffixId]) -> AffixId? {
   })
 }
 
+// Whether one of these is the name of an affix that needs another.
+pub fn Grammar.names_any_with_needs(self, names: [Text]) -> Bool {
+  proved require @has_own_names()
+
+  claim result or @uses_each_named(names)
+
+  prove every id, name in @names {
+    if names.has(name) and @needs[id].size == 0 { @uses_among(id, names) }
+  } by {
+    prove @all_combine([id]) and @has_all_needed([id]) and @stands_for(name, id)
+  }
+
+  names.any(name => @affix_named(name) is some(id) and not @needs[id].is_empty())
+}
+
 // Returns the first affix that's named here, and can't have what it needs among those that the
 // names allow. One that's only in a class is let be, since the words that share a class differ in
 // this.
