@@ -276,3 +276,11 @@ test "an entry that names an affix which it can never have is refused, and chang
   dictionary.add(Entry { word: "drink", classes: ["able", "un_able"] })
   expect dictionary.base_words("undrinkable") == ["drink"]
 }
+
+test "a record's strip and addition may have brackets, which are plain letters" {
+  rules = [Rule { strip: "[1]", add: "[2]" }, Rule { add: "[1]" }]
+  var dictionary = Dictionary([Affix { name: "next", side: :suffix, rules }])
+  for word in ["note", "page[1]"] { dictionary.add(Entry { word, classes: ["next"] }) }
+  expect words(dictionary.generate("note")) == ["note", "note[1]"]
+  expect words(dictionary.generate("page[1]")) == ["page[1]", "page[2]"]
+}

@@ -293,3 +293,11 @@ test "an entry may name an affix whose rules don't fit it, or that it has no for
   expect forms_by("suffix a\n+a after x\nprefix b; needs a\n+b", "y: a b", "y") == ["y"]
   expect forms_by(negation, "drink: able un_able; able = -", "drink") == ["drink"]
 }
+
+const set_in_a_rule =
+  "expected no [ or ] in a strip or an addition, since sets belong in the condition"
+
+test "a set in a strip or an addition is reported" {
+  expect refusal("suffix plural\n{each("-[oe] +i", "-o +[ie]")}", "")
+    == "line 2 of the rules: {set_in_a_rule}"
+}
