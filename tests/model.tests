@@ -461,3 +461,30 @@ test "a slip at the end of any line is reported at that line" (seed: u32, layout
 
   panic("the slip was accepted")
 }
+
+test "a bracket anywhere in a strip or an addition is reported at its line" (
+  seed: u32,
+  layout: u32,
+) {
+  var language = mended(made_up_language(seed)), rng = random.new(layout)
+  edit affix = language.affixes[rng.below(names.size)]
+  edit rule = affix.rules[rng.below(affix.rules.size)]
+  edit part = if rng.below(2) == 0 { rule.strip } else { rule.add }
+  places = List.filled_by(part.size + 1, at => at).filter(at => part.is_boundary(at))
+  part.insert(places[rng.below(places.size)], each("[", "]", "[aé]", "[^a]", "[a-z]"))
+
+  // Only this slip has a bracket before its condition.
+  lines = rules_lines(edit rng, language)
+  position = lines.find_where(line => {
+    start = line.cut_text("after").0.cut_text("before").0
+    start.has('[') or start.has(']')
+  })
+
+  _ = Dictionary.parse(laid_out(edit rng, lines), "") catch BadLine(bad) {
+    expect position.map(at => 2 * at + 1) == bad.line_number
+    expect "{bad}".contains("sets belong in the condition")
+    return
+  }
+
+  panic("the slip was accepted")
+}
