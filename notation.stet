@@ -197,6 +197,11 @@ fn parse_rule(line: Str, side: Side) -> Rule fails Problem {
     else => fail :expected("-STRIP +ADD {keyword} CONDITION")
   }
 
+  // Otherwise "-[oe]" would never fit, and "+[ie]" would put its brackets in words.
+  if [rule.strip, rule.add].any(part => part.has('[') or part.has(']')) {
+    fail :expected("no [ or ] in a strip or an addition, since sets belong in the condition")
+  }
+
   // Otherwise "+s;" and "+s,+es" would put their punctuation in words.
   if rule.add.has('+') or [rule.strip, rule.add].any(part => part.has(',') or part.has(';')) {
     fail :expected("one rule on a line, with no comma or semicolon")
