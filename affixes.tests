@@ -284,3 +284,9 @@ test "a record's strip and addition may have brackets, which are plain letters" 
   expect words(dictionary.generate("note")) == ["note", "note[1]"]
   expect words(dictionary.generate("page[1]")) == ["page[1]", "page[2]"]
 }
+
+test "a record's irregular form may be just a dash" {
+  dash = each("–", "—", "−", "-")
+  dictionary = english_with("dash", ["plural"], [irregular(["plural"], [dash])])
+  expect dictionary.base_words(dash) == ["dash"]
+}

@@ -301,3 +301,17 @@ test "a set in a strip or an addition is reported" {
   expect refusal("suffix plural\n{each("-[oe] +i", "-o +[ie]")}", "")
     == "line 2 of the rules: {set_in_a_rule}"
 }
+
+const dash_for_a_hyphen = "expected a form, and not a dash: write a lone - to say that there's none"
+
+test "a dash in place of a lone - is reported" {
+  line = "advice: plural; plural = {each("–", "advices, —")}"
+  expect refusal("suffix plural\n+s", "the\n{line}")
+    == "line 2 of the word list: {dash_for_a_hyphen}"
+  expect forms_by("suffix plural\n+s", "advice: plural; plural = -", "advice") == ["advice"]
+}
+
+test "a dash inside a longer form is a plain letter" {
+  dictionary = Dictionary.parse("suffix plural\n+s", "tie–in: plural; plural = ties–in")
+  expect dictionary.base_words("ties–in") == ["tie–in"]
+}
