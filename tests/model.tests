@@ -488,3 +488,26 @@ test "a bracket anywhere in a strip or an addition is reported at its line" (
 
   panic("the slip was accepted")
 }
+
+test "a dash among irregular forms is reported just when it stands alone" (seed: u32, layout: u32) {
+  var language = mended(made_up_language(seed)), rng = random.new(layout)
+  language.entries = sound_entries(language)
+  at = language.entries.find_where(entry => not entry.irregulars.is_empty()) else return
+
+  dash = pick(edit rng, ["\u{2013}", "\u{2014}", "\u{2212}"])
+  form = each(dash, pick(edit rng, ["a{dash}", "{dash}é", "a {dash} é", dash + dash]))
+  edit irregulars = language.entries[at].irregulars
+  edit forms = irregulars[rng.below(irregulars.size)].forms
+  forms.insert(rng.below(forms.size + 1), form)
+
+  rules = laid_out(edit rng, rules_lines(edit rng, language))
+  word_list = laid_out(edit rng, language.entries.map(entry => entry_line(edit rng, entry)))
+  dictionary = Dictionary.parse(rules, word_list) catch BadLine(bad) {
+    expect form == dash and bad.source == :word_list and bad.line_number == 2 * at + 1
+    expect "{bad}".contains("write a lone -")
+    return
+  }
+
+  expect form != dash
+  expect_agreement(dictionary, language)
+}
