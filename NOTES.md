@@ -5,7 +5,7 @@
 - **How far does an irregular form reach?** Here it also carries into the words that are built on it, so "did" gives "undid" and rules out "undoed". It doesn't reach past another affix on the same side, so "children" leaves "childhoods" alone. That holds even if the other affix adds nothing: with a `nominative` of `+` listed before `plural`, "childs" is a form, unless the entry gives `nominative+plural = children` too.
 - **Should "Unhappiest" find "happy"?** Here it doesn't. Words are compared exactly, since an analysis has to regenerate the very word that it came from. That includes their spaces, so "ice cream" doesn't find an entry that was typed with two spaces or a no-break one.
 - **May an affix have only irregular forms?** Here it needs at least one rule, in the records too, since a forgotten rule is the likelier cause. Such an affix can be given one of its forms as a rule, as in `-go +went`, though that also makes "tanwent" if "tango" allows the affix.
-- **What counts as a mistake in rule 7?** Here it's what the formats don't allow, or what contradicts itself. A slip that leaves a sound line can't be told from what was meant, such as `-s` for `+s`, a comma that's missing between two forms, or a dash (`–`) for `-`.
+- **What counts as a mistake in rule 7?** Here it's what the formats don't allow, or what contradicts itself. A slip that leaves a sound line can't be told from what was meant, such as `-s` for `+s`, or a comma that's missing between two forms.
 
 ## Rules that must always hold
 1. Every form that's generated for a word analyzes back to that word.
@@ -35,4 +35,4 @@
 - In both texts, any Unicode space separates the parts of a line, including a no-break space. Inside a base word, a sense or an irregular form, it's kept as it was typed.
 - A line may end with LF, CR LF, a lone CR, or Unicode's next line, line separator or paragraph separator. A byte order mark at either end of a line is ignored, so files can be joined.
 - In a word list, an entry of several words needs its colon, so that a forgotten colon is reported.
-- The text formats can't hold an affix with a space, `+`, `,`, `;`, `[` or `]` in it, a word with `;`, `(` or `)`, a base word with `:`, a sense with `:` or `;`, or an irregular form with `,` or `=`. A `#` after a space always begins a comment, so `number #1: noun` lists just "number". The records can hold all of these.
+- The text formats can't hold an affix with a space, `+`, `,`, `;`, `[` or `]` in it, a word with `;`, `(` or `)`, a base word with `:`, a sense with `:` or `;`, or an irregular form that has `,` or `=` or is just a hyphen or a dash. A `#` after a space always begins a comment, so `number #1: noun` lists just "number". The records can hold all of these.

@@ -276,6 +276,12 @@ fn parse_irregular(clause: Str) -> Irregular fails Problem {
   if spellings.has('(') or spellings.has(')') { fail :expected("forms with no brackets") }
 
   forms = trimmed_parts(spellings, ',')
+
+  // Word processors turn a lone - into an en dash, an em dash or a minus sign.
+  if forms.any(form => form is "\u{2013}" | "\u{2014}" | "\u{2212}") {
+    fail :expected("a form, and not a dash: write a lone - to say that there's none")
+  }
+
   if forms.size > 1 and forms.has("-") { fail :expected("either forms or a lone -") }
   Irregular { affixes: trimmed_parts(names, '+'), forms: forms.filter(form => form != "-") }
 }
