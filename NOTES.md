@@ -1,11 +1,7 @@
 # Notes
 
 ## Open questions about the spec
-- **Can one affix bring in another that the entry doesn't list,** as Hunspell's continuation classes do? The spec says that an affix is accepted only on entries that allow it, so here the entry has to allow every affix in the word.
-- **How far does an irregular form reach?** Here it also carries into the words that are built on it, so "did" gives "undid" and rules out "undoed". It doesn't reach past another affix on the same side, so "children" leaves "childhoods" alone. That holds even if the other affix adds nothing: with a `nominative` of `+` listed before `plural`, "childs" is a form, unless the entry gives `nominative+plural = children` too.
-- **Should "Unhappiest" find "happy"?** Here it doesn't. Words are compared exactly, since an analysis has to regenerate the very word that it came from. That includes their spaces, so "ice cream" doesn't find an entry that was typed with two spaces or a no-break one.
-- **May an affix have only irregular forms?** Here it needs at least one rule, in the records too, since a forgotten rule is the likelier cause. Such an affix can be given one of its forms as a rule, as in `-go +went`, though that also makes "tanwent" if "tango" allows the affix.
-- **What counts as a mistake in rule 7?** Here it's what the formats don't allow, or what contradicts itself. A slip that leaves a sound line can't be told from what was meant, such as `-s` for `+s`, or a comma that's missing between two forms.
+None.
 
 ## Rules that must always hold
 1. Every form that's generated for a word analyzes back to that word.
@@ -19,6 +15,8 @@
 9. Every affix that a loaded entry names by its own name is among some that the entry can take together.
 
 ## Other rules that a user would notice
+- A mistake, in rule 7, is what the formats don't allow or what contradicts itself. A slip that leaves a sound line isn't reported, such as `-s` for `+s`, or a comma that's missing between two forms.
+- An affix that has only irregular forms still needs a rule, in the records too. It can be given one of its forms, as in `-go +went`, though that also makes "tanwent" if "tango" allows the affix.
 - A rule may strip the whole word, but doesn't fit if nothing would be left after its addition.
 - No word is empty, so a rule whose only condition is `.` hides a plain `+s` below it. A rule whose set has no letter at all counts as hidden by any rule above it.
 - If several rules hide one, the message names the first. For records, it numbers an affix's rules from 1.

@@ -315,3 +315,11 @@ test "a dash inside a longer form is a plain letter" {
   dictionary = Dictionary.parse("suffix plural\n+s", "tie–in: plural; plural = ties–in")
   expect dictionary.base_words("ties–in") == ["tie–in"]
 }
+
+test "an inner affix that adds nothing shields an irregular form, until the entry names both" {
+  rules_text = "suffix nominative\n+\nsuffix plural; with nominative\n+s"
+  line = "child: nominative plural; plural = children"
+  expect forms_by(rules_text, line, "child") == ["child", "child", "children", "childs"]
+  expect forms_by(rules_text, "{line}; nominative+plural = children", "child")
+    == ["child", "child", "children", "children"]
+}
