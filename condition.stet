@@ -220,17 +220,10 @@ fn LetterSet.letter_outside(self, other: LetterSet) -> Char? {
   // A run of such letters begins at the edge of a range, or where one of Unicode's two runs does.
   ranges = @ranges + other.ranges
   edges = ranges.map(range => u32(range.0)) + ranges.map(range => u32(range.1) + 1) + [0, 0xe000]
-  for at, edge in edges {
-    invariant every done in edges[..at] { @is_within_at(other, done) }
-
+  for edge in edges {
     if Char.of(edge) is some(letter) and @has(letter) and not other.has(letter) { return letter }
   }
 
-  prove every at, range in ranges {
-    edges[at] == u32(range.0) and edges[ranges.size + at] == u32(range.1) + 1
-  }
-
-  prove edges[2 * ranges.size] == 0 and edges[2 * ranges.size + 1] == 0xe000
   prove every letter: Int { @is_within_at(other, letter) } by { edges_decide(self, other, letter) }
   none
 }

@@ -265,12 +265,6 @@ pub fn Grammar.names_any_with_needs(self, names: [Text]) -> Bool {
 
   claim result or @uses_each_named(names)
 
-  prove every id, name in @names {
-    if names.has(name) and @needs[id].size == 0 { @uses_among(id, names) }
-  } by {
-    prove @all_combine([id]) and @has_all_needed([id]) and @stands_for(name, id)
-  }
-
   names.any(name => @affix_named(name) is some(id) and not @needs[id].is_empty())
 }
 

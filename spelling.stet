@@ -176,7 +176,6 @@ proof fn fits_by_letters(change: Change, side: Side, stem: Str) {
     at = if side == :prefix { 0 } else { stem.size - change.strip.size }
     utf8_match(stem, change.strip, at)
     utf8_chars_cut(stem, if side == :prefix { change.strip.size } else { at })
-    prove change.fits_letters(side, letters)
   } else if change.fits_letters(side, letters) {
     unicode.utf8_round_trips_text(change.strip)
     cut_letters(stem, if side == :prefix { strip.size } else { letters.size - strip.size })
@@ -193,11 +192,6 @@ proof fn cut_letters(text: Str, at: Int) {
   claim text.bytes == head + tail
   claim utf8_chars(head) == utf8_chars(text)[..at] and utf8_chars(tail) == utf8_chars(text)[at..]
 
-  unicode.utf8_round_trips_text(text)
   unicode.utf8_round_trips_chars(utf8_chars(text)[..at])
-  unicode.utf8_round_trips_chars(utf8_chars(text)[at..])
-  utf8_chars_join(head, tail)
-  utf8_join(head, tail)
   unicode.utf8_round_trips_text(head + tail)
-  prove utf8_chars(head + tail) == utf8_chars(text)
 }
