@@ -6,7 +6,13 @@ import ./spelling { Change, Side, Spelling }
 
 // Takes `strip` off the affix's end of a word and puts `add` there, if the letters that are left at
 // that end match `condition`. A condition has letters, "." and sets such as "[^aeiou]".
-pub data Rule { strip: Text = "", add: Text = "", condition: Text = "" }
+pub data Rule {
+  strip: Text = "",
+  add: Text = "",
+  condition: Text = "",
+  // If this names any classes, the rule only fits the words of an entry that has one of them.
+  classes: List<Text> = [],
+}
 
 pub data Affix {
   name: Text,

@@ -20,6 +20,26 @@ pub spec fn any_covers(affixes: [Affix], classes: [Class], names: [Text], id: In
   any name in names { covers(affixes, classes, name, id) }
 }
 
+// Whether a name is that of this class, or of a class that names it at any depth.
+pub spec fn gives_class(classes: [Class], name: Str, class: Str) -> Bool {
+  decreases classes.size
+
+  if classes.size == 0 { return false }
+  last = classes[classes.size - 1]
+  earlier = classes[..classes.size - 1]
+  if last.name == name {
+    name == class or any member in last.members { gives_class(earlier, member, class) }
+  } else {
+    gives_class(earlier, name, class)
+  }
+}
+
+pub spec fn has_rule_for(affixes: [Affix], class: Str) -> Bool {
+  any affix in affixes {
+    any rule in affix.rules { rule.classes.has(class) }
+  }
+}
+
 // Whether the affix at `id` has the other in its `with` or its `needs`.
 pub spec fn invites(affixes: [Affix], classes: [Class], id: Int, other: Int) -> Bool {
   0 <= id < affixes.size
