@@ -290,3 +290,48 @@ test "a record's irregular form may be just a dash" {
   dictionary = english_with("dash", ["plural"], [irregular(["plural"], [dash])])
   expect dictionary.base_words(dash) == ["dash"]
 }
+
+fn past_with(take rules: List<Rule>) -> Dictionary {
+  Dictionary(
+    [Affix { name: "past", side: :suffix, rules }],
+    [Class { name: "verb", members: ["past"] }, Class { name: "doubling", members: [] }],
+  )
+}
+
+test "a rule for a class only spells the words of entries that have the class" {
+  var dictionary = past_with([
+    Rule { add: "ped", condition: "p", classes: ["doubling"] },
+    Rule { add: "ted", condition: "t", classes: ["doubling"] },
+    Rule { add: "ed" },
+  ])
+
+  for word in ["stop", "admit"] {
+    dictionary.add(Entry { word, classes: ["verb", "doubling"] })
+  }
+
+  for word in ["develop", "visit"] { dictionary.add(Entry { word, classes: ["verb"] }) }
+
+  (base, word) =
+    each(("stop", "stopped"), ("admit", "admitted"), ("develop", "developed"), ("visit", "visited"))
+
+  form = Form { word, base, sense: "", affixes: ["past"], is_irregular: false }
+  expect dictionary.analyze(word) == [form] and dictionary.inflect(base, ["past"]) == [form]
+  expect words(dictionary.generate(base)) == [base, word]
+  expect dictionary.base_words("stoped").is_empty() and dictionary.analyze("developped").is_empty()
+}
+
+test "a rule can only be for classes" {
+  name = each("nobody", "past", "")
+  _ = past_with([Rule { add: "ed", classes: ["verb", name] }]) catch invalid {
+    expect "{invalid}" == "past: no class is named \"{name}\""
+    return
+  }
+
+  panic("the rules were accepted")
+}
+
+test "a rule for a class is hidden by one for all entries, and doesn't hide that" {
+  (plain, doubled) = (Rule { add: "ed" }, Rule { add: "ped", classes: ["doubling"] })
+  expect past_with([doubled, plain]) succeeds
+  expect past_with([plain, doubled]) fails Invalid { subject: "past", problem: :rule_hidden(2, 1) }
+}

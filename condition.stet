@@ -135,24 +135,34 @@ pub fn Condition.with_a_letter(self) -> Condition {
 }
 
 // Returns the position of the first condition that an earlier one covers, and of the first that
-// covers it.
-pub fn first_covered(conditions: [Condition]) -> (Size, Size)? {
+// covers it. A pair only counts if `may_cover(earlier, at)`.
+pub fn first_covered(
+  conditions: [Condition],
+  may_cover: pure fn(Size, Size) -> Bool,
+) -> (Size, Size)? {
   claim if result is some((at, earlier)) {
-    earlier < at < conditions.size and conditions[at].is_within(conditions[earlier])
+    earlier < at < conditions.size
+      and conditions[at].is_within(conditions[earlier])
+      and may_cover(earlier, at)
   }
 
   var index = ConditionIndex {}
   for at, condition in conditions {
     example = condition.example() else {
       // It matches nothing, so any other covers it.
-      if at > 0 { return (at, 0) }
+      for earlier in 0..at {
+        if may_cover(earlier, at) { return (at, earlier) }
+      }
+
       continue
     }
 
     // Whatever covers it has to match its example, which is much faster to try.
     for earlier in index.candidates(example) {
       above = conditions[..at].get(earlier) else panic("only earlier conditions are indexed")
-      if above.matches_letters(example) and above.covers(condition) { return (at, earlier) }
+      if above.matches_letters(example) and above.covers(condition) and may_cover(earlier, at) {
+        return (at, earlier)
+      }
     }
 
     index.add(condition, example, at)

@@ -56,7 +56,7 @@ test "a set covers another just when it has all of its letters" {
 
   for above in patterns.map(pattern => parsed(pattern)) {
     for below in patterns.map(pattern => parsed(pattern)) {
-      expect (first_covered([above, below]) == (1, 0))
+      expect (first_covered([above, below], (_, _) => true) == (1, 0))
         == letters.all(one => above.matches_start("{one}") or not below.matches_start("{one}"))
     }
   }

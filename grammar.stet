@@ -1,6 +1,7 @@
 // A language's affixes and classes, and which affixes may share a word.
 import ./condition { Condition }
 import ./meaning { any_covers, covers, invites, may_share_a_word }
+import ./membership { Membership }
 import ./problem { Invalid }
 import ./spelling { Change, Side, Spelling }
 
@@ -43,6 +44,7 @@ pub type Grammar {
   pairs: Set<(AffixId, AffixId)>,
   // For each affix, the others that it needs one of, or none of them if it can stand alone.
   needs: List<List<AffixId>>,
+  pub readonly membership: Membership = Membership([], []),
 }
   claim every pair in @pairs { pair.0 < pair.1 }
   claim @spellings.size == @names.size and @needs.size == @names.size
@@ -92,7 +94,8 @@ pub fn Grammar.new(affixes: [Affix], classes: [Class] = []) -> Grammar fails Inv
     grammar.needs[id] = needed
   }
 
-  for id, name in grammar.names { check_rules(name, grammar.spellings[id]) }
+  grammar.membership = Membership(affixes, classes)
+  for id, name in grammar.names { grammar.check_rules(name, grammar.spellings[id]) }
   grammar.check_needs()
   grammar
 }
@@ -114,6 +117,7 @@ fn Grammar.define_classes(edit self, affixes: [Affix], classes: [Class]) {
   proved require @has_members(affixes, []) and @has_own_names()
 
   claim if succeeds { @has_members(affixes, classes) and @has_own_names() }
+  claim if succeeds { classes.all_distinct(class => class.name) }
   claim identical(self, Grammar { ..old self, members: @members })
 
   for at, class in classes {
@@ -137,14 +141,22 @@ fn add_pairs(edit pairs: Set<(AffixId, AffixId)>, id: AffixId, partners: [AffixI
   }
 }
 
-// Either mistake would leave out forms that the rules' author expects.
-fn check_rules(name: Str, spelling: Spelling) fails Invalid {
+// Each of these mistakes would leave out forms that the rules' author expects.
+fn Grammar.check_rules(self, name: Str, spelling: Spelling) fails Invalid {
   claim if fails Invalid { problem: :rule_hidden(hidden, above), .. } {
-    spelling.hides(above - 1, hidden - 1)
+    spelling.hides(@membership, above - 1, hidden - 1)
   }
 
   if spelling.changes.is_empty() { fail Invalid { subject: name, problem: :no_rules } }
-  if spelling.first_hidden() is some((hidden, above)) {
+  for change in spelling.changes {
+    for class in change.classes {
+      if not @members.has(class) or @affix_named(class) is not none {
+        fail Invalid { subject: name, problem: :not_a_class(class) }
+      }
+    }
+  }
+
+  if spelling.first_hidden(@membership) is some((hidden, above)) {
     fail Invalid { subject: name, problem: :rule_hidden(hidden + 1, above + 1) }
   }
 }
@@ -168,7 +180,7 @@ fn spelling_of(affix: Affix) -> Spelling {
     condition = Condition.parse(rule.condition)
       else fail Invalid { subject: affix.name, problem: :bad_condition(rule.condition) }
 
-    Change { strip: rule.strip, add: rule.add, condition }
+    Change { strip: rule.strip, add: rule.add, condition, classes: rule.classes }
   })
 
   Spelling { side: affix.side, changes }
@@ -427,17 +439,18 @@ pub fn Grammar.combinations(self, allowed: [AffixId]) -> List<List<AffixId>> {
   found
 }
 
-// Attaches each affix in turn. Returns none if one of them has no rule that fits.
-pub fn Grammar.attach_all(self, stem: Str, ids: [AffixId]) -> Text? {
+// Attaches each affix in turn, for an entry that has these classes. Returns none if one of them has
+// no rule that fits.
+pub fn Grammar.attach_all(self, stem: Str, ids: [AffixId], classes: [Text]) -> Text? {
   proved require @knows(ids)
 
-  claim result == @attached(stem, ids)
+  claim result == @attached(stem, ids, classes)
 
   var word: Text = stem
   for at, id in ids {
-    invariant @attached(stem, ids) == @attached(word, ids[at..])
+    invariant @attached(stem, ids, classes) == @attached(word, ids[at..], classes)
 
-    word = try @spellings[id].attach(word)
+    word = try @spellings[id].attach(word, classes)
   }
 
   word
@@ -446,7 +459,8 @@ pub fn Grammar.attach_all(self, stem: Str, ids: [AffixId]) -> Text? {
 // A stem, and the affixes that make some word out of it.
 pub data Peeling { stem: Text, ids: List<AffixId> }
 
-// Returns every way to take a combination of affixes off a word, including taking none.
+// Returns every way to take a combination of affixes off a word, including taking none. The entry
+// isn't known yet, so it may have any classes.
 pub fn Grammar.peel(self, word: Str) -> List<Peeling> {
   claim every peeling: Peeling {
     if @leads_to(peeling, word) { result.has(peeling) }
@@ -492,6 +506,7 @@ fn Grammar.peel_further(self, peelings: [Peeling], inner: AffixId) -> List<Peeli
 pub spec fn Grammar.is_made_from(self, affixes: [Affix], classes: [Class]) -> Bool {
   @has_affixes(affixes)
     and @has_members(affixes, classes)
+    and @membership.is_made_from(affixes, classes)
     and (every id in 0..affixes.size { @has_needs_of(affixes, classes, id) })
     and every a: AffixId {
       every b: AffixId {
@@ -512,6 +527,7 @@ spec fn spells_as(spelling: Spelling, affix: Affix) -> Bool {
     and every at, rule in affix.rules {
       spelling.changes[at].strip == rule.strip
         and spelling.changes[at].add == rule.add
+        and spelling.changes[at].classes == rule.classes
         and Condition.parse(rule.condition) == spelling.changes[at].condition
     }
 }
@@ -629,21 +645,22 @@ pub spec fn Grammar.are_named(self, ids: [AffixId], names: [Text]) -> Bool {
 
 pub spec fn Grammar.side_of(self, id: AffixId) -> Side? { @spellings.get(id)?.side }
 
-pub spec fn Grammar.attached(self, stem: Str, ids: [AffixId]) -> Text? {
+pub spec fn Grammar.attached(self, stem: Str, ids: [AffixId], classes: [Text]) -> Text? {
   if ids.size == 0 { return stem }
   spelling = try @spellings.get(ids[0])
-  @attached(try spelling.attach(stem), ids[1..])
+  @attached(try spelling.attach(stem, classes), ids[1..], classes)
 }
 
 pub spec fn Grammar.leads_to(self, peeling: Peeling, word: Str) -> Bool {
-  @all_combine(peeling.ids) and @attached(peeling.stem, peeling.ids) == word
+  @all_combine(peeling.ids)
+    and any classes: List<Text> { @attached(peeling.stem, peeling.ids, classes) == word }
 }
 
 spec fn Grammar.is_peeled_from(self, deeper: Peeling, peeling: Peeling, inner: AffixId) -> Bool {
   deeper.ids == [inner] + peeling.ids
     and (every outer in peeling.ids { @pairs.has((inner, outer)) })
     and @spellings.get(inner) is some(spelling)
-    and spelling.attach(deeper.stem) == peeling.stem
+    and any classes: List<Text> { spelling.attach(deeper.stem, classes) == peeling.stem }
 }
 
 // A form has just the affixes that some names pick if, and only if, it has just those names.

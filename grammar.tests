@@ -31,8 +31,8 @@ test "an affix doesn't combine with itself, even through a class" {
 test "each affix is attached to what the last one made" {
   plural = Affix { name: "plural", side: :suffix, rules: [Rule { add: "es", condition: "s" }] }
   grammar = Grammar([suffix("ness"), plural])
-  expect grammar.attach_all("kind", [0, 1]) == "kindnesses"
-  expect grammar.attach_all("kind", [1]) is none
+  expect grammar.attach_all("kind", [0, 1], []) == "kindnesses"
+  expect grammar.attach_all("kind", [1], []) is none
 }
 
 test "a mistake in the rules is refused" {

@@ -6,7 +6,8 @@ pub data Entry {
   word: Text,
   // Tells apart entries that are spelled alike, such as "lie" (recline) and "lie" (deceive).
   sense: Text = "",
-  // The classes and single affixes that the word accepts.
+  // The classes and single affixes that the word accepts. It has these classes, and those that they
+  // name.
   classes: List<Text> = [],
   irregulars: List<Irregular> = [],
 }
@@ -23,6 +24,8 @@ pub type Lexeme {
   pub readonly word: Text,
   pub readonly sense: Text,
   pub readonly allowed: List<AffixId>,
+  // Its classes that some rule is for.
+  pub readonly classes: List<Text>,
   pub readonly stems: List<Stem>,
 }
   claim is_ascending(@allowed) and every stem in @stems { is_ascending(stem.ids) }
@@ -41,7 +44,8 @@ pub fn Lexeme.new(grammar: Grammar, entry: Entry) -> Lexeme fails Invalid {
     Stem { ids: grammar.resolve_affixes(irregular.affixes, entry.word), spellings: irregular.forms }
   })
 
-  lexeme = Lexeme { word: entry.word, sense: entry.sense, allowed, stems }
+  classes = grammar.membership.classes_of(entry.classes)
+  lexeme = Lexeme { word: entry.word, sense: entry.sense, allowed, classes, stems }
   if lexeme.problem(grammar) is some(problem) { fail Invalid { subject: entry.word, problem } }
   lexeme
 }
@@ -164,12 +168,13 @@ pub fn Lexeme.spell(self, grammar: Grammar, ids: [AffixId]) -> List<Text> {
   var words = List<Text>()
   for at, spelling in stem.spellings {
     invariant every word: Text {
-      words.has(word) == any done in stem.spellings[..at] { grammar.attached(done, outer) == word }
+      words.has(word)
+        == any done in stem.spellings[..at] { grammar.attached(done, outer, @classes) == word }
     }
 
     invariant words.all_distinct(word => word)
 
-    if grammar.attach_all(spelling, outer) is some(word) { words.push_unique(word) }
+    if grammar.attach_all(spelling, outer, @classes) is some(word) { words.push_unique(word) }
   }
 
   words
@@ -216,6 +221,7 @@ pub spec fn Lexeme.is_made_from(self, grammar: Grammar, entry: Entry) -> Bool {
   @word == entry.word
     and @sense == entry.sense
     and grammar.resolves_to(entry.classes, @allowed)
+    and grammar.membership.resolves_to(entry.classes, @classes)
     and @stems.size == entry.irregulars.size + 1
     and every at, irregular in entry.irregulars {
       @stems[at + 1].spellings == irregular.forms
@@ -248,13 +254,19 @@ spec fn Lexeme.uses(self, grammar: Grammar, stem: Stem) -> Bool {
 // Whether this word is one of the entry's forms for these affixes.
 pub spec fn Lexeme.spells(self, grammar: Grammar, ids: [AffixId], word: Str) -> Bool {
   @takes(grammar, ids) and any at, stem in @stems {
-    @is_stem_for(grammar, at, ids) and stem.spells(grammar, ids, word)
+    @is_stem_for(grammar, at, ids) and stem.spells(grammar, ids, @classes, word)
   }
 }
 
-pub spec fn Stem.spells(self, grammar: Grammar, ids: [AffixId], word: Str) -> Bool {
+pub spec fn Stem.spells(
+  self,
+  grammar: Grammar,
+  ids: [AffixId],
+  classes: [Text],
+  word: Str,
+) -> Bool {
   any spelling in @spellings {
-    grammar.attached(spelling, ids.filter(id => not @ids.has(id))) == word
+    grammar.attached(spelling, ids.filter(id => not @ids.has(id)), classes) == word
   }
 }
 
@@ -305,7 +317,8 @@ pub proof fn form_can_be_peeled(lexeme: Lexeme, grammar: Grammar, ids: List<Affi
   prove every stem in lexeme.stems {
     every spelling in stem.spellings {
       if stem.is_under(grammar, ids)
-          and grammar.attached(spelling, ids.filter(id => not stem.ids.has(id))) == word {
+          and grammar.attached(spelling, ids.filter(id => not stem.ids.has(id)), lexeme.classes)
+            == word {
         any peeling: Peeling {
           grammar.leads_to(peeling, word) and lexeme.splits_into(ids, peeling)
         }

@@ -5,6 +5,7 @@ pub type Problem =
   | name_defined_twice(Text)
   | unknown_name(Text)
   | not_an_affix(Text)
+  | not_a_class(Text)
   | affix_repeated(Text)
   | bad_condition(Text)
   | need_never_met
@@ -31,6 +32,7 @@ Problem is Shown {
       :name_defined_twice(name) => "\"{name}\" is already the name of an affix or a class"
       :unknown_name(name) => "no affix or class is named \"{name}\""
       :not_an_affix(name) => "no affix is named \"{name}\""
+      :not_a_class(name) => "no class is named \"{name}\""
       :affix_repeated(name) => "a word can only have \"{name}\" once"
       :bad_condition(pattern) => "the condition \"{pattern}\" isn't made of letters, . and [sets]"
       :need_never_met => "what it needs has to include another affix"

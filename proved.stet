@@ -175,6 +175,8 @@ pub proof fn irregular_reaches_longer_words(
   require entry.stems.has(irregular), irregular.ids.size > 0, irregular.is_under(grammar, ids)
 
   claim every word in entry.spell(grammar, ids) {
-    any stem in entry.stems { stem.ids.size > 0 and stem.spells(grammar, ids, word) }
+    any stem in entry.stems {
+      stem.ids.size > 0 and stem.spells(grammar, ids, entry.classes, word)
+    }
   }
 }

@@ -1,69 +1,90 @@
 // How one affix changes the spelling of a word, in both directions.
 import unicode
 import ./condition { Condition, first_covered }
+import ./membership { Membership }
 
 pub type Side = prefix | suffix
 
-// Takes `strip` off one end of a stem and puts `add` there, if the rest meets the condition.
-pub data Change { strip: Text, add: Text, condition: Condition }
+// Takes `strip` off one end of a stem and puts `add` there, if the rest meets the condition. If
+// it has any classes, it's only for the entries that have one of them.
+pub data Change { strip: Text, add: Text, condition: Condition, classes: List<Text> = [] }
 
 // The first of the changes that fits a stem is the one that's made.
 pub data Spelling { side: Side, changes: List<Change> }
 
-// Returns the stem with the affix on it, or none if no change fits.
-pub fn Spelling.attach(self, stem: Str) -> Text? {
+// Returns the stem with the affix on it, for an entry that has these classes, or none if no change
+// fits.
+pub fn Spelling.attach(self, stem: Str, classes: [Text]) -> Text? {
   claim if result is some(word) {
-    any change in @changes { @side.links(change, stem, word) }
+    any change in @changes { change.is_for(classes) and @side.links(change, stem, word) }
   }
 
-  claim (result is none) == every change in @changes { not change.fits(@side, stem) }
+  claim (result is none)
+    == every change in @changes { not (change.is_for(classes) and change.fits(@side, stem)) }
+
   claim every at, change in @changes {
-    if @is_first_to_fit(at, stem) { result is some(word) and word == change.applied(@side, stem) }
+    if @is_first_to_fit(at, stem, classes) {
+      result is some(word) and word == change.applied(@side, stem)
+    }
   }
 
   for at, change in @changes {
-    invariant every earlier in @changes[..at] { not earlier.fits(@side, stem) }
+    invariant every earlier in @changes[..at] {
+      not (earlier.is_for(classes) and earlier.fits(@side, stem))
+    }
 
     rest = @side.without(stem, change.strip) else continue
     if rest.is_empty() and change.add.is_empty() { continue }
+    if not change.classes.is_empty() and not change.classes.any(one => classes.has(one)) {
+      continue
+    }
+
     if @side.meets(rest, change.condition) { return @side.joined(rest, change.add) }
   }
 
   none
 }
 
-// Returns each stem that `attach` turns into this word.
+// Returns each stem that `attach` turns into this word, for an entry with any classes.
 pub fn Spelling.detach(self, word: Str) -> List<Text> {
-  claim every stem in result { @attach(stem) == word }
+  claim every stem in result {
+    any classes: List<Text> { @attach(stem, classes) == word }
+  }
+
   claim every stem: Text {
-    if @attach(stem) == word { result.has(stem) }
+    every classes: List<Text> {
+      if @attach(stem, classes) == word { result.has(stem) }
+    }
   }
 
   var stems = List<Text>()
-  for at, change in @changes {
-    invariant every stem: Text {
-      if @attach(stem) == word and any done in @changes[..at] { @side.links(done, stem, word) } {
-        stems.has(stem)
-      }
-    }
-
+  for change in @changes {
     rest = @side.without(word, change.add) else continue
     stem = @side.joined(rest, change.strip)
-
-    // The stem may not meet the condition, or an earlier change may fit it too.
-    if @attach(stem) == word and not stems.has(stem) { stems.push(stem) }
+    if not stems.has(stem) and @makes(stem, word, change.classes) { stems.push(stem) }
   }
 
   stems
 }
 
+// Whether the stem becomes the word for an entry that has just one of these classes, or that has
+// none if there are none. The stem may not meet a change's condition, or an earlier change may fit
+// it too, and further classes would only let more of those fit.
+fn Spelling.makes(self, stem: Str, word: Str, classes: [Text]) -> Bool {
+  if classes.is_empty() { return @attach(stem, []) == word }
+  classes.any(class => @attach(stem, [class]) == word)
+}
+
 // Returns the position of the first change that one above it hides, and of the first that hides it.
-// A change hides another if it fits every word that the other fits.
-pub fn Spelling.first_hidden(self) -> (Size, Size)? {
-  claim if result is some((hidden, above)) { @hides(above, hidden) }
+// A change hides another if it fits every word that the other fits, in every entry that it's for.
+pub fn Spelling.first_hidden(self, membership: Membership) -> (Size, Size)? {
+  claim if result is some((hidden, above)) { @hides(membership, above, hidden) }
 
   patterns = @changes.map(change => change.pattern(@side))
-  (hidden, above) = try first_covered(patterns)
+  (hidden, above) = try first_covered(patterns, (upper, lower) => {
+    @changes[upper].is_for_all_of(@changes[lower], membership)
+  })
+
   prove every stem: Text {
     if stem != "" and @changes[hidden].fits(@side, stem) { @changes[above].fits(@side, stem) }
   } by {
@@ -76,6 +97,14 @@ pub fn Spelling.first_hidden(self) -> (Size, Size)? {
   }
 
   (hidden, above)
+}
+
+// Whether this change is for every entry that the other is for, listed or not.
+fn Change.is_for_all_of(self, other: Change, membership: Membership) -> Bool {
+  claim if result { @reaches_as_far_as(other, membership) }
+
+  @classes.is_empty()
+    or (not other.classes.is_empty() and membership.implies(other.classes, @classes))
 }
 
 // Returns what a word's letters have to match for this change to fit, from the affix's end inward.
@@ -117,17 +146,36 @@ fn Side.meets(self, rest: Str, condition: Condition) -> Bool {
 
 // The claims are written in terms of these definitions, which are never compiled.
 
-spec fn Spelling.is_first_to_fit(self, at: Int, stem: [u8]) -> Bool {
+spec fn Spelling.is_first_to_fit(self, at: Int, stem: [u8], classes: [Text]) -> Bool {
   0 <= at < @changes.size
+    and @changes[at].is_for(classes)
     and @changes[at].fits(@side, stem)
-    and every earlier in @changes[..at] { not earlier.fits(@side, stem) }
+    and every earlier in @changes[..at] {
+      not (earlier.is_for(classes) and earlier.fits(@side, stem))
+    }
 }
 
-// Whether one change is above another, and fits every word that the other fits.
-pub spec fn Spelling.hides(self, above: Int, hidden: Int) -> Bool {
-  0 <= above < hidden < @changes.size and every stem: Text {
-    if stem != "" and @changes[hidden].fits(@side, stem) { @changes[above].fits(@side, stem) }
+// Whether the change is for an entry that has these classes.
+pub spec fn Change.is_for(self, classes: [Text]) -> Bool {
+  @classes.size == 0 or any class in @classes { classes.has(class) }
+}
+
+// Whatever names an entry lists, if the other change is for it then so is this one.
+spec fn Change.reaches_as_far_as(self, other: Change, membership: Membership) -> Bool {
+  every names: List<Text> {
+    every classes: List<Text> {
+      if membership.resolves_to(names, classes) and other.is_for(classes) { @is_for(classes) }
+    }
   }
+}
+
+// Whether one change is above another, and fits every word of every entry that the other fits.
+pub spec fn Spelling.hides(self, membership: Membership, above: Int, hidden: Int) -> Bool {
+  0 <= above < hidden < @changes.size
+    and @changes[above].reaches_as_far_as(@changes[hidden], membership)
+    and every stem: Text {
+      if stem != "" and @changes[hidden].fits(@side, stem) { @changes[above].fits(@side, stem) }
+    }
 }
 
 spec fn Side.inward(self, letters: [Int]) -> [Int] {

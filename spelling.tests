@@ -10,15 +10,15 @@ fn plural() -> Spelling {
 }
 
 test "the first change that fits is made" {
-  expect plural().attach("city") == "cities"
-  expect plural().attach("box") == "boxes"
-  expect plural().attach("day") == "days"
+  expect plural().attach("city", []) == "cities"
+  expect plural().attach("box", []) == "boxes"
+  expect plural().attach("day", []) == "days"
 }
 
 test "a prefix looks at the start of the stem" {
   negative = Spelling { side: :prefix, changes: [change("", "im", "[bmp]")] }
-  expect negative.attach("possible") == "impossible"
-  expect negative.attach("damp") is none
+  expect negative.attach("possible", []) == "impossible"
+  expect negative.attach("damp", []) is none
   expect negative.detach("impossible") == ["possible"]
 }
 
@@ -33,6 +33,14 @@ test "a stem is given once, though two changes lead back to it" {
 }
 
 test "a change may replace the whole stem, but has to leave a word" {
-  expect Spelling { side: :suffix, changes: [change("go", "went")] }.attach("go") == "went"
-  expect Spelling { side: :suffix, changes: [change("go", "")] }.attach("go") is none
+  expect Spelling { side: :suffix, changes: [change("go", "went")] }.attach("go", []) == "went"
+  expect Spelling { side: :suffix, changes: [change("go", "")] }.attach("go", []) is none
+}
+
+test "a change for a class is passed over in other entries, and detaching allows for both" {
+  doubled = Change { ..change("", "ped", "p"), classes: ["doubling", "short"] }
+  past = Spelling { side: :suffix, changes: [doubled, change("", "ed")] }
+  expect past.attach("stop", ["verb", "short"]) == "stopped"
+  expect past.attach("stop", ["verb"]) == "stoped"
+  expect past.detach("stopped") == ["stop", "stopp"] and past.detach("stoped") == ["stop"]
 }
