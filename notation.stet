@@ -93,8 +93,22 @@ pub fn parse_grammar(text: Str) -> Grammar fails BadLine {
       }
     }
 
+    if invalid.problem is :not_a_class(name) {
+      fail BadLine {
+        source: :rules,
+        line_number: line_of_rule(text, line_number, definitions.rule_for(invalid.subject, name)),
+        problem: invalid.problem,
+      }
+    }
+
     fail BadLine { source: :rules, line_number, problem: invalid.problem }
   }
+}
+
+// Returns the number of an affix's first rule that has this name after its `for`.
+fn Definitions.rule_for(self, affix_name: Str, name: Str) -> Int {
+  affix = @affixes.first_where(affix => affix.name == affix_name) else panic("the affix was read")
+  (affix.rules.find_where(rule => rule.classes.has(name)) else panic("the name is in a rule")) + 1
 }
 
 // An affix's rules are numbered from 1, and are the next lines below it that say something.
@@ -172,7 +186,7 @@ fn parse_affix(line: Str) -> Affix fails Problem {
   affix
 }
 
-// Reads a line such as "-y +ies after [^aeiou]".
+// Reads a line such as "-y +ies after [^aeiou]" or "+ped after p for doubling".
 fn parse_rule(line: Str, side: Side) -> Rule fails Problem {
   words = unicode.words(line)
   var rule = Rule {}, rest = words[..]
@@ -191,9 +205,15 @@ fn parse_rule(line: Str, side: Side) -> Rule fails Problem {
     :suffix => "after"
   }
 
+  if rest is [word, pattern, ..] and word == keyword {
+    rule.condition = pattern
+    rest = rest[2..]
+  }
+
   match rest {
     [] => {}
-    [word, pattern] if word == keyword => rule.condition = pattern
+    ["for"] => fail :expected("one or more classes after for")
+    ["for", ..] => rule.classes = rest[1..].map(name => "{name}")
     else => fail :expected("-STRIP +ADD {keyword} CONDITION")
   }
 
