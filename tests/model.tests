@@ -25,30 +25,48 @@ fn made_up_classes(edit rng: random.Rng) -> List<Class> {
   })
 }
 
-// The names of the affixes that some affixes and classes stand for.
-fn expanded(given: [Text], classes: [Class]) -> List<Text> {
-  var reached = Set.of(given)
+// Some names, and the affixes and classes that they name at any depth.
+fn reached(given: [Text], classes: [Class]) -> List<Text> {
+  var all = Set.of(given)
   for class in reverse classes {
-    if reached.has(class.name) { reached.extend(class.members) }
+    if all.has(class.name) { all.extend(class.members) }
   }
 
-  names.filter(name => reached.has(name))
+  all.keys()
 }
 
-fn made_up_affix(edit rng: random.Rng, name: Str, classes: [Class]) -> Affix {
-  drawn = List.filled_by(1 + rng.below(3), _ => Rule {
+// The names of the affixes that some affixes and classes stand for.
+fn expanded(given: [Text], classes: [Class]) -> List<Text> {
+  all = reached(given, classes)
+  names.filter(name => all.has(name))
+}
+
+fn made_up_rule(edit rng: random.Rng) -> Rule {
+  Rule {
     strip: pick(edit rng, pieces[..4]),
     add: pick(edit rng, pieces[1..]),
     condition: pick(edit rng, ["", "", "", "a", "[^a]", ".é"]),
-  })
+  }
+}
 
-  side: affixes.Side = if rng.below(3) == 0 { :prefix } else { :suffix }
-
-  // A hidden rule would be refused, which hiding.tests checks.
+// A hidden rule would be refused, which hiding.tests checks.
+fn without_hidden(drawn: [Rule], side: affixes.Side, classes: [Class]) -> List<Rule> {
   var rules = List<Rule>()
   for rule in drawn {
-    if not rules.any(above => hides(above, rule, side == :prefix)) { rules.push(rule) }
+    is_hidden = rules.any(above => {
+      is_for_as_many(above, rule, classes) and hides(above, rule, side == :prefix)
+    })
+
+    if not is_hidden { rules.push(rule) }
   }
+
+  rules
+}
+
+fn made_up_affix(edit rng: random.Rng, name: Str, classes: [Class]) -> Affix {
+  drawn = List.filled_by(1 + rng.below(3), _ => made_up_rule(edit rng))
+  side: affixes.Side = if rng.below(3) == 0 { :prefix } else { :suffix }
+  rules = without_hidden(drawn, side, classes)
 
   // An affix can need a class that it's in, as long as the class has another member.
   others = (names + class_names).filter(other => expanded([other], classes).any(one => one != name))
@@ -92,7 +110,22 @@ fn needy_language(seed: u32) -> Language {
   language
 }
 
-// The same language, with each class written out as its affixes. The rest of the model takes this.
+// Many of its rules are for some classes.
+fn inflecting_language(seed: u32) -> Language {
+  var language = made_up_language(seed), rng = random.new(seed)
+  for edit affix in language.affixes {
+    drawn = List.filled_by(1 + rng.below(4), _ => {
+      Rule { ..made_up_rule(edit rng), classes: some_of(edit rng, class_names, 1) }
+    })
+
+    affix.rules = without_hidden(drawn, affix.side, language.classes)
+  }
+
+  language
+}
+
+// The same language, with each class written out as its affixes. An entry lists all the classes
+// that it has too. The rest of the model takes this.
 fn without_classes(language: Language) -> Language {
   Language {
     affixes: language.affixes.map(affix => Affix {
@@ -102,7 +135,7 @@ fn without_classes(language: Language) -> Language {
     }),
     classes: [],
     entries: language.entries.map(entry => {
-      Entry { ..entry, classes: expanded(entry.classes, language.classes) }
+      Entry { ..entry, classes: reached(entry.classes, language.classes) }
     }),
   }
 }
@@ -143,10 +176,22 @@ fn hides(above: Rule, below: Rule, is_prefix: Bool) -> Bool {
   })))
 }
 
-fn with_affixes(stem: Str, chosen: [Affix]) -> Text? {
+fn is_for(rule: Rule, had: [Text]) -> Bool {
+  rule.classes.is_empty() or rule.classes.any(class => had.has(class))
+}
+
+fn is_for_as_many(above: Rule, below: Rule, classes: [Class]) -> Bool {
+  if below.classes.is_empty() { return above.classes.is_empty() }
+  below.classes.all(class => is_for(above, reached([class], classes)))
+}
+
+fn with_affixes(stem: Str, chosen: [Affix], had: [Text]) -> Text? {
   var word: Text = stem
   for affix in chosen {
-    made = affix.rules.filter_map(rule => with_rule(word, rule, affix.side == :prefix))
+    made = affix.rules
+      .filter(rule => is_for(rule, had))
+      .filter_map(rule => with_rule(word, rule, affix.side == :prefix))
+
     word = try made.first()
   }
 
@@ -232,7 +277,7 @@ fn model_forms(entry: Entry, chosen: [Affix]) -> List<Form> {
     else Irregular { affixes: [], forms: [entry.word] }
 
   rest = chosen.filter(affix => not start.affixes.has(affix.name))
-  Set.of(start.forms.filter_map(form => with_affixes(form, rest))).map(word => Form {
+  Set.of(start.forms.filter_map(form => with_affixes(form, rest, entry.classes))).map(word => Form {
     word,
     base: entry.word,
     sense: entry.sense,
@@ -296,7 +341,11 @@ fn expect_agreement(dictionary: Dictionary, given: Language) {
       expect in_any_order(dictionary.inflect(base, chosen.reversed().map(affix => affix.name)))
         == in_any_order(made.filter(form => form.base == base))
 
-      if with_affixes(base, chosen) is some(word) { words.add(word) }
+      words.extend(
+        [with_affixes(base, chosen, []), with_affixes(base, chosen, class_names)].filter_map(
+          word => word
+        )
+      )
     }
   }
 
@@ -328,7 +377,9 @@ test "rules are refused just when they have an affix that no word could have" (s
 }
 
 test "a dictionary that's built from records agrees with the model" (seed: u32) {
-  language = with_twins(mended(each(made_up_language(seed), needy_language(seed))))
+  language = with_twins(
+    mended(each(made_up_language(seed), needy_language(seed), inflecting_language(seed)))
+  )
   var dictionary = Dictionary(language.affixes, language.classes)
   sound = sound_entries(language)
   for entry in language.entries {
@@ -365,6 +416,7 @@ fn rule_line(edit rng: random.Rng, rule: Rule, side: affixes.Side) -> Text {
     words.append([if side == :prefix { "before" } else { "after" }, rule.condition])
   }
 
+  if rule.classes.size > 0 { words.append(["for"] + rule.classes) }
   words.join(gap(edit rng))
 }
 
@@ -429,7 +481,7 @@ fn laid_out(edit rng: random.Rng, lines: [Text]) -> Text {
 }
 
 test "a dictionary that's read from the two texts agrees with the model" (seed: u32, layout: u32) {
-  language = with_twins(mended(made_up_language(seed)))
+  language = with_twins(mended(each(made_up_language(seed), inflecting_language(seed))))
   var rng = random.new(layout)
   rules = laid_out(edit rng, rules_lines(edit rng, language))
   word_list = laid_out(edit rng, sound_entries(language).map(entry => entry_line(edit rng, entry)))
@@ -437,7 +489,7 @@ test "a dictionary that's read from the two texts agrees with the model" (seed: 
 }
 
 test "a slip at the end of any line is reported at that line" (seed: u32, layout: u32) {
-  language = with_twins(mended(made_up_language(seed)))
+  language = with_twins(mended(each(made_up_language(seed), inflecting_language(seed))))
   var rng = random.new(layout)
   rules = rules_lines(edit rng, language)
   word_list = sound_entries(language).map(entry => entry_line(edit rng, entry))
