@@ -17,6 +17,7 @@ pub type Rule = grammar.Rule
 pub type Side = spelling.Side
 pub type Entry = lexeme.Entry
 pub type Irregular = lexeme.Irregular
+pub type NamedStem = lexeme.NamedStem
 pub type Invalid = problem.Invalid
 pub type Problem = problem.Problem
 pub type BadLine = notation.BadLine
@@ -46,12 +47,13 @@ Form is Shown {
 pub type Dictionary {
   internal readonly grammar: Grammar,
   internal readonly lexemes: List<Lexeme>,
-  // The positions in `lexemes` of the entries that have each base word or irregular form.
+  // The positions in `lexemes` of the entries that have each base word, irregular form or stem.
   by_stem: Map<Text, List<Size>>,
   // Entries' lists of classes and affixes that took a search to check. Many words share each one.
   checked_lists: Set<List<Text>> = Set(),
 }
   claim every at, entry in @lexemes { is_indexed(@by_stem, entry.stems, at) }
+  claim every at, entry in @lexemes { is_indexed(@by_stem, entry.named_stems, at) }
   claim every entry in @lexemes { entry.fits(@grammar) and has_distinct_stems(entry.stems) }
   claim lists_only_below(@by_stem, @lexemes.size) and lists_once(@by_stem)
   // No two affixes have the same name, and no two entries have the same word and sense.
@@ -146,6 +148,7 @@ pub fn Dictionary.add(edit self, entry: Entry) fails Invalid {
   }
 
   index(edit @by_stem, added.stems, @lexemes.size)
+  index(edit @by_stem, added.named_stems, @lexemes.size)
   @lexemes.push(added)
 }
 

@@ -335,3 +335,58 @@ test "a rule for a class is hidden by one for all entries, and doesn't hide that
   expect past_with([doubled, plain]) succeeds
   expect past_with([plain, doubled]) fails Invalid { subject: "past", problem: :rule_hidden(2, 1) }
 }
+
+fn ending(name: Str, add: Str, take stems: List<Text>) -> Affix {
+  Affix { name, side: :suffix, rules: [Rule { strip: "er", add }], stems }
+}
+
+fn tener(take classes: List<Text>, take stems: List<NamedStem>) -> Dictionary {
+  var spanish = Dictionary([
+    ending("sg1", "o", ["first", "stressed"]),
+    ending("sg2", "es", ["stressed"]),
+    ending("pl1", "emos", []),
+  ])
+
+  spanish.add(Entry { word: "tener", classes, stems })
+  spanish
+}
+
+const persons: List<Text> = ["sg1", "sg2", "pl1"]
+const stressed = NamedStem { name: "stressed", spellings: ["tiener"] }
+
+test "an affix takes the first stem that it asks for and that the entry gives" {
+  expect words(tener(persons, [stressed]).generate("tener"))
+    == ["tener", "tieno", "tienes", "tenemos"]
+
+  spanish = tener(persons, [stressed, NamedStem { name: "first", spellings: ["tenger"] }])
+  expect words(spanish.generate("tener")) == ["tener", "tengo", "tienes", "tenemos"]
+
+  form = Form { word: "tengo", base: "tener", sense: "", affixes: ["sg1"], is_irregular: false }
+  expect spanish.analyze("tengo") == [form] and spanish.inflect("tener", ["sg1"]) == [form]
+  expect spanish.base_words("tienes") == ["tener"] and spanish.generate("tiener").is_empty()
+  expect spanish.analyze(each("tiener", "tenger", "teno", "tieno", "tienemos")).is_empty()
+}
+
+test "a stem gives no form if it has no spellings, or no rule fits it" {
+  first = NamedStem { name: "first", spellings: each([], ["teng"]) }
+  expect words(tener(persons, [stressed, first]).generate("tener"))
+    == ["tener", "tienes", "tenemos"]
+}
+
+test "a bad stem is refused" {
+  expect tener(persons, [stressed, stressed]) fails Invalid {
+    subject: "tener",
+    problem: :stem_given_twice("stressed"),
+  }
+
+  expect tener(["pl1"], [stressed]) fails Invalid { problem: :stem_never_asked_for("stressed"), .. }
+  expect tener(persons, [NamedStem { ..stressed, name: "sg1" }]) fails Invalid {
+    problem: :stem_never_asked_for("sg1"),
+    ..,
+  }
+
+  expect tener(persons, [NamedStem { ..stressed, spellings: ["tiener", ""] }]) fails Invalid {
+    problem: :empty_word,
+    ..,
+  }
+}

@@ -1,6 +1,6 @@
 // A language's affixes and classes, and which affixes may share a word.
 import ./condition { Condition }
-import ./meaning { any_covers, covers, invites, may_share_a_word }
+import ./meaning { any_covers, covers, invites, is_first_given, may_share_a_word }
 import ./membership { Membership }
 import ./problem { Invalid }
 import ./spelling { Change, Side, Spelling }
@@ -26,6 +26,9 @@ pub data Affix {
   // If this names any affixes or classes, a word that has this affix must have one of those too, as
   // in "undrinkable" but not "undrink". It combines with all of them.
   needs: List<Text> = [],
+  // The names of the stems that it asks for, if it's a word's innermost prefix or suffix. It takes
+  // the first that the entry gives.
+  stems: List<Text> = [],
 }
 
 // A name for several affixes. Its members are affixes, or classes that come before it.
@@ -44,10 +47,13 @@ pub type Grammar {
   pairs: Set<(AffixId, AffixId)>,
   // For each affix, the others that it needs one of, or none of them if it can stand alone.
   needs: List<List<AffixId>>,
+  // For each affix, the names of the stems that it asks for.
+  asked_stems: List<List<Text>>,
   pub readonly membership: Membership = Membership([], []),
 }
   claim every pair in @pairs { pair.0 < pair.1 }
   claim @spellings.size == @names.size and @needs.size == @names.size
+  claim @asked_stems.size == @names.size
   claim every ids in @needs { is_ascending(ids) }
   claim every _, ids in @members {
     every id in ids { id < @names.size }
@@ -64,6 +70,7 @@ pub fn Grammar.new(affixes: [Affix], classes: [Class] = []) -> Grammar fails Inv
     members: Map(),
     pairs: Set(),
     needs: List.filled(affixes.size, []),
+    asked_stems: affixes.map(affix => affix.stems),
   }
 
   grammar.define_affixes(affixes)
@@ -249,6 +256,48 @@ pub fn Grammar.is_inside(self, inner: AffixId, outer: AffixId) -> Bool {
   claim result == (inner < outer and @side_of(inner) == @side_of(outer))
 
   inner < outer and @spellings[inner].side == @spellings[outer].side
+}
+
+// Whether one of the affixes asks for this stem.
+pub fn Grammar.asks_for(self, ids: [AffixId], stem_name: Text) -> Bool {
+  proved require @knows(ids)
+
+  ids.any(id => @asked_stems[id].has(stem_name))
+}
+
+// Returns the position of the stem that a word with these affixes takes, among the names of those
+// that its entry gives. Only its innermost prefix and its innermost suffix ask, in their order.
+pub fn Grammar.chosen_stem(self, ids: [AffixId], given: [Text]) -> Size? {
+  proved require @knows(ids) and is_ascending(ids)
+
+  claim (result is none) == every id in ids { not @finds_a_stem(ids, id, given) }
+  claim if result is some(at) {
+    at < given.size and every name: Text { @takes_stem(ids, given, name) == (name == given[at]) }
+  }
+
+  if given.is_empty() { return none }
+  for count, id in ids {
+    invariant every done in ids[..count] { not @finds_a_stem(ids, done, given) }
+
+    if ids.any(inner => @is_inside(inner, id)) { continue }
+    if first_given(@asked_stems[id], given) is some(at) { return at }
+  }
+
+  none
+}
+
+fn first_given(asked: [Text], given: [Text]) -> Size? {
+  claim (result is none) == every name in asked { not given.has(name) }
+  claim if result is some(at) {
+    at < given.size
+      and every name: Text { is_first_given(asked, given, name) == (name == given[at]) }
+  }
+
+  for name in asked {
+    if given.find(name) is some(at) { return at }
+  }
+
+  none
 }
 
 // Whether the affixes are in order, and each combines with all of the others.
@@ -517,7 +566,9 @@ pub spec fn Grammar.is_made_from(self, affixes: [Affix], classes: [Class]) -> Bo
 
 spec fn Grammar.has_affixes(self, affixes: [Affix]) -> Bool {
   @names.size == affixes.size and @spellings.size == affixes.size and every id, affix in affixes {
-    @names[id] == affix.name and spells_as(@spellings[id], affix)
+    @names[id] == affix.name
+      and spells_as(@spellings[id], affix)
+      and @asked_stems[id] == affix.stems
   }
 }
 
@@ -644,6 +695,23 @@ pub spec fn Grammar.are_named(self, ids: [AffixId], names: [Text]) -> Bool {
 }
 
 pub spec fn Grammar.side_of(self, id: AffixId) -> Side? { @spellings.get(id)?.side }
+
+// Whether the affix is the word's innermost on its side, and asks for one of the given stems.
+pub spec fn Grammar.finds_a_stem(self, ids: [AffixId], id: AffixId, given: [Text]) -> Bool {
+  (every inner in ids { inner >= id or @side_of(inner) != @side_of(id) })
+    and @asked_stems.get(id) is some(asked)
+    and any name in asked { given.has(name) }
+}
+
+// Whether this is the stem that's taken by the first of a word's affixes to find one.
+pub spec fn Grammar.takes_stem(self, ids: [AffixId], given: [Text], name: Str) -> Bool {
+  any id in ids {
+    @finds_a_stem(ids, id, given)
+      and (every other in ids { other >= id or not @finds_a_stem(ids, other, given) })
+      and @asked_stems.get(id) is some(asked)
+      and is_first_given(asked, given, name)
+  }
+}
 
 pub spec fn Grammar.attached(self, stem: Str, ids: [AffixId], classes: [Text]) -> Text? {
   if ids.size == 0 { return stem }

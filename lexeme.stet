@@ -10,13 +10,19 @@ pub data Entry {
   // name.
   classes: List<Text> = [],
   irregulars: List<Irregular> = [],
+  stems: List<NamedStem> = [],
 }
 
 // What a word becomes with some affixes, in place of what their rules would make. Further affixes
 // are attached to these forms. With no forms, it says that the word has none for these affixes.
 pub data Irregular { affixes: List<Text>, forms: List<Text> }
 
-// What affixes are attached to. It's the base word, or an irregular form that includes some.
+// What takes the base word's place under an affix that asks for it by name. With no spellings, it
+// says that the words which would be built on it don't exist.
+pub data NamedStem { name: Text, spellings: List<Text> }
+
+// What affixes are attached to. It's the base word, a named stem, or an irregular form that
+// includes some.
 pub data Stem { ids: List<AffixId>, spellings: List<Text> }
 
 // An entry that has been checked against a grammar.
@@ -26,8 +32,14 @@ pub type Lexeme {
   pub readonly allowed: List<AffixId>,
   // Its classes that some rule is for.
   pub readonly classes: List<Text>,
+  // The base word, and then the irregular forms.
   pub readonly stems: List<Stem>,
+  pub readonly named_stems: List<Stem>,
+  // The name of each of those.
+  pub readonly stem_names: List<Text>,
 }
+  claim @stem_names.size == @named_stems.size and @stem_names.all_distinct(name => name)
+  claim every stem in @named_stems { stem.ids.is_empty() }
   claim is_ascending(@allowed) and every stem in @stems { is_ascending(stem.ids) }
   claim @stems.size > 0 and @stems[0].ids.is_empty() and @stems[0].spellings == [@word]
 
@@ -44,10 +56,36 @@ pub fn Lexeme.new(grammar: Grammar, entry: Entry) -> Lexeme fails Invalid {
     Stem { ids: grammar.resolve_affixes(irregular.affixes, entry.word), spellings: irregular.forms }
   })
 
-  classes = grammar.membership.classes_of(entry.classes)
-  lexeme = Lexeme { word: entry.word, sense: entry.sense, allowed, classes, stems }
+  if problem_with_stems(grammar, entry.stems, allowed) is some(problem) {
+    fail Invalid { subject: entry.word, problem }
+  }
+
+  lexeme = Lexeme {
+    word: entry.word,
+    sense: entry.sense,
+    allowed,
+    classes: grammar.membership.classes_of(entry.classes),
+    stems,
+    named_stems: entry.stems.map(named => Stem { ids: [], spellings: named.spellings }),
+    stem_names: entry.stems.map(named => named.name),
+  }
+
   if lexeme.problem(grammar) is some(problem) { fail Invalid { subject: entry.word, problem } }
   lexeme
+}
+
+fn problem_with_stems(grammar: Grammar, stems: [NamedStem], allowed: [AffixId]) -> Problem? {
+  proved require grammar.knows(allowed)
+
+  claim if result is none { stems.all_distinct(stem => stem.name) }
+
+  for at, stem in stems {
+    if stem.spellings.any(spelling => spelling.is_empty()) { return :empty_word }
+    if not grammar.asks_for(allowed, stem.name) { return :stem_never_asked_for(stem.name) }
+    if stems[..at].any(earlier => earlier.name == stem.name) { return :stem_given_twice(stem.name) }
+  }
+
+  none
 }
 
 fn Lexeme.problem(self, grammar: Grammar) -> Problem? {
@@ -142,6 +180,17 @@ fn Lexeme.stem_for(self, grammar: Grammar, ids: [AffixId]) -> Size {
   best
 }
 
+// A named stem only ever stands in for the base word, and not for an irregular form.
+fn Lexeme.stem_to_build_on(self, grammar: Grammar, ids: [AffixId]) -> read Stem {
+  proved require grammar.knows(ids) and is_ascending(ids)
+
+  claim every stem: Stem { @is_built_on(grammar, ids, stem) == (stem == result) }
+
+  at = @stem_for(grammar, ids)
+  if at == 0 and grammar.chosen_stem(ids, @stem_names) is some(named) { return @named_stems[named] }
+  @stems[at]
+}
+
 pub fn Lexeme.is_irregular(self, grammar: Grammar, ids: [AffixId]) -> Bool {
   proved require grammar.knows(ids)
 
@@ -162,7 +211,7 @@ pub fn Lexeme.spell(self, grammar: Grammar, ids: [AffixId]) -> List<Text> {
     return []
   }
 
-  stem = @stems[@stem_for(grammar, ids)]
+  stem = @stem_to_build_on(grammar, ids)
   outer = ids.filter(id => not stem.ids.has(id))
 
   var words = List<Text>()
@@ -191,6 +240,7 @@ pub fn Lexeme.complete(self, peeling: Peeling) -> List<List<AffixId>> {
     if stem.spellings.has(peeling.stem) { found.push(stem.with_outer(peeling.ids)) }
   }
 
+  if @named_stems.any(stem => stem.spellings.has(peeling.stem)) { found.push(peeling.ids) }
   found
 }
 
@@ -222,11 +272,18 @@ pub spec fn Lexeme.is_made_from(self, grammar: Grammar, entry: Entry) -> Bool {
     and @sense == entry.sense
     and grammar.resolves_to(entry.classes, @allowed)
     and grammar.membership.resolves_to(entry.classes, @classes)
+    and @has_named_stems(entry.stems)
     and @stems.size == entry.irregulars.size + 1
     and every at, irregular in entry.irregulars {
       @stems[at + 1].spellings == irregular.forms
         and grammar.resolves_to(irregular.affixes, @stems[at + 1].ids)
     }
+}
+
+spec fn Lexeme.has_named_stems(self, given: [NamedStem]) -> Bool {
+  @named_stems.size == given.size and every at, named in given {
+    @stem_names[at] == named.name and @named_stems[at].spellings == named.spellings
+  }
 }
 
 pub spec fn has_distinct_stems(stems: [Stem]) -> Bool {
@@ -253,8 +310,19 @@ spec fn Lexeme.uses(self, grammar: Grammar, stem: Stem) -> Bool {
 
 // Whether this word is one of the entry's forms for these affixes.
 pub spec fn Lexeme.spells(self, grammar: Grammar, ids: [AffixId], word: Str) -> Bool {
-  @takes(grammar, ids) and any at, stem in @stems {
-    @is_stem_for(grammar, at, ids) and stem.spells(grammar, ids, @classes, word)
+  @takes(grammar, ids) and any stem: Stem {
+    @is_built_on(grammar, ids, stem) and stem.spells(grammar, ids, @classes, word)
+  }
+}
+
+pub spec fn Lexeme.is_built_on(self, grammar: Grammar, ids: [AffixId], stem: Stem) -> Bool {
+  if @is_stem_for(grammar, 0, ids)
+      and any id in ids { grammar.finds_a_stem(ids, id, @stem_names) } {
+    any at, named in @named_stems {
+      named == stem and grammar.takes_stem(ids, @stem_names, @stem_names[at])
+    }
+  } else {
+    any at, own in @stems { own == stem and @is_stem_for(grammar, at, ids) }
   }
 }
 
@@ -302,7 +370,8 @@ pub spec fn Stem.splits_into(self, ids: [AffixId], peeling: Peeling) -> Bool {
 }
 
 pub spec fn Lexeme.splits_into(self, ids: [AffixId], peeling: Peeling) -> Bool {
-  any stem in @stems { stem.splits_into(ids, peeling) }
+  (any stem in @stems { stem.splits_into(ids, peeling) })
+    or any stem in @named_stems { stem.splits_into(ids, peeling) }
 }
 
 // Each form can be peeled back to one of its entry's stems.
@@ -314,9 +383,9 @@ pub proof fn form_can_be_peeled(lexeme: Lexeme, grammar: Grammar, ids: List<Affi
   }
 
   prove is_ascending(ids)
-  prove every stem in lexeme.stems {
+  prove every stem: Stem {
     every spelling in stem.spellings {
-      if stem.is_under(grammar, ids)
+      if lexeme.is_built_on(grammar, ids, stem)
           and grammar.attached(spelling, ids.filter(id => not stem.ids.has(id)), lexeme.classes)
             == word {
         any peeling: Peeling {

@@ -61,3 +61,10 @@ pub spec fn has_what_it_needs(affixes: [Affix], classes: [Class], names: [Text])
     }
   }
 }
+
+// Whether this is the first of the stems that an affix asks for that an entry gives.
+pub spec fn is_first_given(asked: [Text], given: [Text], name: Str) -> Bool {
+  given.has(name) and any at, one in asked {
+    one == name and every earlier in asked[..at] { not given.has(earlier) }
+  }
+}

@@ -18,6 +18,8 @@ pub type Problem =
   | empty_word
   | entry_listed_twice
   | affix_never_used(Text)
+  | stem_given_twice(Text)
+  | stem_never_asked_for(Text)
   // The rest are about an irregular form, and hold its affixes.
   | irregular_not_allowed(List<Text>)
   | not_combinable(List<Text>)
@@ -47,6 +49,8 @@ Problem is Shown {
       :affix_never_used(name) =>
         "no form of this entry could have \"{name}\", since an affix that it needs, "
           + "directly or through another, isn't allowed or doesn't combine"
+      :stem_given_twice(name) => "the stem \"{name}\" is given twice"
+      :stem_never_asked_for(name) => "no affix that this entry allows asks for the stem \"{name}\""
       :irregular_not_allowed(names) => "the entry's classes don't allow {names.join("+")}"
       :not_combinable(names) => "the rules don't let {names.join("+")} combine"
       :irregular_never_used(names) =>
