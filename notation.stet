@@ -2,7 +2,7 @@
 import unicode
 import ./condition { Condition }
 import ./grammar { Affix, Class, Grammar, Rule }
-import ./lexeme { Entry, Irregular }
+import ./lexeme { Entry, Irregular, NamedStem }
 import ./problem { Problem }
 import ./spelling { Side }
 
@@ -163,7 +163,7 @@ fn Definitions.add_line(edit self, line: Str) -> Text? fails Problem {
   }
 }
 
-// Reads a line such as "prefix un; with superlative; needs able".
+// Reads a line such as "prefix un; with superlative; needs able" or "suffix sg1; on stressed".
 fn parse_affix(line: Str) -> Affix fails Problem {
   claim if succeeds { result.rules.is_empty() }
 
@@ -179,7 +179,8 @@ fn parse_affix(line: Str) -> Affix fails Problem {
     match words {
       ["with", _, ..] => affix.combines_with.extend(words[1..])
       ["needs", _, ..] => affix.needs.extend(words[1..])
-      else => fail :expected("with NAMES or needs NAMES after the semicolon")
+      ["on", _, ..] => affix.stems.extend(words[1..])
+      else => fail :expected("with NAMES, needs NAMES or on NAMES after the semicolon")
     }
   }
 
@@ -258,12 +259,10 @@ pub fn parse_entry(line: Str) -> Entry fails Problem {
 
   // Otherwise "cat noun", with its colon forgotten, would be listed as a word.
   if classes is none and unicode.words(word).size > 1 { fail :expected("a colon after the word") }
-  Entry {
-    word,
-    sense,
-    classes: owned_words(classes else ""),
-    irregulars: clauses.map(parse_irregular),
-  }
+
+  var entry = Entry { word, sense, classes: owned_words(classes else "") }
+  for clause in clauses { add_clause(edit entry, clause) }
+  entry
 }
 
 fn parse_title(title: Str) -> (Str, Str) fails Problem {
@@ -287,11 +286,27 @@ fn is_balanced(text: Str) -> Bool {
   depth == 0
 }
 
-// Reads a clause such as "past = dreamt, dreamed", "un+comparative = worse" or "plural = -".
-fn parse_irregular(clause: Str) -> Irregular fails Problem {
+// Reads a clause such as "past = dreamt", "un+comparative = worse" or "stem stressed = piensar".
+fn add_clause(edit entry: Entry, clause: Str) fails Problem {
   [names, spellings] =
     clause.split('=').list() else fail :expected("AFFIX = FORMS after each semicolon")
 
+  forms = parse_forms(spellings)
+  if stem_name(names) is some(name) {
+    entry.stems.push(NamedStem { name, spellings: forms })
+  } else {
+    entry.irregulars.push(Irregular { affixes: trimmed_parts(names, '+'), forms })
+  }
+}
+
+// An affix may be named "stem" too, so "stem" and "stem +plural" begin irregular forms.
+fn stem_name(head: Str) -> Str? {
+  words = unicode.words(head)
+  if words is ["stem", name] and not name.starts_with("+") { name } else { none }
+}
+
+// Reads the spellings of an irregular form or a stem, such as "dreamt, dreamed" or "-".
+fn parse_forms(spellings: Str) -> List<Text> fails Problem {
   // Otherwise the note in "plural = brethren (archaic)" would be part of the word.
   if spellings.has('(') or spellings.has(')') { fail :expected("forms with no brackets") }
 
@@ -303,7 +318,7 @@ fn parse_irregular(clause: Str) -> Irregular fails Problem {
   }
 
   if forms.size > 1 and forms.has("-") { fail :expected("either forms or a lone -") }
-  Irregular { affixes: trimmed_parts(names, '+'), forms: forms.filter(form => form != "-") }
+  forms.filter(form => form != "-")
 }
 
 fn split_clauses(line: Str) -> (Str, List<Str>) {

@@ -86,7 +86,7 @@ test "a mistake in the rules is reported with its line" {
   (text, message) = each(
     ("sufix b", "expected prefix NAME, suffix NAME, class NAME: or a rule"),
     ("suffix b with a", "expected prefix NAME, suffix NAME, class NAME: or a rule"),
-    ("suffix b; with", "expected with NAMES or needs NAMES after the semicolon"),
+    ("suffix b; with", "expected with NAMES, needs NAMES or on NAMES after the semicolon"),
     ("suffix b; with c", "no affix or class is named \"c\""),
     ("suffix b; needs b", "what it needs has to include another affix"),
     ("prefix a", "\"a\" is already the name of an affix or a class"),
