@@ -1,6 +1,8 @@
 // Compares the package with a slow model of the spec, which tries every set of affixes on every
 // entry. The languages are made up and have two letters, so their words collide all the time.
-import affixes { Affix, BadLine, Class, Dictionary, Entry, Form, Invalid, Irregular, Rule }
+import affixes {
+  Affix, BadLine, Class, Dictionary, Entry, Form, Invalid, Irregular, NamedStem, Rule,
+}
 import random
 
 data Language { affixes: List<Affix>, classes: List<Class>, entries: List<Entry> }
@@ -9,6 +11,7 @@ const pieces: List<Text> = ["", "", "a", "é", "aé", "éé"]
 const bases: List<Text> = ["a", "é", "aa", "aé", "éa", "aéé"]
 const names: List<Text> = ["p", "q", "r", "s", "t"]
 const class_names: List<Text> = ["X", "Y", "Z"]
+const stem_names: List<Text> = ["u", "p", "X"]
 
 fn pick(edit rng: random.Rng, choices: [Text]) -> Text { choices[rng.below(choices.size)] }
 
@@ -110,7 +113,7 @@ fn needy_language(seed: u32) -> Language {
   language
 }
 
-// Many of its rules are for some classes.
+// Many of its rules are for some classes, and most of its affixes ask for stems.
 fn inflecting_language(seed: u32) -> Language {
   var language = made_up_language(seed), rng = random.new(seed)
   for edit affix in language.affixes {
@@ -119,6 +122,17 @@ fn inflecting_language(seed: u32) -> Language {
     })
 
     affix.rules = without_hidden(drawn, affix.side, language.classes)
+    affix.stems = some_of(edit rng, stem_names, 2)
+    rng.shuffle(edit affix.stems)
+  }
+
+  for edit entry in language.entries {
+    var given = some_of(edit rng, stem_names, 2)
+    if rng.below(8) == 0 { given.push(pick(edit rng, stem_names)) }
+    rng.shuffle(edit given)
+    entry.stems = given.map(name => {
+      NamedStem { name, spellings: List.filled_by(rng.below(3), _ => pick(edit rng, bases)) }
+    })
   }
 
   language
@@ -271,10 +285,23 @@ fn is_sound(entry: Entry, all: [Affix]) -> Bool {
     and by_word.all(has_form_for_each_two)
 }
 
+// The spellings of the stem that a word takes, or else its base word.
+fn stem_or_base(entry: Entry, chosen: [Affix]) -> List<Text> {
+  innermost = chosen.filter(affix => {
+    chosen.first_where(other => other.side == affix.side)?.name == affix.name
+  })
+
+  found = innermost
+    .flat_map(affix => affix.stems)
+    .flat_map(name => entry.stems.filter(stem => stem.name == name))
+
+  if found.first() is some(stem) { stem.spellings } else { [entry.word] }
+}
+
 fn model_forms(entry: Entry, chosen: [Affix]) -> List<Form> {
   if not takes(entry, chosen) { return [] }
   start = overriding(innermost_irregulars(entry, chosen))
-    else Irregular { affixes: [], forms: [entry.word] }
+    else Irregular { affixes: [], forms: stem_or_base(entry, chosen) }
 
   rest = chosen.filter(affix => not start.affixes.has(affix.name))
   Set.of(start.forms.filter_map(form => with_affixes(form, rest, entry.classes))).map(word => Form {
@@ -304,9 +331,19 @@ fn has_sound_irregulars(entry: Entry, language: Language) -> Bool {
   is_sound(allowed, without_classes(language).affixes)
 }
 
+// An entry has to be refused if it gives a stem twice, or one that none of its affixes asks for.
+fn has_sound_stems(entry: Entry, language: Language) -> Bool {
+  allowed = expanded(entry.classes, language.classes)
+  asked = language.affixes.filter(affix => allowed.has(affix.name)).flat_map(affix => affix.stems)
+  given = entry.stems.map(stem => stem.name)
+  given.all(name => asked.has(name)) and Set.of(given).size == given.size
+}
+
 fn sound_entries(language: Language) -> List<Entry> {
   language.entries.filter(entry => {
-    has_sound_irregulars(entry, language) and unusable_names(entry, language).is_empty()
+    has_sound_irregulars(entry, language)
+      and has_sound_stems(entry, language)
+      and unusable_names(entry, language).is_empty()
   })
 }
 
@@ -385,7 +422,7 @@ test "a dictionary that's built from records agrees with the model" (seed: u32) 
   for entry in language.entries {
     if sound.has(entry) {
       dictionary.add(entry)
-    } else if has_sound_irregulars(entry, language) {
+    } else if has_sound_irregulars(entry, language) and has_sound_stems(entry, language) {
       _ = dictionary.add(entry) catch Invalid(invalid) {
         expect invalid.problem == :affix_never_used(unusable_names(entry, language)[0])
         continue
@@ -427,6 +464,15 @@ fn affix_line(edit rng: random.Rng, affix: Affix) -> Text {
 
   if affix.needs.size > 0 { clauses.push("needs {affix.needs.join(gap(edit rng))}") }
   rng.shuffle(edit clauses)
+
+  // The stems' names have to keep their order.
+  var place = 0
+  for some_names in affix.stems.chunks(1 + rng.below(3)) {
+    place += rng.below(clauses.size - place + 1)
+    clauses.insert(place, "on{gap(edit rng)}{some_names.join(gap(edit rng))}")
+    place += 1
+  }
+
   clauses.insert(0, "{affix.side}{gap(edit rng)}{affix.name}")
   clauses.join(padded(edit rng, ";"))
 }
@@ -455,12 +501,17 @@ fn entry_line(edit rng: random.Rng, entry: Entry) -> Text {
     line.add(":{gap(edit rng)}{entry.classes.join(gap(edit rng))}")
   }
 
-  for irregular in entry.irregulars {
-    line.add(padded(edit rng, ";") + irregular.affixes.reversed().join(padded(edit rng, "+")))
-    line.add(padded(edit rng, "="))
-    line.add(
-      if irregular.forms.size > 0 { irregular.forms.join(padded(edit rng, ",")) } else { "-" }
-    )
+  var clauses = entry.irregulars.map(irregular => {
+    (irregular.affixes.reversed().join(padded(edit rng, "+")), irregular.forms)
+  })
+
+  for stem in entry.stems {
+    clauses.insert(rng.below(clauses.size + 1), ("stem{gap(edit rng)}{stem.name}", stem.spellings))
+  }
+
+  for (head, forms) in clauses {
+    line.add(padded(edit rng, ";") + head + padded(edit rng, "="))
+    line.add(if forms.size > 0 { forms.join(padded(edit rng, ",")) } else { "-" })
   }
 
   line + pick(edit rng, ["", "", ";"])
@@ -496,6 +547,9 @@ test "a slip at the end of any line is reported at that line" (seed: u32, layout
 
   var lines = rules + word_list
   at = rng.below(lines.size)
+
+  // Any word is a sound name for a stem, so after an `on` a slip has to be in a clause of its own.
+  if lines[at].cut_last(';').1?.trim().starts_with("on") == true { lines[at].add(";") }
   lines[at].add(pick(edit rng, [" (typo)", "; typo", "; typo = a", " after [)"]))
   (source, position): (affixes.Source, Int) = if at < rules.size {
     (:rules, at)
