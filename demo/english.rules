@@ -8,6 +8,7 @@ suffix hood
 suffix able
   -e +able after [^cg]
   -y +iable after [^aeiou]
+  +pable after p for doubling
   +able
 
 suffix comparative
@@ -27,19 +28,22 @@ suffix third_person
 suffix present_participle
   -ie +ying
   -e +ing after [^eo]
+  +ping after p for doubling
   +ing
 suffix past
   -y +ied after [^aeiou]
   +d after e
+  +ped after p for doubling
   +ed
 suffix past_participle
   -y +ied after [^aeiou]
   +d after e
+  +ped after p for doubling
   +ed
 
-suffix plural; with hood
+suffix plural; with hood; on voiced
   -y +ies after [^aeiou]
-  +es after [sxz]
+  +es after [svxz]
   +es after [cs]h
   +s
 suffix possessive; with hood plural
@@ -59,3 +63,6 @@ prefix un_able; needs able
 class adjective: comparative superlative ness
 class noun: plural possessive
 class verb: third_person present_participle past past_participle
+
+# For "stopped", where there's no "developped".
+class doubling:

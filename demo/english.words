@@ -8,9 +8,12 @@ city: noun
 child: noun hood; plural = children
 sheep: noun; plural = sheep
 leaf: noun; plural = leaves
+wife: noun hood; stem voiced = wiv
 saw (tool): noun
 lock: verb un re able
 try: verb re
+stop: verb doubling able un_able
+develop: verb re
 do: verb un re able; past = did; past_participle = done
 dream: verb; past = dreamed, dreamt; past_participle = dreamed, dreamt
 drink: verb able un_able; past = drank; past_participle = drunk

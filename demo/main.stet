@@ -18,6 +18,9 @@ fn explain(english: Dictionary, word: Str) {
 fn main() {
   english = Dictionary.parse(rules, word_list)
   var words: List<Text> = Env.args().map(arg => arg.utf8_lossy())
-  if words.is_empty() { words = ["unhappiest", "leaves", "undid", "childs"] }
+  if words.is_empty() {
+    words = ["unhappiest", "leaves", "undid", "stopped", "wives", "childs"]
+  }
+
   for word in words { explain(english, word) }
 }

@@ -14,6 +14,11 @@ test "the demo explains its sample words" {
     "undid = do + past + un",
     "  do: do, doable, does, doing, did, done, undo, undoable, undoes, undoing, undid, undone, "
       + "redo, redoable, redoes, redoing, redid, redone",
+    "stopped = stop + past_participle",
+    "stopped = stop + past",
+    "  stop: stop, stoppable, stops, stopping, stopped, unstoppable",
+    "wives = wife + plural",
+    "  wife: wife, wifehood, wives, wifehoods, wife's, wifehood's, wives', wifehoods'",
     "childs isn't a form of any listed word",
   ]
 }
