@@ -8,7 +8,7 @@ pub type Membership {
   given_by: Map<Text, List<Text>> = Map(),
 }
   // Whatever gives a class gives all that the class gives.
-  claim every name, classes in @given_by {
+  claim every _, classes in @given_by {
     every class in classes {
       every further: Text {
         if lists(@given_by, class, further) { classes.has(further) }
@@ -22,16 +22,40 @@ pub fn Membership.new(affixes: [Affix], classes: [Class]) -> Membership {
   claim result.is_made_from(affixes, classes)
 
   wanted = Set.of(affixes.flat_map(affix => affix.rules.flat_map(rule => rule.classes)))
+  prove every class: Text { wanted.has(class) == has_rule_for(affixes, class) }
+
   var membership = Membership {}
   for at, class in classes {
     invariant membership.is_made_from(affixes, classes[..at])
 
-    var given = membership.classes_of(class.members)
-    if wanted.has(class.name) { given.push(class.name) }
-    if not given.is_empty() { membership.given_by[class.name] = given }
+    proof only_classes_give(classes[..at], class.name)
+    membership.define(class, wanted.has(class.name))
+    proof gives_with_one_more(classes, at)
   }
 
   membership
+}
+
+fn Membership.define(edit self, class: Class, is_wanted: Bool) {
+  proved require every other: Text {
+    not @gives(class.name, other) and not @gives(other, class.name)
+  }
+
+  claim every name: Text {
+    every other: Text {
+      @gives(name, other)
+        == if name == class.name {
+          (is_wanted and other == name)
+            or any member in class.members { (old self).gives(member, other) }
+        } else {
+          (old self).gives(name, other)
+        }
+    }
+  }
+
+  var given = @classes_of(class.members)
+  if is_wanted { given.push(class.name) }
+  if not given.is_empty() { @given_by[class.name] = given }
 }
 
 // Returns the classes of an entry that lists these names, once each.
@@ -86,4 +110,32 @@ spec fn Membership.gives(self, name: Str, class: Str) -> Bool { lists(@given_by,
 
 spec fn lists(given_by: Map<Text, List<Text>>, name: Str, class: Str) -> Bool {
   given_by.get(name) is some(classes) and classes.has(class)
+}
+
+proof fn only_classes_give(classes: [Class], name: Str) {
+  require every class in classes { class.name != name }
+
+  claim every other: Text {
+    not gives_class(classes, name, other) and not gives_class(classes, other, name)
+  }
+
+  decreases classes.size
+
+  if classes.size > 0 { only_classes_give(classes[..classes.size - 1], name) }
+}
+
+proof fn gives_with_one_more(classes: [Class], at: Int) {
+  require 0 <= at < classes.size
+
+  claim every name: Text {
+    every other: Text {
+      gives_class(classes[..at + 1], name, other)
+        == if name == classes[at].name {
+          other == name
+            or any member in classes[at].members { gives_class(classes[..at], member, other) }
+        } else {
+          gives_class(classes[..at], name, other)
+        }
+    }
+  }
 }

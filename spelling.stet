@@ -16,7 +16,9 @@ pub data Spelling { side: Side, changes: List<Change> }
 // fits.
 pub fn Spelling.attach(self, stem: Str, classes: [Text]) -> Text? {
   claim if result is some(word) {
-    any change in @changes { change.is_for(classes) and @side.links(change, stem, word) }
+    any at, change in @changes {
+      @is_first_to_fit(at, stem, classes) and @side.links(change, stem, word)
+    }
   }
 
   claim (result is none)
@@ -58,21 +60,56 @@ pub fn Spelling.detach(self, word: Str) -> List<Text> {
   }
 
   var stems = List<Text>()
-  for change in @changes {
+  for at, change in @changes {
+    invariant every stem in stems {
+      any classes: List<Text> { @attach(stem, classes) == word }
+    }
+
+    invariant every stem: Text {
+      every classes: List<Text> {
+        if @attach(stem, classes) == word and any done in 0..at {
+          @is_first_to_fit(done, stem, classes) and @side.links(@changes[done], stem, word)
+        } {
+          stems.has(stem)
+        }
+      }
+    }
+
     rest = @side.without(word, change.add) else continue
     stem = @side.joined(rest, change.strip)
-    if not stems.has(stem) and @makes(stem, word, change.classes) { stems.push(stem) }
+    if not stems.has(stem) and @makes(stem, word, at) { stems.push(stem) }
   }
 
   stems
 }
 
-// Whether the stem becomes the word for an entry that has just one of these classes, or that has
-// none if there are none. The stem may not meet a change's condition, or an earlier change may fit
-// it too, and further classes would only let more of those fit.
-fn Spelling.makes(self, stem: Str, word: Str, classes: [Text]) -> Bool {
-  if classes.is_empty() { return @attach(stem, []) == word }
-  classes.any(class => @attach(stem, [class]) == word)
+// Whether the stem becomes the word for an entry that has just enough classes for one change. The
+// stem may not meet its condition, or an earlier change may fit it too, and further classes would
+// only let more of those fit.
+fn Spelling.makes(self, stem: Str, word: Str, at: Size) -> Bool {
+  proved require at < @changes.size
+
+  claim if result {
+    any classes: List<Text> { @attach(stem, classes) == word }
+  }
+
+  claim every classes: List<Text> {
+    if @attach(stem, classes) == word and @is_first_to_fit(at, stem, classes) { result }
+  }
+
+  wanted = @changes[at].classes[..]
+  if wanted.is_empty() { return @attach(stem, []) == word }
+  for count, class in wanted {
+    invariant every classes: List<Text> {
+      if @attach(stem, classes) == word and @is_first_to_fit(at, stem, classes) {
+        every done in wanted[..count] { not classes.has(done) }
+      }
+    }
+
+    if @attach(stem, [class]) == word { return true }
+  }
+
+  false
 }
 
 // Returns the position of the first change that one above it hides, and of the first that hides it.
