@@ -1,6 +1,9 @@
 // A language's affixes and classes, and which affixes may share a word.
 import ./condition { Condition }
-import ./meaning { any_covers, covers, invites, is_first_given, may_share_a_word }
+import ./meaning {
+  any_covers, covers, invites, is_first_given, is_for_entry, is_spelled_by_own_rules, is_step,
+  may_share_a_word,
+}
 import ./membership { Membership }
 import ./problem { Invalid }
 import ./spelling { Change, Side, Spelling }
@@ -779,4 +782,111 @@ pub proof fn names_resolve_to_their_ids(
 
   prove is_ascending(own)
   prove every id in resolved { own.has(id) }
+}
+
+// A rule is for an entry just when it has no classes, or the entry has one of them.
+pub proof fn rules_are_for_their_classes(
+  grammar: Grammar,
+  affixes: [Affix],
+  classes: [Class],
+  listed: [Text],
+  had: [Text],
+) {
+  require grammar.is_made_from(affixes, classes), grammar.membership.resolves_to(listed, had)
+
+  claim every id, affix in affixes {
+    every at, rule in affix.rules {
+      grammar.spellings[id].changes[at].is_for(had) == is_for_entry(classes, rule, listed)
+    }
+  }
+}
+
+pub proof fn only_own_rules_are_used(
+  grammar: Grammar,
+  affixes: [Affix],
+  classes: [Class],
+  listed: [Text],
+  had: [Text],
+  stem: Str,
+  own: [AffixId],
+  own_names: [Text],
+  ids: [AffixId],
+  names: [Text],
+  word: Str,
+) {
+  require grammar.is_made_from(affixes, classes), grammar.membership.resolves_to(listed, had)
+  require grammar.are_named(ids, names),
+    every at, id in ids { own.has(id) == own_names.has(names[at]) }
+  require grammar.attached(stem, ids.filter(id => not own.has(id)), had) == word
+
+  claim is_spelled_by_own_rules(affixes, classes, listed, stem, own_names, names, word)
+
+  decreases ids.size
+
+  if ids.size == 0 { return }
+  spec outer = ids[1..].filter(id => not own.has(id))
+  if own.has(ids[0]) {
+    prove ids.filter(id => not own.has(id)) == outer
+    only_own_rules_are_used(
+      grammar,
+      affixes,
+      classes,
+      listed,
+      had,
+      stem,
+      own,
+      own_names,
+      ids[1..],
+      names[1..],
+      word,
+    )
+  } else {
+    prove ids.filter(id => not own.has(id)) == [ids[0]] + outer
+    next = grammar.spellings[ids[0]].attach(stem, had) else return
+    prove is_step(affixes, classes, listed, stem, names[0], next) by {
+      rules_are_for_their_classes(grammar, affixes, classes, listed, had)
+    }
+
+    only_own_rules_are_used(
+      grammar,
+      affixes,
+      classes,
+      listed,
+      had,
+      next,
+      own,
+      own_names,
+      ids[1..],
+      names[1..],
+      word,
+    )
+  }
+}
+
+pub proof fn stems_are_asked_for_as_given(
+  grammar: Grammar,
+  affixes: [Affix],
+  classes: [Class],
+  ids: [AffixId],
+  names: [Text],
+  given: [Text],
+) {
+  require grammar.is_made_from(affixes, classes), grammar.has_own_names()
+  require grammar.are_named(ids, names)
+
+  claim every id in 0..affixes.size {
+    meaning.finds_a_stem(affixes, names, given, id)
+      == (ids.has(id) and grammar.finds_a_stem(ids, id, given))
+  }
+
+  claim every name: Text {
+    meaning.takes_stem(affixes, names, given, name) == grammar.takes_stem(ids, given, name)
+  }
+
+  prove every id, affix in affixes { ids.has(id) == names.has(affix.name) }
+  prove every id, affix in affixes { grammar.side_of(id) == affix.side }
+  prove every id in 0..affixes.size {
+    meaning.finds_a_stem(affixes, names, given, id)
+      == (ids.has(id) and grammar.finds_a_stem(ids, id, given))
+  }
 }

@@ -44,6 +44,8 @@ pub type Lexeme {
   claim @stems.size > 0 and @stems[0].ids.is_empty() and @stems[0].spellings == [@word]
 
 pub fn Lexeme.new(grammar: Grammar, entry: Entry) -> Lexeme fails Invalid {
+  proved require grammar.has_own_names()
+
   claim if succeeds {
     result.is_made_from(grammar, entry)
       and result.fits(grammar)
@@ -277,6 +279,7 @@ pub spec fn Lexeme.is_made_from(self, grammar: Grammar, entry: Entry) -> Bool {
     and every at, irregular in entry.irregulars {
       @stems[at + 1].spellings == irregular.forms
         and grammar.resolves_to(irregular.affixes, @stems[at + 1].ids)
+        and grammar.picks(irregular.affixes, @stems[at + 1].ids)
     }
 }
 

@@ -1,6 +1,7 @@
 // What the user's affixes and classes say, with no mention of how they're loaded. The claims are
 // written in terms of these definitions, which are never compiled.
-import ./grammar { Affix, Class }
+import ./grammar { Affix, Class, Rule }
+import ./spelling { Side }
 
 // Whether a name is that of the affix at `id`, or of a class that has it at any depth.
 pub spec fn covers(affixes: [Affix], classes: [Class], name: Str, id: Int) -> Bool {
@@ -66,5 +67,78 @@ pub spec fn has_what_it_needs(affixes: [Affix], classes: [Class], names: [Text])
 pub spec fn is_first_given(asked: [Text], given: [Text], name: Str) -> Bool {
   given.has(name) and any at, one in asked {
     one == name and every earlier in asked[..at] { not given.has(earlier) }
+  }
+}
+
+// Whether a rule is for an entry that lists these names.
+pub spec fn is_for_entry(classes: [Class], rule: Rule, listed: [Text]) -> Bool {
+  rule.classes.size == 0 or any class in rule.classes {
+    any name in listed { gives_class(classes, name, class) }
+  }
+}
+
+// Whether the named affixes lead from a stem to a word, each by one of its rules that's for an
+// entry which lists these names. Those that the stem already includes are passed over.
+pub spec fn is_spelled_by_own_rules(
+  affixes: [Affix],
+  classes: [Class],
+  listed: [Text],
+  stem: Str,
+  included: [Text],
+  names: [Text],
+  word: Str,
+) -> Bool {
+  decreases names.size
+
+  if names.size == 0 { return stem == word }
+  if included.has(names[0]) {
+    return is_spelled_by_own_rules(affixes, classes, listed, stem, included, names[1..], word)
+  }
+
+  any next: Text {
+    is_step(affixes, classes, listed, stem, names[0], next)
+      and is_spelled_by_own_rules(affixes, classes, listed, next, included, names[1..], word)
+  }
+}
+
+pub spec fn is_step(
+  affixes: [Affix],
+  classes: [Class],
+  listed: [Text],
+  stem: Str,
+  name: Str,
+  next: Str,
+) -> Bool {
+  any affix in affixes {
+    affix.name == name and any rule in affix.rules {
+      is_for_entry(classes, rule, listed) and differ_by(affix.side, rule, stem, next)
+    }
+  }
+}
+
+spec fn differ_by(side: Side, rule: Rule, stem: Str, word: Str) -> Bool {
+  match side {
+    :prefix => stem.strip_prefix(rule.strip) is some(rest) and word.strip_prefix(rule.add) == rest
+    :suffix => stem.strip_suffix(rule.strip) is some(rest) and word.strip_suffix(rule.add) == rest
+  }
+}
+
+// Whether the affix at `id` is the innermost of the named ones on its side, and asks for a stem
+// that the entry gives.
+pub spec fn finds_a_stem(affixes: [Affix], names: [Text], given: [Text], id: Int) -> Bool {
+  affixes.get(id) is some(affix)
+    and names.has(affix.name)
+    and (every inner in 0..id {
+      not names.has(affixes[inner].name) or affixes[inner].side != affix.side
+    })
+    and any name in affix.stems { given.has(name) }
+}
+
+// Whether a word with the named affixes takes this stem, if no irregular form underlies it.
+pub spec fn takes_stem(affixes: [Affix], names: [Text], given: [Text], name: Str) -> Bool {
+  any id, affix in affixes {
+    finds_a_stem(affixes, names, given, id)
+      and (every earlier in 0..id { not finds_a_stem(affixes, names, given, earlier) })
+      and is_first_given(affix.stems, given, name)
   }
 }

@@ -1,8 +1,11 @@
 // The package's laws. This file is only here for its proofs, and users can't import it.
 import ./affixes { Affix, Class, Dictionary, Entry, Form, Irregular }
-import ./grammar { AffixId, Grammar }
+import ./grammar { AffixId, Grammar, only_own_rules_are_used, stems_are_asked_for_as_given }
 import ./lexeme { Lexeme, Stem, has_distinct_stems }
-import ./meaning { any_covers, has_what_it_needs, may_share_a_word }
+import ./meaning {
+  any_covers, finds_a_stem, has_what_it_needs, is_spelled_by_own_rules, may_share_a_word,
+  takes_stem,
+}
 
 pub proof fn every_form_analyzes_back(dictionary: Dictionary, base: Str) {
   claim every form in dictionary.generate(base) {
@@ -106,6 +109,123 @@ pub proof fn irregular_form_is_the_only_one(
     )
     own_stem_is_used(stored, dictionary.grammar, stem)
   }
+}
+
+// Every form is built on what it should be, and only by rules that are for its entry.
+pub proof fn form_has_its_own_stem_and_rules(
+  dictionary: Dictionary,
+  affixes: [Affix],
+  classes: [Class],
+  at: Int,
+  entry: Entry,
+  form: Form,
+) {
+  require dictionary.has_rules(affixes, classes), dictionary.has_entry(at, entry)
+  require dictionary.has_form(form), form.base == entry.word, form.sense == entry.sense
+
+  claim is_built_as_given(affixes, classes, entry, form)
+
+  spec stored = dictionary.lexemes[at]
+  prove every source in 0..dictionary.lexemes.size {
+    every ids: List<AffixId> {
+      every stem: Stem {
+        if dictionary.is_form_of(form, source, ids)
+            and stored.is_built_on(dictionary.grammar, ids, stem)
+            and stem.spells(dictionary.grammar, ids, stored.classes, form.word) {
+          is_built_as_given(affixes, classes, entry, form)
+        }
+      }
+    }
+  } by {
+    prove source == at
+    built_as_given(dictionary.grammar, affixes, classes, entry, stored, form, ids, stem)
+  }
+}
+
+// An irregular form comes first, then the one stem that the affixes take, and then the base word.
+spec fn is_built_as_given(affixes: [Affix], classes: [Class], entry: Entry, form: Form) -> Bool {
+  given = entry.stems.map(stem => stem.name)
+  if form.is_irregular {
+    any irregular in entry.irregulars {
+      is_spelled_from(affixes, classes, entry, irregular.forms, irregular.affixes, form)
+    }
+  } else if any id in 0..affixes.size { finds_a_stem(affixes, form.affixes, given, id) } {
+    any stem in entry.stems {
+      takes_stem(affixes, form.affixes, given, stem.name)
+        and is_spelled_from(affixes, classes, entry, stem.spellings, [], form)
+    }
+  } else {
+    is_spelled_from(affixes, classes, entry, [entry.word], [], form)
+  }
+}
+
+spec fn is_spelled_from(
+  affixes: [Affix],
+  classes: [Class],
+  entry: Entry,
+  spellings: [Text],
+  included: [Text],
+  form: Form,
+) -> Bool {
+  any spelling in spellings {
+    is_spelled_by_own_rules(
+      affixes, classes, entry.classes, spelling, included, form.affixes, form.word,
+    )
+  }
+}
+
+proof fn built_as_given(
+  grammar: Grammar,
+  affixes: [Affix],
+  classes: [Class],
+  entry: Entry,
+  stored: Lexeme,
+  form: Form,
+  ids: [AffixId],
+  stem: Stem,
+) {
+  require grammar.is_made_from(affixes, classes), grammar.has_own_names()
+  require stored.is_made_from(grammar, entry), grammar.are_named(ids, form.affixes)
+  require stored.is_built_on(grammar, ids, stem),
+    stem.spells(grammar, ids, stored.classes, form.word)
+  require form.is_irregular != stored.is_stem_for(grammar, 0, ids)
+
+  claim is_built_as_given(affixes, classes, entry, form)
+
+  prove every included: List<Text> {
+    every spelling in stem.spellings {
+      if (every at, id in ids { stem.ids.has(id) == included.has(form.affixes[at]) })
+          and grammar.attached(spelling, ids.filter(id => not stem.ids.has(id)), stored.classes)
+            == form.word {
+        is_spelled_from(affixes, classes, entry, stem.spellings, included, form)
+      }
+    }
+  } by {
+    only_own_rules_are_used(
+      grammar, affixes, classes, entry.classes, stored.classes, spelling, stem.ids, included, ids,
+      form.affixes, form.word,
+    )
+  }
+
+  if form.is_irregular {
+    prove every at, irregular in entry.irregulars {
+      if stored.stems[at + 1] == stem {
+        is_spelled_from(affixes, classes, entry, irregular.forms, irregular.affixes, form)
+      }
+    }
+  } else {
+    prove stem.ids.size == 0
+    prove is_spelled_from(affixes, classes, entry, stem.spellings, [], form)
+    prove entry.stems.map(named => named.name) == stored.stem_names
+    stems_are_asked_for_as_given(grammar, affixes, classes, ids, form.affixes, stored.stem_names)
+  }
+}
+
+// Listing a stem doesn't make it a word.
+pub proof fn form_without_affixes_is_the_base_word(dictionary: Dictionary, form: Form) {
+  require dictionary.has_form(form), form.affixes.is_empty()
+
+  claim form.word == form.base
 }
 
 pub proof fn listed_word_is_found(dictionary: Dictionary, at: Int, entry: Entry) {
