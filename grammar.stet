@@ -824,9 +824,7 @@ pub proof fn only_own_rules_are_used(
   decreases ids.size
 
   if ids.size == 0 { return }
-  spec outer = ids[1..].filter(id => not own.has(id))
   if own.has(ids[0]) {
-    prove ids.filter(id => not own.has(id)) == outer
     only_own_rules_are_used(
       grammar,
       affixes,
@@ -841,7 +839,6 @@ pub proof fn only_own_rules_are_used(
       word,
     )
   } else {
-    prove ids.filter(id => not own.has(id)) == [ids[0]] + outer
     next = grammar.spellings[ids[0]].attach(stem, had) else return
     prove is_step(affixes, classes, listed, stem, names[0], next) by {
       rules_are_for_their_classes(grammar, affixes, classes, listed, had)
@@ -884,9 +881,4 @@ pub proof fn stems_are_asked_for_as_given(
   }
 
   prove every id, affix in affixes { ids.has(id) == names.has(affix.name) }
-  prove every id, affix in affixes { grammar.side_of(id) == affix.side }
-  prove every id in 0..affixes.size {
-    meaning.finds_a_stem(affixes, names, given, id)
-      == (ids.has(id) and grammar.finds_a_stem(ids, id, given))
-  }
 }

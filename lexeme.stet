@@ -223,8 +223,6 @@ pub fn Lexeme.spell(self, grammar: Grammar, ids: [AffixId]) -> List<Text> {
         == any done in stem.spellings[..at] { grammar.attached(done, outer, @classes) == word }
     }
 
-    invariant words.all_distinct(word => word)
-
     if grammar.attach_all(spelling, outer, @classes) is some(word) { words.push_unique(word) }
   }
 

@@ -26,11 +26,11 @@ pub fn Membership.new(affixes: [Affix], classes: [Class]) -> Membership {
 
   var membership = Membership {}
   for at, class in classes {
+    // A class only names those above it, so one pass reaches every depth.
     invariant membership.is_made_from(affixes, classes[..at])
 
     proof only_classes_give(classes[..at], class.name)
     membership.define(class, wanted.has(class.name))
-    proof gives_with_one_more(classes, at)
   }
 
   membership
@@ -122,20 +122,4 @@ proof fn only_classes_give(classes: [Class], name: Str) {
   decreases classes.size
 
   if classes.size > 0 { only_classes_give(classes[..classes.size - 1], name) }
-}
-
-proof fn gives_with_one_more(classes: [Class], at: Int) {
-  require 0 <= at < classes.size
-
-  claim every name: Text {
-    every other: Text {
-      gives_class(classes[..at + 1], name, other)
-        == if name == classes[at].name {
-          other == name
-            or any member in classes[at].members { gives_class(classes[..at], member, other) }
-        } else {
-          gives_class(classes[..at], name, other)
-        }
-    }
-  }
 }

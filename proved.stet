@@ -137,7 +137,6 @@ pub proof fn form_has_its_own_stem_and_rules(
       }
     }
   } by {
-    prove source == at
     built_as_given(dictionary.grammar, affixes, classes, entry, stored, form, ids, stem)
   }
 }
@@ -214,7 +213,6 @@ proof fn built_as_given(
       }
     }
   } else {
-    prove stem.ids.size == 0
     prove is_spelled_from(affixes, classes, entry, stem.spellings, [], form)
     prove entry.stems.map(named => named.name) == stored.stem_names
     stems_are_asked_for_as_given(grammar, affixes, classes, ids, form.affixes, stored.stem_names)

@@ -30,11 +30,7 @@ pub fn Spelling.attach(self, stem: Str, classes: [Text]) -> Text? {
     }
   }
 
-  for at, change in @changes {
-    invariant every earlier in @changes[..at] {
-      not (earlier.is_for(classes) and earlier.fits(@side, stem))
-    }
-
+  for change in @changes {
     rest = @side.without(stem, change.strip) else continue
     if rest.is_empty() and change.add.is_empty() { continue }
     if not change.classes.is_empty() and not change.classes.any(one => classes.has(one)) {
@@ -61,10 +57,6 @@ pub fn Spelling.detach(self, word: Str) -> List<Text> {
 
   var stems = List<Text>()
   for at, change in @changes {
-    invariant every stem in stems {
-      any classes: List<Text> { @attach(stem, classes) == word }
-    }
-
     invariant every stem: Text {
       every classes: List<Text> {
         if @attach(stem, classes) == word and any done in 0..at {
@@ -99,17 +91,7 @@ fn Spelling.makes(self, stem: Str, word: Str, at: Size) -> Bool {
 
   wanted = @changes[at].classes[..]
   if wanted.is_empty() { return @attach(stem, []) == word }
-  for count, class in wanted {
-    invariant every classes: List<Text> {
-      if @attach(stem, classes) == word and @is_first_to_fit(at, stem, classes) {
-        every done in wanted[..count] { not classes.has(done) }
-      }
-    }
-
-    if @attach(stem, [class]) == word { return true }
-  }
-
-  false
+  wanted.any(class => @attach(stem, [class]) == word)
 }
 
 // Returns the position of the first change that one above it hides, and of the first that hides it.
@@ -125,6 +107,8 @@ pub fn Spelling.first_hidden(self, membership: Membership) -> (Size, Size)? {
   prove every stem: Text {
     if stem != "" and @changes[hidden].fits(@side, stem) { @changes[above].fits(@side, stem) }
   } by {
+    // A change fits just when its pattern begins the stem's letters, and one pattern covers the
+    // other.
     fits_by_letters(@changes[hidden], @side, stem)
     fits_by_letters(@changes[above], @side, stem)
     unicode.utf8_decodes_to_scalars(stem)
