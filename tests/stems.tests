@@ -1,13 +1,15 @@
 // Stems, as they're written in the two texts.
 import ./texts { forms, load, refusal }
 
-const latin = "suffix genitive; on oblique / -a +ae for first / +is for third"
-  + " / class first: genitive / class third: genitive / class neuter: third"
+const latin = "suffix genitive; on oblique / -a +ae for first / -us +i for second"
+  + " / +is for third / + for fourth / class first: genitive / class second: genitive"
+  + " / class third: genitive / class fourth: genitive / class neuter: third"
 
 test "a rule for a class is attached to a stem, which isn't a word" {
   expect forms(latin, "rex: third; stem oblique = reg") == ["rex", "regis"]
   expect forms(latin, "corpus: neuter; stem oblique = corpor") == ["corpus", "corporis"]
   expect forms(latin, "consul: third") == ["consul", "consulis"]
+  expect forms(latin, "dominus: second") == ["dominus", "domini"]
 
   dictionary = load(latin, "rex: third; stem oblique = reg")
   expect dictionary.analyze(each("reg", "rexis")).is_empty()
