@@ -1,7 +1,7 @@
 # Notes
 
 ## Open questions about the spec
-None.
+- Should a regular form survive when another line for its word replaces it? The ticket that let a word be listed again says that nothing is lost by joining, but rules 6 and 11 say that an irregular form or a stem replaces the regular spelling. The rules win for now, so `dream: past` and `dream: past; past = dreamt` make "dreamt" and not "dreamed", in either order. The same goes for a `-`. To keep both, a line has to list "dreamed" too.
 
 ## Rules that must always hold
 1. Every form that's generated for a word analyzes back to that word.
@@ -15,6 +15,10 @@ None.
 9. Every affix that a loaded entry names by its own name is among some that the entry can take together.
 10. A rule with `for` never spells a word of an entry that has none of its classes.
 11. A word that takes a stem is built on that stem alone, and a stem is never a form just because it's listed.
+12. The lines or records that have the same word and sense make one entry, in the first one's place. It has all of their classes, affixes, irregular forms and stems, and no others.
+13. A line is checked with the earlier lines for its entry, and never relies on a later one or on another entry's.
+14. Repeating a line that has loaded changes no answer.
+15. A record that's refused leaves the dictionary as it was.
 
 ## Other rules that a user would notice
 - A mistake, in rule 7, is what the formats don't allow or what contradicts itself. A slip that leaves a sound line isn't reported, such as `-s` for `+s`, or a comma that's missing between two forms.
@@ -34,6 +38,10 @@ None.
 - A stem whose spelling is `-` counts as found, so neither a later name in the `on` nor the word's other side gets a turn.
 - A stem loads if any affix that the entry allows asks for it, even if no word ends up taking it.
 - A clause of an entry gives a stem if it has `stem`, a space and one name before its `=`. With a `+` next, as in `stem +plural = z`, it's an irregular form for an affix that's named `stem`.
+- Two lines give a form for the same affixes in whatever order they name them, so `past+un` joins `un+past`.
+- A line that only allows more affixes is refused if that lets two earlier irregular forms meet, unless it gives their form too.
+- An entry has its first line's place among a word's analyses too, even for a form that a later line gave it.
+- Empty brackets are no sense, so `saw ()` joins `saw`.
 - Two forms with different affixes or senses are both returned, even if they're spelled alike.
 - `inflect` refuses a name that isn't an affix's, including a class's, and a name that's given twice. For affixes that the word doesn't take, it returns an empty list.
 - A sense may have brackets inside it, if they're balanced.
