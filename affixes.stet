@@ -118,7 +118,8 @@ pub fn Dictionary.parse(rules: Str, word_list: Str) -> Dictionary fails BadLine 
   dictionary
 }
 
-// Adds an entry to the word list. If it's refused, nothing changes.
+// Adds an entry to the word list, or joins it to the earlier one that has its word and sense. If
+// it's refused, nothing changes.
 pub fn Dictionary.add(edit self, entry: Entry) fails Invalid {
   claim if fails { identical(self, old self) }
   claim if succeeds {
@@ -134,22 +135,23 @@ pub fn Dictionary.add(edit self, entry: Entry) fails Invalid {
   claim identical(@grammar, old @grammar)
   claim if succeeds { @can_take_each_named_affix(entry) }
 
-  added = Lexeme(@grammar, entry)
-  if @entries_for(entry.word).any(at => @lexemes[at].sense == entry.sense) {
-    fail Invalid { subject: entry.word, problem: :entry_listed_twice }
-  }
+  earlier = @entries_for(entry.word).filter(at => @lexemes[at].sense == entry.sense)
+  position: Size = earlier.first() else @lexemes.size
+  is_new = earlier.is_empty()
+  added = if is_new { Lexeme(@grammar, entry) } else { @lexemes[position].joined(@grammar, entry) }
 
   if not @checked_lists.has(entry.classes) and @grammar.names_any_with_needs(entry.classes) {
     if @grammar.first_unusable(entry.classes, added.allowed) is some(name) {
       fail Invalid { subject: entry.word, problem: :affix_never_used(name) }
     }
 
-    @checked_lists.add(entry.classes)
+    // A later record's list may rely on an earlier one's, so it says nothing about other words.
+    if is_new { @checked_lists.add(entry.classes) }
   }
 
-  index(edit @by_stem, added.stems, @lexemes.size)
-  index(edit @by_stem, added.named_stems, @lexemes.size)
-  @lexemes.push(added)
+  index(edit @by_stem, added.stems, position)
+  index(edit @by_stem, added.named_stems, position)
+  if is_new { @lexemes.push(added) } else { @lexemes[position] = added }
 }
 
 fn index(edit by_stem: Map<Text, List<Size>>, stems: [Stem], position: Size) {
@@ -167,9 +169,15 @@ fn index(edit by_stem: Map<Text, List<Size>>, stems: [Stem], position: Size) {
       invariant lists_only_below(by_stem, position + 1) and lists_once(by_stem)
       invariant every done in stem.spellings[..count] { lists(by_stem, done, position) }
 
-      by_stem.get_or_insert(text, []).push_unique(position)
+      insert_in_order(edit by_stem.get_or_insert(text, []), position)
     }
   }
+}
+
+// An entry keeps its place among a word's analyses, whichever of its records gave the stem.
+fn insert_in_order(edit positions: List<Size>, position: Size) {
+  if positions.has(position) { return }
+  positions.insert(positions.count(other => other < position), position)
 }
 
 // Returns every way that a word can be made from an entry, with the fewest affixes first.

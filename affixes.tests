@@ -84,7 +84,11 @@ test "an affix can't be asked for twice" {
 test "a bad entry is refused, and changes nothing" {
   var dictionary = english()
   expect dictionary.add(Entry { word: "" }) fails Invalid { problem: :empty_word, .. }
-  expect dictionary.add(Entry { word: "tall" }) fails Invalid { problem: :entry_listed_twice, .. }
+  expect dictionary.add(Entry { word: "tall", classes: ["un", "typo"] }) fails Invalid {
+    subject: "tall",
+    problem: :unknown_name("typo"),
+  }
+
   expect dictionary.add(Entry { word: "sad", classes: ["typo"] }) fails Invalid {
     subject: "sad",
     problem: :unknown_name("typo"),

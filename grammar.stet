@@ -338,13 +338,13 @@ pub fn Grammar.names_any_with_needs(self, names: [Text]) -> Bool {
   names.any(name => @affix_named(name) is some(id) and not @needs[id].is_empty())
 }
 
-// Returns the first affix that's named here, and can't have what it needs among those that the
-// names allow. One that's only in a class is let be, since the words that share a class differ in
+// Returns the first affix that's named here, and can't have what it needs among those that are
+// allowed. One that's only in a class is let be, since the words that share a class differ in
 // this.
 pub fn Grammar.first_unusable(self, names: [Text], allowed: [AffixId]) -> Str? {
-  proved require @has_own_names() and @resolves_to(names, allowed)
+  proved require @has_own_names() and @knows(allowed) and is_ascending(allowed)
 
-  claim if result is none { @uses_each_named(names) }
+  claim if result is none and @resolves_to(names, allowed) { @uses_each_named(names) }
 
   for name in names {
     id = @affix_named(name) else continue

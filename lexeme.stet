@@ -54,10 +54,7 @@ pub fn Lexeme.new(grammar: Grammar, entry: Entry) -> Lexeme fails Invalid {
   }
 
   allowed = grammar.resolve(entry.classes, entry.word)
-  stems = [Stem { ids: [], spellings: [entry.word] }] + entry.irregulars.map(irregular => {
-    Stem { ids: grammar.resolve_affixes(irregular.affixes, entry.word), spellings: irregular.forms }
-  })
-
+  stems = stems_of(grammar, entry)
   if problem_with_stems(grammar, entry.stems, allowed) is some(problem) {
     fail Invalid { subject: entry.word, problem }
   }
@@ -74,6 +71,87 @@ pub fn Lexeme.new(grammar: Grammar, entry: Entry) -> Lexeme fails Invalid {
 
   if lexeme.problem(grammar) is some(problem) { fail Invalid { subject: entry.word, problem } }
   lexeme
+}
+
+// Returns this entry with all that a later record for it adds.
+pub fn Lexeme.joined(self, grammar: Grammar, entry: Entry) -> Lexeme fails Invalid {
+  proved require grammar.has_own_names() and @fits(grammar) and @word == entry.word
+
+  allowed = union(@allowed, grammar.resolve(entry.classes, @word)).sorted()
+  given = stems_of(grammar, entry)
+  if problem_with_stems(grammar, entry.stems, allowed) is some(problem) {
+    fail Invalid { subject: @word, problem }
+  }
+
+  (stem_names, named_stems) = @named_stems_with(entry.stems)
+  lexeme = Lexeme {
+    word: @word,
+    sense: @sense,
+    allowed,
+    classes: union(@classes, grammar.membership.classes_of(entry.classes)),
+    stems: @stems_with(grammar, given),
+    named_stems,
+    stem_names,
+  }
+
+  if lexeme.problem(grammar) is some(problem) { fail Invalid { subject: @word, problem } }
+  lexeme
+}
+
+// Returns a record's base word, and then its irregular forms.
+fn stems_of(grammar: Grammar, entry: Entry) -> List<Stem> fails Invalid {
+  [Stem { ids: [], spellings: [entry.word] }] + entry.irregulars.map(irregular => {
+    Stem { ids: grammar.resolve_affixes(irregular.affixes, entry.word), spellings: irregular.forms }
+  })
+}
+
+fn Lexeme.stems_with(self, grammar: Grammar, given: [Stem]) -> List<Stem> fails Invalid {
+  proved require every stem in given { grammar.knows(stem.ids) }
+
+  var stems = @stems
+  for count, stem in given {
+    if given[..count].any(earlier => earlier.ids == stem.ids) {
+      fail Invalid { subject: @word, problem: :form_given_twice(grammar.names_of(stem.ids)) }
+    }
+
+    if not join(edit stems, stems.find_where(own => own.ids == stem.ids), stem) {
+      fail Invalid { subject: @word, problem: :form_contradicted(grammar.names_of(stem.ids)) }
+    }
+  }
+
+  stems
+}
+
+fn Lexeme.named_stems_with(self, given: [NamedStem]) -> (List<Text>, List<Stem>) fails Invalid {
+  var names = @stem_names, stems = @named_stems
+  for named in given {
+    if not join(edit stems, names.find(named.name), Stem { ids: [], spellings: named.spellings }) {
+      fail Invalid { subject: @word, problem: :stem_contradicted(named.name) }
+    }
+
+    names.push_unique(named.name)
+  }
+
+  (names, stems)
+}
+
+// Adds a stem's spellings to the one that it repeats, or else adds the stem. Returns false if just
+// one of the two says that there are none.
+fn join(edit stems: List<Stem>, repeated: Int?, stem: Stem) -> Bool {
+  proved require if repeated is some(at) { 0 <= at < stems.size }
+
+  if repeated is some(at) {
+    if stems[at].spellings.is_empty() != stem.spellings.is_empty() { return false }
+    stems[at].spellings = union(stems[at].spellings, stem.spellings)
+  } else {
+    stems.push(stem)
+  }
+
+  true
+}
+
+fn union<T: Equal + Copy>(earlier: [T], later: [T]) -> List<T> {
+  earlier + later.filter(item => not earlier.has(item))
 }
 
 fn problem_with_stems(grammar: Grammar, stems: [NamedStem], allowed: [AffixId]) -> Problem? {

@@ -16,15 +16,16 @@ pub type Problem =
   // The same mistake in a text, with the line of the rule that hides this one.
   | hidden_by_line(Int)
   | empty_word
-  | entry_listed_twice
   | affix_never_used(Text)
   | stem_given_twice(Text)
   | stem_never_asked_for(Text)
+  | stem_contradicted(Text)
   // The rest are about an irregular form, and hold its affixes.
   | irregular_not_allowed(List<Text>)
   | not_combinable(List<Text>)
   | irregular_never_used(List<Text>)
   | form_given_twice(List<Text>)
+  | form_contradicted(List<Text>)
   | irregulars_clash(List<Text>)
 
 Problem is Shown {
@@ -45,12 +46,13 @@ Problem is Shown {
       :hidden_by_line(above) =>
         "this rule can never be used, since the one on line {above} fits every word that it fits"
       :empty_word => "a word can't be empty"
-      :entry_listed_twice => "the word is already listed, so give this entry a sense of its own"
       :affix_never_used(name) =>
         "no form of this entry could have \"{name}\", since an affix that it needs, "
           + "directly or through another, isn't allowed or doesn't combine"
       :stem_given_twice(name) => "the stem \"{name}\" is given twice"
       :stem_never_asked_for(name) => "no affix that this entry allows asks for the stem \"{name}\""
+      :stem_contradicted(name) =>
+        "the word is already listed, and the two disagree on whether the stem \"{name}\" exists"
       :irregular_not_allowed(names) => "the entry's classes don't allow {names.join("+")}"
       :not_combinable(names) => "the rules don't let {names.join("+")} combine"
       :irregular_never_used(names) =>
@@ -58,6 +60,9 @@ Problem is Shown {
           + "isn't allowed, or is attached first and isn't named"
       :form_given_twice([]) => "an irregular form needs at least one affix"
       :form_given_twice(names) => "the forms for {names.join("+")} are given twice"
+      :form_contradicted(names) =>
+        "the word is already listed, and the two disagree on whether a form for "
+          + "{names.join("+")} exists"
       :irregulars_clash(names) =>
         "two irregular forms meet in {names.join("+")}, so give its form too"
     }

@@ -188,7 +188,6 @@ test "a mistake in the word list is reported with its line" {
     ("go: verb; past = went)", "expected forms with no brackets"),
     (": verb", "a word can't be empty"),
     ("go: noun", "no affix or class is named \"noun\""),
-    ("try", "the word is already listed, so give this entry a sense of its own"),
     ("go: verb; went", "expected AFFIX = FORMS after each semicolon"),
     ("go: verb; past = went re = x", "expected AFFIX = FORMS after each semicolon"),
     ("go: verb; past =", "a word can't be empty"),
