@@ -617,3 +617,134 @@ test "a dash among irregular forms is reported just when it stands alone" (seed:
   expect form != dash
   expect_agreement(dictionary, language)
 }
+
+// The rest lists each word several times, and compares that with entries that are merged by hand.
+
+// Its entries share two words and two senses, and often give forms for what an earlier one allows.
+fn repeating_language(given: Language, seed: u32) -> Language {
+  var language = mended(given), rng = random.new(seed)
+  language.entries = List.filled_by(16, number => {
+    sense = pick(edit rng, ["", "1"])
+    drawn = made_up_entry(edit rng, sense, given.classes)
+    var irregulars = drawn.irregulars
+    if rng.below(8) == 0 { irregulars.extend(drawn.irregulars.first_items(1)) }
+
+    Entry {
+      word: pick(edit rng, bases[..2]),
+      sense,
+      classes: some_of(edit rng, drawn.classes, 2),
+      irregulars,
+      stems: given.entries[number % given.entries.size].stems.filter(_ => rng.below(2) == 0),
+    }
+  })
+
+  language
+}
+
+fn merged_spellings(earlier: [Text], later: [Text]) -> List<Text>? {
+  if earlier.is_empty() == later.is_empty() { earlier + later } else { none }
+}
+
+// Returns none if the later entry gives something twice, or just one of them says that it's absent.
+fn merged(earlier: Entry, later: Entry) -> Entry? {
+  if Set.of(later.irregulars.map(one => one.affixes)).size < later.irregulars.size { return none }
+  if Set.of(later.stems.map(stem => stem.name)).size < later.stems.size { return none }
+
+  var both = Entry { ..earlier, classes: earlier.classes + later.classes }
+  for irregular in later.irregulars {
+    if edit both.irregulars.first_where(own => own.affixes == irregular.affixes) is some(same) {
+      same.forms = try merged_spellings(same.forms, irregular.forms)
+    } else {
+      both.irregulars.push(irregular)
+    }
+  }
+
+  for stem in later.stems {
+    if edit both.stems.first_where(own => own.name == stem.name) is some(same) {
+      same.spellings = try merged_spellings(same.spellings, stem.spellings)
+    } else {
+      both.stems.push(stem)
+    }
+  }
+
+  both
+}
+
+// Returns a language that lists each word and sense once, and whether each line went into it.
+fn merged_by_hand(given: Language) -> (Language, List<Bool>) {
+  var entries = Map<(Text, Text), Entry>(), accepted = List<Bool>()
+  for line in given.entries {
+    key: (Text, Text) = (line.word, line.sense)
+    blank = Entry { word: line.word, sense: line.sense }
+    if merged(entries.get(key) else blank, line) is some(entry)
+        and sound_entries(Language { ..given, entries: [entry] }) == [entry] {
+      entries[key] = entry
+      accepted.push(true)
+    } else {
+      accepted.push(false)
+    }
+  }
+
+  (Language { ..given, entries: entries.values() }, accepted)
+}
+
+// Every generated form and its analyses, in the order that they're returned.
+fn answers(dictionary: Dictionary) -> List<Form> {
+  bases
+    .flat_map(base => dictionary.generate(base))
+    .flat_map(form => [form] + dictionary.analyze(form.word))
+}
+
+test "records for one word give the answers of an entry that's merged by hand" (seed: u32) {
+  language = repeating_language(each(needy_language(seed), inflecting_language(seed)), seed)
+  (by_hand, accepted) = merged_by_hand(language)
+
+  var dictionary = Dictionary(language.affixes, language.classes)
+  for at, entry in language.entries {
+    if accepted[at] {
+      dictionary.add(entry)
+    } else {
+      expect dictionary.add(entry) fails Invalid { .. }
+    }
+  }
+
+  expect_agreement(dictionary, by_hand)
+
+  var listed_once = Dictionary(language.affixes, language.classes)
+  for entry in by_hand.entries { listed_once.add(entry) }
+  expect answers(dictionary) == answers(listed_once)
+
+  // Repeating the records that have loaded changes no answer.
+  for at, entry in reverse language.entries {
+    if accepted[at] { dictionary.add(entry) }
+  }
+
+  expect answers(dictionary) == answers(listed_once)
+}
+
+test "a list that repeats words is refused at the line that brings a mistake in" (
+  seed: u32,
+  layout: u32,
+) {
+  language = repeating_language(inflecting_language(seed), seed)
+  (by_hand, accepted) = merged_by_hand(language)
+
+  var rng = random.new(layout), lines = List<Text>()
+  rules = laid_out(edit rng, rules_lines(edit rng, language))
+  all_lines = language.entries.map(entry => entry_line(edit rng, entry))
+  for at, line in all_lines {
+    if accepted[at] {
+      lines.push(line)
+      continue
+    }
+
+    _ = Dictionary.parse(rules, laid_out(edit rng, lines + all_lines[at..])) catch BadLine(bad) {
+      expect bad.source == :word_list and bad.line_number == 2 * lines.size + 1
+      continue
+    }
+
+    panic("the line was accepted")
+  }
+
+  expect_agreement(Dictionary.parse(rules, laid_out(edit rng, lines)), by_hand)
+}
