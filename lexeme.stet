@@ -94,7 +94,12 @@ pub fn Lexeme.joined(self, grammar: Grammar, entry: Entry) -> Lexeme fails Inval
     stem_names,
   }
 
-  if lexeme.problem(grammar) is some(problem) { fail Invalid { subject: @word, problem } }
+  // Two earlier forms can only begin to clash if a newly allowed affix is one that they need.
+  is_settled = allowed == @allowed or @stems.all(stem => grammar.meets_needs(stem.ids))
+  if lexeme.problem(grammar, if is_settled { @stems.size } else { 0 }) is some(problem) {
+    fail Invalid { subject: @word, problem }
+  }
+
   lexeme
 }
 
@@ -168,7 +173,8 @@ fn problem_with_stems(grammar: Grammar, stems: [NamedStem], allowed: [AffixId]) 
   none
 }
 
-fn Lexeme.problem(self, grammar: Grammar) -> Problem? {
+// The first `settled_count` stems are already known not to clash with each other.
+fn Lexeme.problem(self, grammar: Grammar, settled_count: Size = 0) -> Problem? {
   proved require @fits(grammar)
 
   claim if result is none { has_distinct_stems(@stems) and @uses_every_stem(grammar) }
@@ -180,7 +186,7 @@ fn Lexeme.problem(self, grammar: Grammar) -> Problem? {
     if not @has_word_on(grammar, stem) { return :irregular_never_used(grammar.names_of(stem.ids)) }
     for earlier in @stems[..at] {
       if earlier.ids == stem.ids { return :form_given_twice(grammar.names_of(stem.ids)) }
-      if @gap_between(grammar, earlier, stem) is some(ids) {
+      if at >= settled_count and @gap_between(grammar, earlier, stem) is some(ids) {
         return :irregulars_clash(grammar.names_of(ids))
       }
     }
