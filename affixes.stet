@@ -6,7 +6,7 @@ pub module
 must only panic explicitly
 
 import ./grammar { AffixId, Grammar, Peeling }
-import ./lexeme { Lexeme, Stem, has_distinct_stems }
+import ./lexeme { Lexeme, Stem, all_classes, has_distinct_stems, records_for }
 import ./notation
 import ./problem
 import ./spelling
@@ -61,7 +61,7 @@ pub type Dictionary {
   claim @lexemes.all_distinct(entry => (entry.word, entry.sense))
   // Needs never keep an affix or an irregular form out of every word.
   claim @grammar.uses_every_affix() and every entry in @lexemes { entry.uses_every_stem(@grammar) }
-  claim every names in @checked_lists { @grammar.uses_each_named(names) }
+  claim every names in @checked_lists { @grammar.uses_each_named(names, names) }
 
 // Makes a dictionary that has no words yet. Affixes are attached in the order that they're given.
 pub fn Dictionary.new(affixes: [Affix], classes: [Class] = []) -> Dictionary fails Invalid {
@@ -79,14 +79,13 @@ pub fn Dictionary.parse(rules: Str, word_list: Str) -> Dictionary fails BadLine 
       and result.has_rules(given.affixes, given.classes)
   }
 
-  // Each line that says something becomes an entry, and there are no others.
+  // Each line that says something goes into an entry, and nothing else does.
   claim if succeeds {
-    result.entry_count() == notation.numbered_lines(word_list).size
-      and every at, line in notation.numbered_lines(word_list) {
-        notation.parse_entry(line.1) returns entry
-          and result.has_entry(at, entry)
-          and result.can_take_each_named_affix(entry)
-      }
+    any entries: List<Entry> {
+      are_read_as(notation.numbered_lines(word_list), entries)
+        and result.has_entries(entries)
+        and every at, entry in entries { result.can_take_each_named_affix(entries[..at], entry) }
+    }
   }
 
   var dictionary = Dictionary {
@@ -98,11 +97,13 @@ pub fn Dictionary.parse(rules: Str, word_list: Str) -> Dictionary fails BadLine 
   spec loaded = dictionary.grammar
   lines = notation.numbered_lines(word_list)
   for count, (line_number, line) in lines {
-    invariant identical(dictionary.grammar, loaded) and dictionary.entry_count() == count
-    invariant every at in 0..count {
-      notation.parse_entry(lines[at].1) returns entry
-        and dictionary.has_entry(at, entry)
-        and dictionary.can_take_each_named_affix(entry)
+    invariant identical(dictionary.grammar, loaded)
+    invariant any entries: List<Entry> {
+      are_read_as(lines[..count], entries)
+        and dictionary.has_entries(entries)
+        and every at, entry in entries {
+          dictionary.can_take_each_named_affix(entries[..at], entry)
+        }
     }
 
     dictionary.add(notation.parse_entry(line)) catch error {
@@ -122,22 +123,31 @@ pub fn Dictionary.parse(rules: Str, word_list: Str) -> Dictionary fails BadLine 
 // it's refused, nothing changes.
 pub fn Dictionary.add(edit self, entry: Entry) fails Invalid {
   claim if fails { identical(self, old self) }
-  claim if succeeds {
+  claim if succeeds and not any own in old @lexemes { own.is_for(entry) } {
     @lexemes.last() is some(last)
       and last.is_made_from(@grammar, entry)
       and @lexemes == old @lexemes + [last]
   }
 
+  // An entry that's joined keeps its place, and the others are left alone.
+  claim every at, own in old @lexemes {
+    if own.is_for(entry) {
+      @lexemes.size == (old @lexemes).size and @lexemes[at].is_for(entry)
+    } else {
+      @lexemes.get(at) == own
+    }
+  }
+
   claim every entries: List<Entry> {
-    if succeeds and (old self).has_entries(entries) { @has_entries(entries + [entry]) }
+    if succeeds and (old self).has_entries(entries) {
+      @has_entries(entries + [entry]) and @can_take_each_named_affix(entries, entry)
+    }
   }
 
   claim identical(@grammar, old @grammar)
-  claim if succeeds { @can_take_each_named_affix(entry) }
 
-  earlier = @entries_for(entry.word).filter(at => @lexemes[at].sense == entry.sense)
-  position: Size = earlier.first() else @lexemes.size
-  is_new = earlier.is_empty()
+  position = @position_for(entry)
+  is_new = position == @lexemes.size
   added = if is_new { Lexeme(@grammar, entry) } else { @lexemes[position].joined(@grammar, entry) }
 
   if not @checked_lists.has(entry.classes) and @grammar.names_any_with_needs(entry.classes) {
@@ -152,21 +162,46 @@ pub fn Dictionary.add(edit self, entry: Entry) fails Invalid {
   index(edit @by_stem, added.stems, position)
   index(edit @by_stem, added.named_stems, position)
   if is_new { @lexemes.push(added) } else { @lexemes[position] = added }
+
+  prove every entries: List<Entry> {
+    if (old self).has_entries(entries) {
+      @has_entries(entries + [entry]) and @can_take_each_named_affix(entries, entry)
+    }
+  } by {
+    spec records = records_for(entries, entry.word, entry.sense)
+    prove is_new == (records.size == 0)
+    prove @lexemes[position].is_joined_from(@grammar, records + [entry])
+    spec listed = all_classes(records + [entry])
+    grammar.named_affixes_are_used(@grammar, entry.classes, listed, @lexemes[position].allowed)
+    one_more_record(@grammar, old @lexemes, @lexemes, position, entries, entry)
+  }
+}
+
+// Returns the position of the entry that has a record's word and sense, or else the next free one.
+fn Dictionary.position_for(self, entry: Entry) -> Size {
+  claim result <= @lexemes.size
+    and every at, own in @lexemes { own.is_for(entry) == (at == result) }
+
+  for at in @entries_for(entry.word) {
+    if @lexemes[at].sense == entry.sense { return at }
+  }
+
+  @lexemes.size
 }
 
 fn index(edit by_stem: Map<Text, List<Size>>, stems: [Stem], position: Size) {
-  proved require lists_only_below(by_stem, position + 1) and lists_once(by_stem)
+  proved require lists_once(by_stem)
 
   claim is_indexed(by_stem, stems, position) and keeps_all(old by_stem, by_stem)
-  claim lists_only_below(by_stem, position + 1) and lists_once(by_stem)
+  claim only_adds(old by_stem, by_stem, position) and lists_once(by_stem)
 
   for at, stem in stems {
     invariant is_indexed(by_stem, stems[..at], position) and keeps_all(old by_stem, by_stem)
-    invariant lists_only_below(by_stem, position + 1) and lists_once(by_stem)
+    invariant only_adds(old by_stem, by_stem, position) and lists_once(by_stem)
 
     for count, text in stem.spellings {
       invariant is_indexed(by_stem, stems[..at], position) and keeps_all(old by_stem, by_stem)
-      invariant lists_only_below(by_stem, position + 1) and lists_once(by_stem)
+      invariant only_adds(old by_stem, by_stem, position) and lists_once(by_stem)
       invariant every done in stem.spellings[..count] { lists(by_stem, done, position) }
 
       insert_in_order(edit by_stem.get_or_insert(text, []), position)
@@ -176,6 +211,12 @@ fn index(edit by_stem: Map<Text, List<Size>>, stems: [Stem], position: Size) {
 
 // An entry keeps its place among a word's analyses, whichever of its records gave the stem.
 fn insert_in_order(edit positions: List<Size>, position: Size) {
+  claim every one: Size {
+    positions.has(one) == (one == position or (old positions).has(one))
+  }
+
+  claim if (old positions).all_distinct(one => one) { positions.all_distinct(one => one) }
+
   if positions.has(position) { return }
   positions.insert(positions.count(other => other < position), position)
 }
@@ -411,20 +452,47 @@ pub spec fn Dictionary.has_rules(self, affixes: [Affix], classes: [Class]) -> Bo
   @grammar.is_made_from(affixes, classes)
 }
 
-// Whether the word list has these entries, in this order, and no others.
+// Whether the word list has what these records give, and nothing else. Those that have the same
+// word and sense make one entry, in the first one's place.
 pub spec fn Dictionary.has_entries(self, entries: [Entry]) -> Bool {
-  @entry_count() == entries.size and every at, entry in entries { @has_entry(at, entry) }
+  are_joined_from(@grammar, @lexemes, entries) and are_in_order(@lexemes, entries)
 }
 
-pub spec fn Dictionary.entry_count(self) -> Int { @lexemes.size }
-
-pub spec fn Dictionary.has_entry(self, at: Int, entry: Entry) -> Bool {
-  @lexemes.get(at) is some(stored) and stored.is_made_from(@grammar, entry)
+spec fn are_joined_from(grammar: Grammar, lexemes: [Lexeme], entries: [Entry]) -> Bool {
+  (every entry in entries {
+    any own in lexemes { own.is_for(entry) }
+  })
+    and every own in lexemes {
+      own.is_joined_from(grammar, records_for(entries, own.word, own.sense))
+    }
 }
 
-// Whether each affix that the entry lists by its own name is among some that it can take together.
-pub spec fn Dictionary.can_take_each_named_affix(self, entry: Entry) -> Bool {
-  @grammar.uses_each_named(entry.classes)
+// Whether each entry has a record that comes before all of a later entry's.
+spec fn are_in_order(lexemes: [Lexeme], entries: [Entry]) -> Bool {
+  every at, own in lexemes {
+    every count, entry in entries {
+      if own.is_for(entry) {
+        every above in 0..at {
+          any earlier in 0..count { lexemes[above].is_for(entries[earlier]) }
+        }
+      }
+    }
+  }
+}
+
+spec fn are_read_as(lines: [(Int, Str)], entries: [Entry]) -> Bool {
+  lines.size == entries.size and every at, line in lines {
+    notation.parse_entry(line.1) returns entry and entry == entries[at]
+  }
+}
+
+// Whether each affix that a record lists by its own name is among some that its entry can take
+// together, going by this record and the earlier ones.
+pub spec fn Dictionary.can_take_each_named_affix(self, earlier: [Entry], entry: Entry) -> Bool {
+  @grammar.uses_each_named(
+    entry.classes,
+    all_classes(records_for(earlier, entry.word, entry.sense) + [entry]),
+  )
 }
 
 pub spec fn Dictionary.has_form(self, form: Form) -> Bool {
@@ -469,6 +537,50 @@ spec fn keeps_all(before: Map<Text, List<Size>>, after: Map<Text, List<Size>>) -
     every position: Size {
       if lists(before, text, position) { lists(after, text, position) }
     }
+  }
+}
+
+spec fn only_adds(
+  before: Map<Text, List<Size>>,
+  after: Map<Text, List<Size>>,
+  position: Int,
+) -> Bool {
+  every text, positions in after {
+    every listed in positions { listed == position or lists(before, text, listed) }
+  }
+}
+
+// A record only matters to the entry that has its word and sense.
+proof fn one_more_record(
+  grammar: Grammar,
+  before: [Lexeme],
+  after: [Lexeme],
+  position: Size,
+  entries: [Entry],
+  entry: Entry,
+) {
+  require are_joined_from(grammar, before, entries), are_in_order(before, entries)
+  require position <= before.size, after.size == max(before.size, position + 1)
+  require every at, own in before {
+    own.is_for(entry) == (at == position) and (at == position or after[at] == own)
+  }
+
+  require after[position].is_for(entry)
+  require after[position].is_joined_from(
+    grammar,
+    records_for(entries, entry.word, entry.sense) + [entry],
+  )
+
+  spec all = entries + [entry]
+
+  claim are_joined_from(grammar, after, all) and are_in_order(after, all)
+
+  prove every at, own in after {
+    own.is_joined_from(grammar, records_for(all, own.word, own.sense))
+  } by {
+    spec records = records_for(entries, own.word, own.sense)
+    prove records_for(all, own.word, own.sense)
+      == if at == position { records + [entry] } else { records }
   }
 }
 

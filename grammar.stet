@@ -333,7 +333,7 @@ fn Grammar.first_in_need(self, ids: [AffixId]) -> AffixId? {
 pub fn Grammar.names_any_with_needs(self, names: [Text]) -> Bool {
   proved require @has_own_names()
 
-  claim result or @uses_each_named(names)
+  claim result or @uses_each_named(names, names)
 
   names.any(name => @affix_named(name) is some(id) and not @needs[id].is_empty())
 }
@@ -344,7 +344,7 @@ pub fn Grammar.names_any_with_needs(self, names: [Text]) -> Bool {
 pub fn Grammar.first_unusable(self, names: [Text], allowed: [AffixId]) -> Str? {
   proved require @has_own_names() and @knows(allowed) and is_ascending(allowed)
 
-  claim if result is none and @resolves_to(names, allowed) { @uses_each_named(names) }
+  claim if result is none { @completes_each_named(names, allowed) }
 
   for name in names {
     id = @affix_named(name) else continue
@@ -623,10 +623,19 @@ spec fn Grammar.uses(self, id: Int) -> Bool {
 }
 
 // Whether each affix whose own name is here is among some that all combine and have what they need,
-// out of those that the names stand for.
-pub spec fn Grammar.uses_each_named(self, names: [Text]) -> Bool {
+// out of those that the listed names stand for.
+pub spec fn Grammar.uses_each_named(self, names: [Text], listed: [Text]) -> Bool {
   every id, name in @names {
-    if names.has(name) { @uses_among(id, names) }
+    if names.has(name) { @uses_among(id, listed) }
+  }
+}
+
+// The same, out of the affixes that are allowed.
+pub spec fn Grammar.completes_each_named(self, names: [Text], allowed: [AffixId]) -> Bool {
+  every id, name in @names {
+    if names.has(name) {
+      any all: List<AffixId> { @completes(all, [id], allowed) }
+    }
   }
 }
 
@@ -748,6 +757,24 @@ pub proof fn names_tell_ids(
   claim have_same_names(own_names, names) == (own == picked)
 
   if have_same_names(own_names, names) { same_members_sorted(own, picked, (a, b) => a < b) }
+}
+
+// An affix that can be used among some names can still be used when more are listed.
+pub proof fn named_affixes_are_used(
+  grammar: Grammar,
+  names: [Text],
+  listed: [Text],
+  allowed: [AffixId],
+) {
+  require grammar.has_own_names(), grammar.resolves_to(listed, allowed)
+  require every name in names { listed.has(name) }
+  require grammar.uses_each_named(names, names) or grammar.completes_each_named(names, allowed)
+
+  claim grammar.uses_each_named(names, listed)
+
+  prove every id, name in grammar.names {
+    if names.has(name) { allowed.has(id) }
+  }
 }
 
 pub proof fn needs_are_as_given(

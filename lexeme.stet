@@ -48,6 +48,7 @@ pub fn Lexeme.new(grammar: Grammar, entry: Entry) -> Lexeme fails Invalid {
 
   claim if succeeds {
     result.is_made_from(grammar, entry)
+      and result.is_joined_from(grammar, [entry])
       and result.fits(grammar)
       and has_distinct_stems(result.stems)
       and result.uses_every_stem(grammar)
@@ -77,7 +78,24 @@ pub fn Lexeme.new(grammar: Grammar, entry: Entry) -> Lexeme fails Invalid {
 pub fn Lexeme.joined(self, grammar: Grammar, entry: Entry) -> Lexeme fails Invalid {
   proved require grammar.has_own_names() and @fits(grammar) and @word == entry.word
 
-  allowed = union(@allowed, grammar.resolve(entry.classes, @word)).sorted()
+  claim if succeeds {
+    result.word == @word
+      and result.sense == @sense
+      and result.fits(grammar)
+      and has_distinct_stems(result.stems)
+      and result.uses_every_stem(grammar)
+  }
+
+  claim every records: List<Entry> {
+    if succeeds and @is_joined_from(grammar, records) {
+      result.is_joined_from(grammar, records + [entry])
+    }
+  }
+
+  own = grammar.resolve(entry.classes, @word)
+  allowed = union(@allowed, own).sorted()
+  prove every id: AffixId { allowed.has(id) == (@allowed.has(id) or own.has(id)) }
+
   given = stems_of(grammar, entry)
   if problem_with_stems(grammar, entry.stems, allowed) is some(problem) {
     fail Invalid { subject: @word, problem }
@@ -94,6 +112,22 @@ pub fn Lexeme.joined(self, grammar: Grammar, entry: Entry) -> Lexeme fails Inval
     stem_names,
   }
 
+  prove every records: List<Entry> {
+    if @is_joined_from(grammar, records) { lexeme.is_joined_from(grammar, records + [entry]) }
+  } by {
+    prove all_classes(records + [entry]) == all_classes(records) + entry.classes
+    prove all_stems(records + [entry]) == all_stems(records) + entry.stems
+    prove all_irregulars(records + [entry]) == all_irregulars(records) + entry.irregulars
+    joining_pools_irregulars(
+      grammar,
+      @stems,
+      all_irregulars(records),
+      given,
+      entry.irregulars,
+      lexeme.stems,
+    )
+  }
+
   // Two earlier forms can only begin to clash if a newly allowed affix is one that they need.
   is_settled = allowed == @allowed or @stems.all(stem => grammar.meets_needs(stem.ids))
   if lexeme.problem(grammar, if is_settled { @stems.size } else { 0 }) is some(problem) {
@@ -105,6 +139,14 @@ pub fn Lexeme.joined(self, grammar: Grammar, entry: Entry) -> Lexeme fails Inval
 
 // Returns a record's base word, and then its irregular forms.
 fn stems_of(grammar: Grammar, entry: Entry) -> List<Stem> fails Invalid {
+  proved require grammar.has_own_names()
+
+  claim if succeeds {
+    has_irregulars(grammar, result, entry.irregulars)
+      and result[0] == Stem { ids: [], spellings: [entry.word] }
+      and every stem in result { grammar.knows(stem.ids) and is_ascending(stem.ids) }
+  }
+
   [Stem { ids: [], spellings: [entry.word] }] + entry.irregulars.map(irregular => {
     Stem { ids: grammar.resolve_affixes(irregular.affixes, entry.word), spellings: irregular.forms }
   })
@@ -113,8 +155,17 @@ fn stems_of(grammar: Grammar, entry: Entry) -> List<Stem> fails Invalid {
 fn Lexeme.stems_with(self, grammar: Grammar, given: [Stem]) -> List<Stem> fails Invalid {
   proved require every stem in given { grammar.knows(stem.ids) }
 
+  claim if succeeds {
+    joins_stems(result, @stems, given) and has_distinct_stems(given)
+  }
+
+  claim if succeeds and given.first() == @stems[0] { result.first() == @stems[0] }
+
   var stems = @stems
   for count, stem in given {
+    invariant joins_stems(stems, @stems, given[..count])
+    invariant if given.first() == @stems[0] { stems.first() == @stems[0] }
+
     if given[..count].any(earlier => earlier.ids == stem.ids) {
       fail Invalid { subject: @word, problem: :form_given_twice(grammar.names_of(stem.ids)) }
     }
@@ -128,8 +179,22 @@ fn Lexeme.stems_with(self, grammar: Grammar, given: [Stem]) -> List<Stem> fails 
 }
 
 fn Lexeme.named_stems_with(self, given: [NamedStem]) -> (List<Text>, List<Stem>) fails Invalid {
+  claim if succeeds { are_named_stems(result.0, result.1) }
+  claim every records: List<Entry> {
+    if succeeds and pools_stems(@stem_names, @named_stems, all_stems(records)) {
+      pools_stems(result.0, result.1, all_stems(records) + given)
+    }
+  }
+
   var names = @stem_names, stems = @named_stems
-  for named in given {
+  for count, named in given {
+    invariant are_named_stems(names, stems)
+    invariant every records: List<Entry> {
+      if pools_stems(@stem_names, @named_stems, all_stems(records)) {
+        pools_stems(names, stems, all_stems(records) + given[..count])
+      }
+    }
+
     if not join(edit stems, names.find(named.name), Stem { ids: [], spellings: named.spellings }) {
       fail Invalid { subject: @word, problem: :stem_contradicted(named.name) }
     }
@@ -351,24 +416,107 @@ pub spec fn Lexeme.fits(self, grammar: Grammar) -> Bool {
   grammar.knows(@allowed) and every stem in @stems { grammar.knows(stem.ids) }
 }
 
+pub spec fn Lexeme.is_for(self, entry: Entry) -> Bool {
+  @word == entry.word and @sense == entry.sense
+}
+
 pub spec fn Lexeme.is_made_from(self, grammar: Grammar, entry: Entry) -> Bool {
-  @word == entry.word
-    and @sense == entry.sense
+  @is_for(entry)
     and grammar.resolves_to(entry.classes, @allowed)
     and grammar.membership.resolves_to(entry.classes, @classes)
     and @has_named_stems(entry.stems)
-    and @stems.size == entry.irregulars.size + 1
-    and every at, irregular in entry.irregulars {
-      @stems[at + 1].spellings == irregular.forms
-        and grammar.resolves_to(irregular.affixes, @stems[at + 1].ids)
-        and grammar.picks(irregular.affixes, @stems[at + 1].ids)
-    }
+    and has_irregulars(grammar, @stems, entry.irregulars)
+}
+
+spec fn has_irregulars(grammar: Grammar, stems: [Stem], given: [Irregular]) -> Bool {
+  stems.size == given.size + 1 and every at, irregular in given {
+    stems[at + 1].spellings == irregular.forms and stems[at + 1].is_for(grammar, irregular)
+  }
+}
+
+pub spec fn Stem.is_for(self, grammar: Grammar, irregular: Irregular) -> Bool {
+  grammar.resolves_to(irregular.affixes, @ids) and grammar.picks(irregular.affixes, @ids)
 }
 
 spec fn Lexeme.has_named_stems(self, given: [NamedStem]) -> Bool {
   @named_stems.size == given.size and every at, named in given {
     @stem_names[at] == named.name and @named_stems[at].spellings == named.spellings
   }
+}
+
+pub spec fn records_for(entries: [Entry], word: Str, sense: Str) -> [Entry] {
+  entries.filter(entry => entry.word == word and entry.sense == sense)
+}
+
+pub spec fn all_classes(records: [Entry]) -> [Text] { records.flat_map(entry => entry.classes) }
+
+pub spec fn all_irregulars(records: [Entry]) -> [Irregular] {
+  records.flat_map(entry => entry.irregulars)
+}
+
+pub spec fn all_stems(records: [Entry]) -> [NamedStem] { records.flat_map(entry => entry.stems) }
+
+// Whether it has all that these records give, and nothing else.
+pub spec fn Lexeme.is_joined_from(self, grammar: Grammar, records: [Entry]) -> Bool {
+  records.size > 0
+    and (records.size > 1 or @is_made_from(grammar, records[0]))
+    and grammar.resolves_to(all_classes(records), @allowed)
+    and grammar.membership.resolves_to(all_classes(records), @classes)
+    and pools_irregulars(grammar, @stems, all_irregulars(records))
+    and pools_stems(@stem_names, @named_stems, all_stems(records))
+}
+
+spec fn pools_irregulars(grammar: Grammar, stems: [Stem], given: [Irregular]) -> Bool {
+  (every irregular in given {
+    any stem in stems {
+      stem.ids.size > 0 and stem.is_for(grammar, irregular) and stem.includes(irregular.forms)
+    }
+  }) and every stem in stems { stem.ids.size == 0 or stem.is_given_by(grammar, given) }
+}
+
+spec fn Stem.is_given_by(self, grammar: Grammar, given: [Irregular]) -> Bool {
+  (any irregular in given { @is_for(grammar, irregular) }) and every spelling in @spellings {
+    any irregular in given {
+      @is_for(grammar, irregular) and irregular.forms.has(spelling)
+    }
+  }
+}
+
+pub spec fn pools_stems(names: [Text], stems: [Stem], given: [NamedStem]) -> Bool {
+  names.size == stems.size
+    and (every named in given {
+      any at, name in names { name == named.name and stems[at].includes(named.spellings) }
+    })
+    and every at, name in names {
+      (any named in given { named.name == name }) and every spelling in stems[at].spellings {
+        any named in given { named.name == name and named.spellings.has(spelling) }
+      }
+    }
+}
+
+spec fn are_named_stems(names: [Text], stems: [Stem]) -> Bool {
+  names.size == stems.size
+    and names.all_distinct(name => name)
+    and every stem in stems { stem.ids.is_empty() }
+}
+
+// Whether `all` has the spellings of both lists, each for the same affixes, and nothing else.
+spec fn joins_stems(all: [Stem], earlier: [Stem], later: [Stem]) -> Bool {
+  (every part in earlier + later {
+    any whole in all { whole.ids == part.ids and whole.includes(part.spellings) }
+  }) and every whole in all { whole.comes_from(earlier + later) }
+}
+
+spec fn Stem.comes_from(self, parts: [Stem]) -> Bool {
+  (any part in parts { part.ids == @ids }) and every spelling in @spellings {
+    any part in parts { part.ids == @ids and part.spellings.has(spelling) }
+  }
+}
+
+// Whether it has these spellings, and has none just if they say that there are none.
+pub spec fn Stem.includes(self, spellings: [Text]) -> Bool {
+  (@spellings.size == 0) == (spellings.size == 0)
+    and every spelling in spellings { @spellings.has(spelling) }
 }
 
 pub spec fn has_distinct_stems(stems: [Stem]) -> Bool {
@@ -457,6 +605,25 @@ pub spec fn Stem.splits_into(self, ids: [AffixId], peeling: Peeling) -> Bool {
 pub spec fn Lexeme.splits_into(self, ids: [AffixId], peeling: Peeling) -> Bool {
   (any stem in @stems { stem.splits_into(ids, peeling) })
     or any stem in @named_stems { stem.splits_into(ids, peeling) }
+}
+
+proof fn joining_pools_irregulars(
+  grammar: Grammar,
+  earlier_stems: [Stem],
+  earlier: [Irregular],
+  later_stems: [Stem],
+  later: [Irregular],
+  all: [Stem],
+) {
+  require pools_irregulars(grammar, earlier_stems, earlier),
+    has_irregulars(grammar, later_stems, later)
+  require later_stems[0].ids.size == 0, has_distinct_stems(later_stems)
+  require joins_stems(all, earlier_stems, later_stems)
+
+  claim pools_irregulars(grammar, all, earlier + later)
+
+  prove pools_irregulars(grammar, later_stems, later)
+  prove pools_irregulars(grammar, earlier_stems + later_stems, earlier + later)
 }
 
 // Each form can be peeled back to one of its entry's stems.

@@ -1,7 +1,12 @@
 // The package's laws. This file is only here for its proofs, and users can't import it.
 import ./affixes { Affix, Class, Dictionary, Entry, Form, Irregular }
-import ./grammar { AffixId, Grammar, only_own_rules_are_used, stems_are_asked_for_as_given }
-import ./lexeme { Lexeme, Stem, has_distinct_stems }
+import ./grammar {
+  AffixId, Grammar, names_resolve_to_their_ids, names_tell_ids, only_own_rules_are_used,
+  stems_are_asked_for_as_given,
+}
+import ./lexeme {
+  Lexeme, Stem, all_classes, all_irregulars, all_stems, has_distinct_stems, records_for,
+}
 import ./meaning {
   any_covers, finds_a_stem, has_what_it_needs, is_spelled_by_own_rules, may_share_a_word,
   takes_stem,
@@ -36,10 +41,10 @@ pub proof fn entry_allows_every_affix(
     any affix in affixes { affix.name == name }
   }
 
-  claim any entry in entries {
-    entry.word == form.base and entry.sense == form.sense and every id, affix in affixes {
-      if form.affixes.has(affix.name) { any_covers(affixes, classes, entry.classes, id) }
-    }
+  spec records = records_for(entries, form.base, form.sense)
+
+  claim records.size > 0 and every id, affix in affixes {
+    if form.affixes.has(affix.name) { any_covers(affixes, classes, all_classes(records), id) }
   }
 }
 
@@ -80,34 +85,65 @@ pub proof fn affix_never_lacks_what_it_needs(
   }
 }
 
+// If any record gives an irregular form, the only forms for its affixes are those that the entry's
+// records list for them. If it says that there are none, there are none.
 pub proof fn irregular_form_is_the_only_one(
   dictionary: Dictionary,
-  at: Int,
-  entry: Entry,
+  entries: [Entry],
   irregular: Irregular,
   form: Form,
 ) {
-  require dictionary.has_entry(at, entry), entry.irregulars.has(irregular)
-  require dictionary.has_form(form), form.base == entry.word, form.sense == entry.sense
+  require dictionary.has_entries(entries), dictionary.has_form(form)
+  require all_irregulars(records_for(entries, form.base, form.sense)).has(irregular)
   require form.has_exactly(irregular.affixes)
 
-  claim irregular.forms.has(form.word)
+  spec records = records_for(entries, form.base, form.sense)
 
-  spec stored = dictionary.lexemes[at]
-  prove every source in 0..dictionary.lexemes.size {
+  claim irregular.forms.size > 0 and is_listed(records, form)
+
+  prove every source, stored in dictionary.lexemes {
     every ids: List<AffixId> {
-      every number in 0..entry.irregulars.size {
-        if dictionary.is_form_of(form, source, ids) and entry.irregulars[number] == irregular {
-          irregular.forms.has(form.word)
-        }
+      if dictionary.is_form_of(form, source, ids) {
+        irregular.forms.size > 0 and is_listed(records, form)
       }
     }
   } by {
-    spec stem = stored.stems[number + 1]
-    grammar.names_resolve_to_their_ids(
-      dictionary.grammar, irregular.affixes, stem.ids, ids, form.affixes,
-    )
-    own_stem_is_used(stored, dictionary.grammar, stem)
+    listed_as_given(dictionary.grammar, records, stored, irregular, form, ids)
+  }
+}
+
+spec fn is_listed(records: [Entry], form: Form) -> Bool {
+  any irregular in all_irregulars(records) {
+    form.has_exactly(irregular.affixes) and irregular.forms.has(form.word)
+  }
+}
+
+proof fn listed_as_given(
+  grammar: Grammar,
+  records: [Entry],
+  stored: Lexeme,
+  irregular: Irregular,
+  form: Form,
+  ids: [AffixId],
+) {
+  require grammar.has_own_names(), has_distinct_stems(stored.stems)
+  require stored.is_joined_from(grammar, records), all_irregulars(records).has(irregular)
+  require stored.spells(grammar, ids, form.word), grammar.are_named(ids, form.affixes)
+  require form.has_exactly(irregular.affixes)
+
+  claim irregular.forms.size > 0 and is_listed(records, form)
+
+  prove every stem in stored.stems {
+    if stem.is_for(grammar, irregular) { stem.ids == ids and stem.spellings.has(form.word) }
+  } by {
+    names_resolve_to_their_ids(grammar, irregular.affixes, stem.ids, ids, form.affixes)
+    own_stem_is_used(stored, grammar, stem)
+  }
+
+  prove every other in all_irregulars(records) {
+    if grammar.picks(other.affixes, ids) { form.has_exactly(other.affixes) }
+  } by {
+    names_tell_ids(grammar, ids, form.affixes, ids, other.affixes)
   }
 }
 
@@ -116,59 +152,70 @@ pub proof fn form_has_its_own_stem_and_rules(
   dictionary: Dictionary,
   affixes: [Affix],
   classes: [Class],
-  at: Int,
-  entry: Entry,
+  entries: [Entry],
   form: Form,
 ) {
-  require dictionary.has_rules(affixes, classes), dictionary.has_entry(at, entry)
-  require dictionary.has_form(form), form.base == entry.word, form.sense == entry.sense
+  require dictionary.has_rules(affixes, classes), dictionary.has_entries(entries)
+  require dictionary.has_form(form)
 
-  claim is_built_as_given(affixes, classes, entry, form)
+  spec records = records_for(entries, form.base, form.sense)
 
-  spec stored = dictionary.lexemes[at]
-  prove every source in 0..dictionary.lexemes.size {
+  claim is_built_as_given(affixes, classes, records, form)
+
+  prove every source, stored in dictionary.lexemes {
     every ids: List<AffixId> {
       every stem: Stem {
         if dictionary.is_form_of(form, source, ids)
             and stored.is_built_on(dictionary.grammar, ids, stem)
             and stem.spells(dictionary.grammar, ids, stored.classes, form.word) {
-          is_built_as_given(affixes, classes, entry, form)
+          is_built_as_given(affixes, classes, records, form)
         }
       }
     }
   } by {
-    built_as_given(dictionary.grammar, affixes, classes, entry, stored, form, ids, stem)
+    built_as_given(dictionary.grammar, affixes, classes, records, stored, form, ids, stem)
   }
 }
 
 // An irregular form comes first, then the one stem that the affixes take, and then the base word.
-spec fn is_built_as_given(affixes: [Affix], classes: [Class], entry: Entry, form: Form) -> Bool {
-  given = entry.stems.map(stem => stem.name)
+spec fn is_built_as_given(
+  affixes: [Affix],
+  classes: [Class],
+  records: [Entry],
+  form: Form,
+) -> Bool {
+  given = all_stems(records).map(stem => stem.name)
   if form.is_irregular {
-    any irregular in entry.irregulars {
-      is_spelled_from(affixes, classes, entry, irregular.forms, irregular.affixes, form)
+    any irregular in all_irregulars(records) {
+      is_spelled_from(affixes, classes, records, irregular.forms, irregular.affixes, form)
     }
   } else if any id in 0..affixes.size { finds_a_stem(affixes, form.affixes, given, id) } {
-    any stem in entry.stems {
+    any stem in all_stems(records) {
       takes_stem(affixes, form.affixes, given, stem.name)
-        and is_spelled_from(affixes, classes, entry, stem.spellings, [], form)
+        and is_spelled_from(affixes, classes, records, stem.spellings, [], form)
     }
   } else {
-    is_spelled_from(affixes, classes, entry, [entry.word], [], form)
+    is_spelled_from(affixes, classes, records, [form.base], [], form)
   }
 }
 
 spec fn is_spelled_from(
   affixes: [Affix],
   classes: [Class],
-  entry: Entry,
+  records: [Entry],
   spellings: [Text],
   included: [Text],
   form: Form,
 ) -> Bool {
   any spelling in spellings {
     is_spelled_by_own_rules(
-      affixes, classes, entry.classes, spelling, included, form.affixes, form.word,
+      affixes,
+      classes,
+      all_classes(records),
+      spelling,
+      included,
+      form.affixes,
+      form.word,
     )
   }
 }
@@ -177,45 +224,103 @@ proof fn built_as_given(
   grammar: Grammar,
   affixes: [Affix],
   classes: [Class],
-  entry: Entry,
+  records: [Entry],
   stored: Lexeme,
   form: Form,
   ids: [AffixId],
   stem: Stem,
 ) {
   require grammar.is_made_from(affixes, classes), grammar.has_own_names()
-  require stored.is_made_from(grammar, entry), grammar.are_named(ids, form.affixes)
+  require stored.is_joined_from(grammar, records), grammar.are_named(ids, form.affixes)
   require stored.is_built_on(grammar, ids, stem),
     stem.spells(grammar, ids, stored.classes, form.word)
-  require form.is_irregular != stored.is_stem_for(grammar, 0, ids)
+  require form.base == stored.word, form.is_irregular != stored.is_stem_for(grammar, 0, ids)
 
-  claim is_built_as_given(affixes, classes, entry, form)
+  claim is_built_as_given(affixes, classes, records, form)
 
+  spec outer = ids.filter(id => not stem.ids.has(id))
   prove every included: List<Text> {
     every spelling in stem.spellings {
       if (every at, id in ids { stem.ids.has(id) == included.has(form.affixes[at]) })
-          and grammar.attached(spelling, ids.filter(id => not stem.ids.has(id)), stored.classes)
-            == form.word {
-        is_spelled_from(affixes, classes, entry, stem.spellings, included, form)
+          and grammar.attached(spelling, outer, stored.classes) == form.word {
+        is_spelled_by_own_rules(
+          affixes,
+          classes,
+          all_classes(records),
+          spelling,
+          included,
+          form.affixes,
+          form.word,
+        )
       }
     }
   } by {
     only_own_rules_are_used(
-      grammar, affixes, classes, entry.classes, stored.classes, spelling, stem.ids, included, ids,
-      form.affixes, form.word,
+      grammar,
+      affixes,
+      classes,
+      all_classes(records),
+      stored.classes,
+      spelling,
+      stem.ids,
+      included,
+      ids,
+      form.affixes,
+      form.word,
     )
   }
 
   if form.is_irregular {
-    prove every at, irregular in entry.irregulars {
-      if stored.stems[at + 1] == stem {
-        is_spelled_from(affixes, classes, entry, irregular.forms, irregular.affixes, form)
+    prove stem.ids.size > 0 and stored.stems.has(stem)
+    prove every irregular in all_irregulars(records) {
+      every spelling in stem.spellings {
+        if stem.is_for(grammar, irregular)
+            and irregular.forms.has(spelling)
+            and grammar.attached(spelling, outer, stored.classes) == form.word {
+          is_spelled_from(affixes, classes, records, irregular.forms, irregular.affixes, form)
+        }
       }
+    } by {
+      prove every at, id in ids { stem.ids.has(id) == irregular.affixes.has(form.affixes[at]) }
     }
   } else {
-    prove is_spelled_from(affixes, classes, entry, stem.spellings, [], form)
-    prove entry.stems.map(named => named.name) == stored.stem_names
-    stems_are_asked_for_as_given(grammar, affixes, classes, ids, form.affixes, stored.stem_names)
+    regular_as_given(grammar, affixes, classes, records, stored, form, ids, stem)
+  }
+}
+
+proof fn regular_as_given(
+  grammar: Grammar,
+  affixes: [Affix],
+  classes: [Class],
+  records: [Entry],
+  stored: Lexeme,
+  form: Form,
+  ids: [AffixId],
+  stem: Stem,
+) {
+  require grammar.is_made_from(affixes, classes), grammar.has_own_names()
+  require lexeme.pools_stems(stored.stem_names, stored.named_stems, all_stems(records))
+  require grammar.are_named(ids, form.affixes), form.base == stored.word, not form.is_irregular
+  require stored.is_stem_for(grammar, 0, ids), stored.is_built_on(grammar, ids, stem)
+  require is_spelled_from(affixes, classes, records, stem.spellings, [], form)
+
+  claim is_built_as_given(affixes, classes, records, form)
+
+  spec given = all_stems(records).map(named => named.name)
+  prove every name: Text { given.has(name) == stored.stem_names.has(name) }
+  stems_are_asked_for_as_given(grammar, affixes, classes, ids, form.affixes, given)
+  prove every id in ids {
+    grammar.finds_a_stem(ids, id, given) == grammar.finds_a_stem(ids, id, stored.stem_names)
+  }
+
+  prove every at, name in stored.stem_names {
+    if stored.named_stems[at] == stem and grammar.takes_stem(ids, stored.stem_names, name) {
+      takes_stem(affixes, form.affixes, given, name) and any named in all_stems(records) {
+        named.name == name and is_spelled_from(affixes, classes, records, named.spellings, [], form)
+      }
+    }
+  } by {
+    prove grammar.takes_stem(ids, given, name)
   }
 }
 
@@ -226,8 +331,8 @@ pub proof fn form_without_affixes_is_the_base_word(dictionary: Dictionary, form:
   claim form.word == form.base
 }
 
-pub proof fn listed_word_is_found(dictionary: Dictionary, at: Int, entry: Entry) {
-  require dictionary.has_entry(at, entry)
+pub proof fn listed_word_is_found(dictionary: Dictionary, entries: [Entry], entry: Entry) {
+  require dictionary.has_entries(entries), entries.has(entry)
 
   claim if dictionary.base_words(entry.word) returns bases { bases.has(entry.word) }
 
@@ -239,8 +344,12 @@ pub proof fn listed_word_is_found(dictionary: Dictionary, at: Int, entry: Entry)
     is_irregular: false,
   }
 
-  prove dictionary.lexemes[at].is_stem_for(dictionary.grammar, 0, [])
-  prove dictionary.is_form_of(form, at, [])
+  prove every at, stored in dictionary.lexemes {
+    if stored.is_for(entry) { dictionary.is_form_of(form, at, []) }
+  } by {
+    prove stored.is_stem_for(dictionary.grammar, 0, [])
+  }
+
   prove dictionary.has_form(form)
 }
 
