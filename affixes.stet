@@ -144,6 +144,11 @@ pub fn Dictionary.add(edit self, entry: Entry) fails Invalid {
     }
   }
 
+  // Repeating a record changes no entry.
+  claim every entries: List<Entry> {
+    if (old self).has_entries(entries) and entries.has(entry) { @lexemes == old @lexemes }
+  }
+
   claim identical(@grammar, old @grammar)
 
   position = @position_for(entry)

@@ -77,6 +77,7 @@ pub fn Lexeme.new(grammar: Grammar, entry: Entry) -> Lexeme fails Invalid {
 // Returns this entry with all that a later record for it adds.
 pub fn Lexeme.joined(self, grammar: Grammar, entry: Entry) -> Lexeme fails Invalid {
   proved require grammar.has_own_names() and @fits(grammar) and @word == entry.word
+  proved require has_distinct_stems(@stems)
 
   claim if succeeds {
     result.word == @word
@@ -90,6 +91,10 @@ pub fn Lexeme.joined(self, grammar: Grammar, entry: Entry) -> Lexeme fails Inval
     if succeeds and @is_joined_from(grammar, records) {
       result.is_joined_from(grammar, records + [entry])
     }
+  }
+
+  claim every records: List<Entry> {
+    if succeeds and @is_joined_from(grammar, records) and records.has(entry) { result == self }
   }
 
   own = grammar.resolve(entry.classes, @word)
@@ -128,6 +133,15 @@ pub fn Lexeme.joined(self, grammar: Grammar, entry: Entry) -> Lexeme fails Inval
     )
   }
 
+  prove every records: List<Entry> {
+    if @is_joined_from(grammar, records) and records.has(entry) { lexeme == self }
+  } by {
+    repeat_gives_nothing_new(self, grammar, records, entry, given)
+    prove every name in entry.classes { all_classes(records).has(name) }
+    same_members_sorted(allowed, @allowed, (a, b) => a < b)
+    prove lexeme.classes == @classes
+  }
+
   // Two earlier forms can only begin to clash if a newly allowed affix is one that they need.
   is_settled = allowed == @allowed or @stems.all(stem => grammar.meets_needs(stem.ids))
   if lexeme.problem(grammar, if is_settled { @stems.size } else { 0 }) is some(problem) {
@@ -160,11 +174,13 @@ fn Lexeme.stems_with(self, grammar: Grammar, given: [Stem]) -> List<Stem> fails 
   }
 
   claim if succeeds and given.first() == @stems[0] { result.first() == @stems[0] }
+  claim if succeeds and has_distinct_stems(@stems) and @includes_stems(given) { result == @stems }
 
   var stems = @stems
   for count, stem in given {
     invariant joins_stems(stems, @stems, given[..count])
     invariant if given.first() == @stems[0] { stems.first() == @stems[0] }
+    invariant if has_distinct_stems(@stems) and @includes_stems(given) { stems == @stems }
 
     if given[..count].any(earlier => earlier.ids == stem.ids) {
       fail Invalid { subject: @word, problem: :form_given_twice(grammar.names_of(stem.ids)) }
@@ -186,9 +202,12 @@ fn Lexeme.named_stems_with(self, given: [NamedStem]) -> (List<Text>, List<Stem>)
     }
   }
 
+  claim if succeeds and @includes_named_stems(given) { result == (@stem_names, @named_stems) }
+
   var names = @stem_names, stems = @named_stems
   for count, named in given {
     invariant are_named_stems(names, stems)
+    invariant if @includes_named_stems(given) { names == @stem_names and stems == @named_stems }
     invariant every records: List<Entry> {
       if pools_stems(@stem_names, @named_stems, all_stems(records)) {
         pools_stems(names, stems, all_stems(records) + given[..count])
@@ -519,6 +538,20 @@ pub spec fn Stem.includes(self, spellings: [Text]) -> Bool {
     and every spelling in spellings { @spellings.has(spelling) }
 }
 
+spec fn Lexeme.includes_stems(self, given: [Stem]) -> Bool {
+  every stem in given {
+    any own in @stems { own.ids == stem.ids and own.includes(stem.spellings) }
+  }
+}
+
+spec fn Lexeme.includes_named_stems(self, given: [NamedStem]) -> Bool {
+  every named in given {
+    any at, name in @stem_names {
+      name == named.name and @named_stems[at].includes(named.spellings)
+    }
+  }
+}
+
 pub spec fn has_distinct_stems(stems: [Stem]) -> Bool {
   every j in 0..stems.size {
     every i in 0..j { stems[i].ids != stems[j].ids }
@@ -624,6 +657,29 @@ proof fn joining_pools_irregulars(
 
   prove pools_irregulars(grammar, later_stems, later)
   prove pools_irregulars(grammar, earlier_stems + later_stems, earlier + later)
+}
+
+proof fn repeat_gives_nothing_new(
+  lexeme: Lexeme,
+  grammar: Grammar,
+  records: [Entry],
+  entry: Entry,
+  given: [Stem],
+) {
+  require lexeme.is_joined_from(grammar, records), records.has(entry)
+  require has_irregulars(grammar, given, entry.irregulars), given[0] == lexeme.stems[0]
+
+  claim lexeme.includes_stems(given) and lexeme.includes_named_stems(entry.stems)
+
+  prove every named in entry.stems { all_stems(records).has(named) }
+  prove every irregular in entry.irregulars { all_irregulars(records).has(irregular) }
+  prove every at in 1..given.size {
+    every own in lexeme.stems {
+      if own.is_for(grammar, entry.irregulars[at - 1]) { own.ids == given[at].ids }
+    }
+  } by {
+    same_members_sorted(own.ids, given[at].ids, (a, b) => a < b)
+  }
 }
 
 // Each form can be peeled back to one of its entry's stems.
