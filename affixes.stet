@@ -94,10 +94,8 @@ pub fn Dictionary.parse(rules: Str, word_list: Str) -> Dictionary fails BadLine 
     by_stem: Map(),
   }
 
-  spec loaded = dictionary.grammar
   lines = notation.numbered_lines(word_list)
   for count, (line_number, line) in lines {
-    invariant identical(dictionary.grammar, loaded)
     invariant any entries: List<Entry> {
       are_read_as(lines[..count], entries)
         and dictionary.has_entries(entries)

@@ -771,10 +771,6 @@ pub proof fn named_affixes_are_used(
   require grammar.uses_each_named(names, names) or grammar.completes_each_named(names, allowed)
 
   claim grammar.uses_each_named(names, listed)
-
-  prove every id, name in grammar.names {
-    if names.has(name) { allowed.has(id) }
-  }
 }
 
 pub proof fn needs_are_as_given(

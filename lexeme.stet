@@ -207,7 +207,6 @@ fn Lexeme.named_stems_with(self, given: [NamedStem]) -> (List<Text>, List<Stem>)
   var names = @stem_names, stems = @named_stems
   for count, named in given {
     invariant are_named_stems(names, stems)
-    invariant if @includes_named_stems(given) { names == @stem_names and stems == @named_stems }
     invariant every records: List<Entry> {
       if pools_stems(@stem_names, @named_stems, all_stems(records)) {
         pools_stems(names, stems, all_stems(records) + given[..count])
@@ -671,7 +670,6 @@ proof fn repeat_gives_nothing_new(
 
   claim lexeme.includes_stems(given) and lexeme.includes_named_stems(entry.stems)
 
-  prove every named in entry.stems { all_stems(records).has(named) }
   prove every irregular in entry.irregulars { all_irregulars(records).has(irregular) }
   prove every at in 1..given.size {
     every own in lexeme.stems {

@@ -280,8 +280,6 @@ proof fn built_as_given(
           is_spelled_from(affixes, classes, records, irregular.forms, irregular.affixes, form)
         }
       }
-    } by {
-      prove every at, id in ids { stem.ids.has(id) == irregular.affixes.has(form.affixes[at]) }
     }
   } else {
     regular_as_given(grammar, affixes, classes, records, stored, form, ids, stem)
