@@ -759,6 +759,21 @@ pub proof fn names_tell_ids(
   if have_same_names(own_names, names) { same_members_sorted(own, picked, (a, b) => a < b) }
 }
 
+pub proof fn lists_resolve_together(
+  grammar: Grammar,
+  earlier: [Text],
+  earlier_ids: [AffixId],
+  later: [Text],
+  later_ids: [AffixId],
+  all: [AffixId],
+) {
+  require grammar.resolves_to(earlier, earlier_ids), grammar.resolves_to(later, later_ids)
+  require is_ascending(all)
+  require every id: AffixId { all.has(id) == (earlier_ids.has(id) or later_ids.has(id)) }
+
+  claim grammar.resolves_to(earlier + later, all)
+}
+
 // An affix that can be used among some names can still be used when more are listed.
 pub proof fn named_affixes_are_used(
   grammar: Grammar,

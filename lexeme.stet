@@ -1,5 +1,5 @@
 // One entry of the word list, and how it's spelled with each combination of affixes.
-import ./grammar { AffixId, Grammar, Peeling, is_ascending }
+import ./grammar { AffixId, Grammar, Peeling, is_ascending, lists_resolve_together }
 import ./problem { Invalid, Problem }
 
 pub data Entry {
@@ -121,6 +121,7 @@ pub fn Lexeme.joined(self, grammar: Grammar, entry: Entry) -> Lexeme fails Inval
     if @is_joined_from(grammar, records) { lexeme.is_joined_from(grammar, records + [entry]) }
   } by {
     prove all_classes(records + [entry]) == all_classes(records) + entry.classes
+    lists_resolve_together(grammar, all_classes(records), @allowed, entry.classes, own, allowed)
     prove all_stems(records + [entry]) == all_stems(records) + entry.stems
     prove all_irregulars(records + [entry]) == all_irregulars(records) + entry.irregulars
     joining_pools_irregulars(
