@@ -1,7 +1,7 @@
 # Notes
 
 ## Open questions about the spec
-- Should a regular form survive when another line for its word replaces it? The ticket that let a word be listed again says that nothing is lost by joining, but rules 6 and 11 say that an irregular form or a stem replaces the regular spelling. The rules win for now, so `dream: past` and `dream: past; past = dreamt` make "dreamt" and not "dreamed", in either order. The same goes for a `-`. To keep both, a line has to list "dreamed" too.
+None.
 
 ## Rules that must always hold
 1. Every form that's generated for a word analyzes back to that word.
@@ -9,7 +9,7 @@
 3. No valid analysis is left out, and none is given twice.
 4. A word never gets an affix that its entry doesn't allow.
 5. Two affixes never share a word unless the rules say that they combine.
-6. An irregular form suppresses the regular one that it replaces.
+6. An irregular form, a stem or a `-` suppresses the regular form that it replaces, whichever of the word's lines gives it.
 7. A mistake in the rules or the word list is reported, and never skipped.
 8. A rule is refused as hidden only if no word could ever use it.
 9. Every affix that a loaded entry names by its own name is among some that the entry can take together.

@@ -58,6 +58,11 @@ test "an irregular form or a stem replaces the regular form of another line" {
   expect forms(rules, each("hoof: plural / {line}", "{line} / hoof: plural")).join(" ") == expected
 }
 
+test "a line keeps the regular form by listing it beside the irregular one" {
+  expect forms(rules, "brother: plural / brother; plural = brothers, brethren")
+    == ["brother", "brothers", "brethren"]
+}
+
 test "a line may rely on what an earlier one allows, but not on a later one" {
   (first, second, expected) = each(
     ("wash: able", "wash: non", "wash washable nonwashable"),
