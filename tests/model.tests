@@ -618,6 +618,63 @@ test "a dash among irregular forms is reported just when it stands alone" (seed:
   expect_agreement(dictionary, language)
 }
 
+test "a line break that's lost between two lines with colons is reported" (seed: u32, layout: u32) {
+  language = mended(each(made_up_language(seed), inflecting_language(seed)))
+  var rng = random.new(layout)
+  rules = laid_out(edit rng, rules_lines(edit rng, language))
+  lines = sound_entries(language).map(entry => entry_line(edit rng, entry))
+  for at, line in lines {
+    if not line.has(':') { continue }
+
+    // The second list may begin with a byte order mark, and its first word may allow nothing.
+    next = pick(edit rng, ["", "\u{feff}"])
+      + pick(edit rng, bases)
+      + ":"
+      + pick(edit rng, ["", ";", "{gap(edit rng)}p", "{gap(edit rng)}p q; p = a"])
+
+    word_list = laid_out(edit rng, lines[..at] + [line + next] + lines[at + 1..])
+    _ = Dictionary.parse(rules, word_list) catch BadLine(bad) {
+      expect bad.source == :word_list and bad.line_number == 2 * at + 1
+      continue
+    }
+
+    panic("the seam was accepted")
+  }
+}
+
+test "a colon in a form or a stem is reported just when it ends a word" (seed: u32, layout: u32) {
+  var language = mended(inflecting_language(seed)), rng = random.new(layout)
+  language.entries = sound_entries(language)
+  at = language.entries.find_where(entry => entry.irregulars.size + entry.stems.size > 0)
+    else return
+
+  (form, is_sound_form) = each(
+    (pick(edit rng, [":", "a:", "a::", "a:é:", "a:{gap(edit rng)}é", "a:é :\u{3000}a"]), false),
+    (pick(edit rng, [":a", "a:é", "a::é", "a{gap(edit rng)}:é", "a:é a"]), true),
+  )
+
+  edit entry = language.entries[at]
+  clause = rng.below(entry.irregulars.size + entry.stems.size)
+  edit forms = if clause < entry.stems.size {
+    entry.stems[clause].spellings
+  } else {
+    entry.irregulars[clause - entry.stems.size].forms
+  }
+
+  forms.insert(rng.below(forms.size + 1), form)
+
+  rules = laid_out(edit rng, rules_lines(edit rng, language))
+  word_list = laid_out(edit rng, language.entries.map(one => entry_line(edit rng, one)))
+  dictionary = Dictionary.parse(rules, word_list) catch BadLine(bad) {
+    expect not is_sound_form and bad.source == :word_list and bad.line_number == 2 * at + 1
+    expect "{bad}".contains("put a line break")
+    return
+  }
+
+  expect is_sound_form
+  expect_agreement(dictionary, language)
+}
+
 // The rest lists each word several times, and compares that with entries that are merged by hand.
 
 // Its entries share two words and two senses, and often give forms for what an earlier one allows.
