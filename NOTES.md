@@ -48,4 +48,4 @@ None.
 - In both texts, any Unicode space separates the parts of a line, including a no-break space. Inside a base word, a sense, a stem or an irregular form, it's kept as it was typed.
 - A line may end with LF, CR LF, a lone CR, or Unicode's next line, line separator or paragraph separator. A byte order mark at either end of a line is ignored, so files can be joined.
 - In a word list, an entry of several words needs its colon, so that a forgotten colon is reported.
-- The text formats can't hold an affix with a space, `+`, `,`, `;`, `[` or `]` in it, a word with `;`, `(` or `)`, a base word with `:`, a sense with `:` or `;`, a stem's name that has a space, `;` or `=` or begins with `+`, or a stem or an irregular form that has `,` or `=` or is just a hyphen or a dash. A `#` after a space always begins a comment, so `number #1: noun` lists just "number". The records can hold all of these.
+- The text formats can't hold an affix with a space, `+`, `,`, `;`, `[` or `]` in it, a word with `;`, `(` or `)`, a base word with `:`, a sense with `:` or `;`, a stem's name that has a space, `;` or `=` or begins with `+`, or a stem or an irregular form that has `,` or `=`, has a colon last or before a space, or is just a hyphen or a dash. A `#` after a space always begins a comment, so `number #1: noun` lists just "number". The records can hold all of these.

@@ -318,6 +318,15 @@ fn parse_forms(spellings: Str) -> List<Text> fails Problem {
   }
 
   if forms.size > 1 and forms.has("-") { fail :expected("either forms or a lone -") }
+
+  // Otherwise a list that's joined on with no line break would make the form "bestkind: un".
+  if forms.any(form => unicode.words(form).any(word => word.ends_with(":"))) {
+    fail :expected(
+      "no colon at the end of a form or before a space: if an entry begins there, "
+        + "put a line break before it"
+    )
+  }
+
   forms.filter(form => form != "-")
 }
 
