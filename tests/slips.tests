@@ -1,5 +1,5 @@
 // Slips that would give wrong forms if they loaded, and the sound lines that look like them.
-import affixes { Entry, Irregular, NamedStem }
+import affixes { Affix, Dictionary, Entry, Irregular, NamedStem, Rule }
 import ./texts { forms, load, refusal }
 
 const english = "suffix superlative / +est / prefix un / +un"
@@ -34,4 +34,40 @@ test "a colon is fine inside a form, in a comment, and anywhere in a record" {
   dictionary.add(Entry { word: "x", classes: ["genitive"], irregulars: [irregular] })
   dictionary.add(Entry { word: "y", classes: ["genitive"], stems: [stem] })
   expect dictionary.base_words("a: b") == ["x"] and dictionary.base_words("c:n") == ["y"]
+}
+
+test "a comma between the names after on is reported" {
+  rules = "suffix subj; on first / -er +a / suffix sg1; on first, stressed / -er +o"
+  expect refusal(each(rules, rules.replace(", ", ",")), "")
+    == "line 3 of the rules: expected spaces between the names after on, and no comma"
+
+  expect forms(
+    rules.replace(",", ""),
+    "tener: sg1 subj; stem first = tenger; stem stressed = tiener",
+  ) == ["tener", "tenga", "tengo"]
+}
+
+fn possessives(clauses: Str) -> Text {
+  "suffix plural; {clauses} / +s / suffix possessive / +' after s / +'s"
+}
+
+test "a semicolon that's missing after the names of an on is reported" {
+  keyword = each("with", "needs")
+  expect refusal(possessives("on voiced {keyword} possessive"), "")
+    == "line 1 of the rules: expected a semicolon before \"{keyword}\", which can't name a stem"
+
+  expect forms(possessives("on voiced; with possessive"), "cat: plural possessive")
+    == ["cat", "cats", "cat's", "cats'"]
+}
+
+test "a stem's name may begin with a keyword, and in a record may be any text" {
+  expect forms(possessives("on without"), "wife: plural; stem without = wive") == ["wife", "wives"]
+
+  name = each("with", "needs", "a,b")
+  var dictionary =
+    Dictionary([Affix { name: "plural", side: :suffix, rules: [Rule { add: "s" }], stems: [name] }])
+
+  stem = NamedStem { name, spellings: ["wive"] }
+  dictionary.add(Entry { word: "wife", classes: ["plural"], stems: [stem] })
+  expect dictionary.base_words("wives") == ["wife"]
 }
