@@ -4,6 +4,7 @@ import affixes {
   Affix, BadLine, Class, Dictionary, Entry, Form, Invalid, Irregular, NamedStem, Rule,
 }
 import random
+import unicode
 
 data Language { affixes: List<Affix>, classes: List<Class>, entries: List<Entry> }
 
@@ -548,7 +549,7 @@ test "a slip at the end of any line is reported at that line" (seed: u32, layout
   var lines = rules + word_list
   at = rng.below(lines.size)
 
-  // Any word is a sound name for a stem, so after an `on` a slip has to be in a clause of its own.
+  // These are sound names for stems, so after an `on` a slip has to be in a clause of its own.
   if lines[at].cut_last(';').1?.trim().starts_with("on") == true { lines[at].add(";") }
   lines[at].add(pick(edit rng, [" (typo)", "; typo", "; typo = a", " after [)"]))
   (source, position): (affixes.Source, Int) = if at < rules.size {
@@ -566,6 +567,41 @@ test "a slip at the end of any line is reported at that line" (seed: u32, layout
   }
 
   panic("the slip was accepted")
+}
+
+// Each way to lose one of a line's semicolons, or to write a comma for a later separator.
+fn mispunctuated(line: Str) -> List<Text> {
+  var lines = List<Text>()
+  for (at, letter) in unicode.char_indices(line) {
+    (before, after) = (line[..at], line[at + letter.utf8_size()..])
+    if letter == ';' { lines.push("{before} {after}") }
+    if before.has(';') and (letter == ';' or letter.is_space()) {
+      lines.append(["{before},{after}", "{before}, {after}"])
+    }
+  }
+
+  lines
+}
+
+test "wrong punctuation in an affix's line is reported there, or changes no answer" (
+  seed: u32,
+  layout: u32,
+) {
+  language = mended(inflecting_language(seed))
+  var rng = random.new(layout), lines = rules_lines(edit rng, language)
+  word_list = laid_out(edit rng, sound_entries(language).map(entry => entry_line(edit rng, entry)))
+  intended = answers(Dictionary.parse(laid_out(edit rng, lines), word_list))
+
+  at = lines.find_where(line => line.has(';')) else return
+  for line in mispunctuated(lines[at]) {
+    lines[at] = line
+    dictionary = Dictionary.parse(laid_out(edit rng, lines), word_list) catch BadLine(bad) {
+      expect bad.source == :rules and bad.line_number == 2 * at + 1
+      continue
+    }
+
+    expect answers(dictionary) == intended
+  }
 }
 
 test "a bracket anywhere in a strip or an addition is reported at its line" (
