@@ -34,7 +34,7 @@ None.
 - An irregular form is only a word by itself if its affixes have what they need. Otherwise it's only built on, as "gangen" is in "gegangen". If it can't be either, the entry is refused.
 - Two irregular forms don't clash if what their affixes need keeps them out of the same word. If they can meet, the entry needs a form (or `-`) for just the affixes of both, even if it has one for a longer word.
 - `is_irregular` is true of every spelling that an irregular form lists, even one that the rules would also make.
-- Several `on` clauses make one list, in the order that they're written. An `on` may name a stem that no entry gives, so a misspelled name is only noticed when an entry gives the right one.
+- Several `on` clauses make one list, in the order that they're written.
 - A stem whose spelling is `-` counts as found, so neither a later name in the `on` nor the word's other side gets a turn.
 - A stem loads if any affix that the entry allows asks for it, even if no word ends up taking it.
 - A clause of an entry gives a stem if it has `stem`, a space and one name before its `=`. With a `+` next, as in `stem +plural = z`, it's an irregular form for an affix that's named `stem`.
@@ -48,4 +48,4 @@ None.
 - In both texts, any Unicode space separates the parts of a line, including a no-break space. Inside a base word, a sense, a stem or an irregular form, it's kept as it was typed.
 - A line may end with LF, CR LF, a lone CR, or Unicode's next line, line separator or paragraph separator. A byte order mark at either end of a line is ignored, so files can be joined.
 - In a word list, an entry of several words needs its colon, so that a forgotten colon is reported.
-- The text formats can't hold an affix with a space, `+`, `,`, `;`, `[` or `]` in it, a word with `;`, `(` or `)`, a base word with `:`, a sense with `:` or `;`, a stem's name that has a space, `;` or `=` or begins with `+`, or a stem or an irregular form that has `,` or `=`, has a colon last or before a space, or is just a hyphen or a dash. A `#` after a space always begins a comment, so `number #1: noun` lists just "number". The records can hold all of these.
+- The text formats can't hold an affix with a space, `+`, `,`, `;`, `[` or `]` in it, a word with `;`, `(` or `)`, a base word with `:`, a sense with `:` or `;`, a stem's name that has a space, `,`, `;` or `=`, begins with `+` or is `with` or `needs`, or a stem or an irregular form that has `,` or `=`, has a colon last or before a space, or is just a hyphen or a dash. A `#` after a space always begins a comment, so `number #1: noun` lists just "number". The records can hold all of these.

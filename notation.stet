@@ -184,6 +184,17 @@ fn parse_affix(line: Str) -> Affix fails Problem {
     }
   }
 
+  // An `on` may name a stem that no entry gives, so nothing later would notice these slips.
+  for name in affix.stems {
+    if name.has(',') {
+      fail :expected("spaces between the names after on, and no comma")
+    }
+
+    if name is "with" | "needs" {
+      fail :expected("a semicolon before \"{name}\", which can't name a stem")
+    }
+  }
+
   affix
 }
 
