@@ -1,5 +1,5 @@
 // Slips that would give wrong forms if they loaded, and the sound lines that look like them.
-import affixes { Affix, Dictionary, Entry, Irregular, NamedStem, Rule }
+import affixes { Affix, Dictionary, Entry, Invalid, Irregular, NamedStem, Rule, Side }
 import ./texts { forms, load, refusal }
 
 const english = "suffix superlative / +est / prefix un / +un"
@@ -70,4 +70,54 @@ test "a stem's name may begin with a keyword, and in a record may be any text" {
   stem = NamedStem { name, spellings: ["wive"] }
   dictionary.add(Entry { word: "wife", classes: ["plural"], stems: [stem] })
   expect dictionary.base_words("wives") == ["wife"]
+}
+
+fn marked_letter(set: Str) -> Text {
+  "the condition \"{set}\" has a letter with a combining mark in a set, which would count as two: "
+    + "write one rule for each marked letter, or put the marks first if they're meant as letters"
+}
+
+test "a set of letters with combining marks is refused, in a text and in records" {
+  set = each(
+    "[а\u{301}о\u{301}]",
+    "[^а\u{301}]",
+    "[\u{921}\u{93c}\u{922}\u{93c}]",
+    "[\u{905}\u{93e}]",
+    "[e\u{301}]",
+  )
+
+  (side, keyword) = each((Side.suffix, "after"), (Side.prefix, "before"))
+  expect refusal("{side} x / +A {keyword} {set} / +B", "")
+    == "line 2 of the rules: {marked_letter(set)}"
+
+  rules: List<Rule> = [Rule { add: "A", condition: set }, Rule { add: "B" }]
+  _ = Dictionary([Affix { name: "x", side, rules }]) catch Invalid(invalid) {
+    expect "{invalid}" == "x: {marked_letter(set)}"
+    return
+  }
+
+  panic("the set was accepted")
+}
+
+test "a set may have an accented letter that's one code point" {
+  expect forms("prefix x / +A before [\u{e9}] / +B", "été: x") == ["été", "Aété"]
+}
+
+test "a marked letter can have a rule of its own" {
+  (word, ending) = each(("рука\u{301}", "A"), ("кни\u{301}га", "B"), ("кенгуру\u{301}", "B"))
+  expect forms("suffix x / +A after а\u{301} / +A after о\u{301} / +B", "{word}: x")
+    == [word, word + ending]
+}
+
+test "marks are letters of a set if they come first, or end a range" {
+  (set, after_mark, after_consonant) = each(
+    ("[\u{93e}\u{93f}\u{940}]", "A", "B"),
+    ("[\u{93e}-\u{940}]", "A", "B"),
+    ("[\u{93e}\u{905}]", "A", "B"),
+    ("[^\u{93e}\u{93f}\u{940}]", "B", "A"),
+  )
+
+  rules = "suffix x / +A after {set} / +B"
+  expect forms(rules, "राजा: x") == ["राजा", "राजा{after_mark}"]
+  expect forms(rules, "घर: x") == ["घर", "घर{after_consonant}"]
 }
