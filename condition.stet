@@ -1,5 +1,6 @@
 // A pattern for the letters next to an affix, such as "[^aeiou]" or "[cs]h".
 import unicode { is_scalar_value }
+import ./problem { Problem }
 
 // Has one set for each letter that it looks at. An empty condition matches anything.
 pub type Condition { sets: List<LetterSet> = [] }
@@ -15,19 +16,19 @@ const operators: List<Char> = [
   '^', '$', '*', '+', '?', '|', '(', ')', '{', '}', ']', '\\', ',', ';',
 ]
 
-// Reads letters, "." for any letter, and sets such as "[a-fx]" or "[^aeiou]". Returns none if the
-// pattern is malformed.
-pub fn Condition.parse(pattern: Str) -> Condition? {
+// Reads letters, "." for any letter, and sets such as "[a-fx]" or "[^aeiou]". A letter is one code
+// point.
+pub fn Condition.parse(pattern: Str) -> Condition fails Problem {
   var sets = List<LetterSet>(), rest = pattern
   while rest.next_char() is some(letter) {
     if letter == '[' {
       (inside, after) = rest.cut(']')
-      rest = try after
-      sets.push(try parse_set(inside))
+      rest = after else fail :bad_condition(pattern)
+      sets.push(parse_set(inside, pattern))
     } else if letter == '.' {
       sets.push(any_letter)
     } else if operators.has(letter) {
-      return none
+      fail :bad_condition(pattern)
     } else {
       sets.push(LetterSet { ranges: [(letter, letter)] })
     }
@@ -36,23 +37,32 @@ pub fn Condition.parse(pattern: Str) -> Condition? {
   Condition { sets }
 }
 
-fn parse_set(inside: Str) -> LetterSet? {
+fn parse_set(inside: Str, pattern: Str) -> LetterSet fails Problem {
   letters = inside.trim_prefix("^").char_list()
-  if letters.is_empty() { return none }
+  if letters.is_empty() { fail :bad_condition(pattern) }
 
   // A [ means that this set was left open, and a backslash is meant as an escape. If either were
   // read as a letter, the rule would silently fit the wrong words.
-  if letters.has('[') or letters.has('\\') { return none }
+  if letters.has('[') or letters.has('\\') { fail :bad_condition(pattern) }
 
   var ranges = List<(Char, Char)>(), at = 0
   while at < letters.size {
+    // The two look like one letter, but the set would fit a word that has either by itself.
+    if at > 0 and is_mark(letters[at]) and not is_mark(letters[at - 1]) {
+      fail :marked_letter_in_set(pattern)
+    }
+
     last = if at + 2 < letters.size and letters[at + 1] == '-' { at + 2 } else { at }
-    if letters[at] > letters[last] { return none }
+    if letters[at] > letters[last] { fail :bad_condition(pattern) }
     ranges.push((letters[at], letters[last]))
     at = last + 1
   }
 
   LetterSet { ranges, is_negated: inside.starts_with("^") }
+}
+
+fn is_mark(letter: Char) -> Bool {
+  unicode.category(letter) is :nonspacing_mark | :spacing_mark | :enclosing_mark
 }
 
 pub fn Condition.matches_start(self, text: Str) -> Bool {

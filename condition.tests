@@ -1,6 +1,8 @@
 import unicode
 
-fn parsed(pattern: Str) -> Condition { Condition.parse(pattern) else panic("a bad pattern") }
+fn parsed(pattern: Str) -> Condition {
+  Condition.parse(pattern) catch _ { panic("a bad pattern") }
+}
 
 test "a condition looks at one end of the text" {
   expect parsed("[cs]h").matches_end("wish") and not parsed("[cs]h").matches_start("wish")
@@ -31,12 +33,14 @@ test "a letter is a character and not a byte" {
 }
 
 test "a malformed pattern is refused" {
-  expect Condition.parse(each("[ab", "ab]", "[]", "[^]", "[z-a]", "a|b", "y$", "^a", "a*")) is none
-  expect Condition.parse(each("s,x", "[sx];")) is none
+  expect Condition.parse(
+    each("[ab", "ab]", "[]", "[^]", "[z-a]", "a|b", "y$", "^a", "a*")
+  ) fails :bad_condition(_)
+  expect Condition.parse(each("s,x", "[sx];")) fails :bad_condition(_)
 }
 
 test "a set that runs into the next one, or has an escape, is refused" {
-  expect Condition.parse(each("[^aeiou[aeiou]p", `[a\-z]`, `[\d]`)) is none
+  expect Condition.parse(each("[^aeiou[aeiou]p", `[a\-z]`, `[\d]`)) fails :bad_condition(_)
 }
 
 test "a set covers another just when it has all of its letters" {
@@ -93,9 +97,9 @@ test "every pattern of up to two parts matches just the letters that it lists" {
 test "a pattern is refused if any one bracket is lost, or a backslash is put anywhere" {
   pattern = [each(Part.all), each(Part.all), each(Part.all)].map(part => part.pattern).join("")
   for (at, letter) in unicode.char_indices(pattern) {
-    expect Condition.parse("{pattern[..at]}\\{pattern[at..]}") is none
+    expect Condition.parse("{pattern[..at]}\\{pattern[at..]}") fails :bad_condition(_)
     if letter is '[' | ']' {
-      expect Condition.parse(pattern[..at] + pattern[at + 1..]) is none
+      expect Condition.parse(pattern[..at] + pattern[at + 1..]) fails :bad_condition(_)
     }
   }
 }

@@ -187,8 +187,9 @@ fn spelling_of(affix: Affix) -> Spelling {
   claim if succeeds { spells_as(result, affix) }
 
   changes = affix.rules.map(rule => {
-    condition = Condition.parse(rule.condition)
-      else fail Invalid { subject: affix.name, problem: :bad_condition(rule.condition) }
+    condition = Condition.parse(rule.condition) catch problem {
+      fail Invalid { subject: affix.name, problem }
+    }
 
     Change { strip: rule.strip, add: rule.add, condition, classes: rule.classes }
   })
@@ -582,7 +583,8 @@ spec fn spells_as(spelling: Spelling, affix: Affix) -> Bool {
       spelling.changes[at].strip == rule.strip
         and spelling.changes[at].add == rule.add
         and spelling.changes[at].classes == rule.classes
-        and Condition.parse(rule.condition) == spelling.changes[at].condition
+        and Condition.parse(rule.condition) returns condition
+        and condition == spelling.changes[at].condition
     }
 }
 

@@ -8,6 +8,7 @@ pub type Problem =
   | not_a_class(Text)
   | affix_repeated(Text)
   | bad_condition(Text)
+  | marked_letter_in_set(Text)
   | need_never_met
   | needs_never_combine
   | no_rules
@@ -38,6 +39,10 @@ Problem is Shown {
       :not_a_class(name) => "no class is named \"{name}\""
       :affix_repeated(name) => "a word can only have \"{name}\" once"
       :bad_condition(pattern) => "the condition \"{pattern}\" isn't made of letters, . and [sets]"
+      :marked_letter_in_set(pattern) =>
+        "the condition \"{pattern}\" has a letter with a combining mark in a set, which would "
+          + "count as two: write one rule for each marked letter, or put the marks first if "
+          + "they're meant as letters"
       :need_never_met => "what it needs has to include another affix"
       :needs_never_combine => "no word could have it, since its needs and theirs don't all combine"
       :no_rules => "an affix needs at least one rule"

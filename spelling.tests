@@ -1,5 +1,5 @@
 fn change(strip: Str, add: Str, pattern: Str = "") -> Change {
-  Change { strip, add, condition: Condition.parse(pattern) else panic("a bad pattern") }
+  Change { strip, add, condition: Condition.parse(pattern) catch _ { panic("a bad pattern") } }
 }
 
 fn plural() -> Spelling {
