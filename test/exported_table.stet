@@ -1,4 +1,4 @@
-// Loads a large table that has one form to a line, and prints how long it takes.
+// Checks that tables of forms load quickly with one form to a line, and prints how long they take.
 import affixes { Dictionary }
 
 const circumfix = "suffix pp; needs ge\n+t\nprefix ge; needs pp\n+ge\n"
@@ -25,6 +25,56 @@ fn loads_a_large_table() -> Bool {
     and dictionary.analyze("w7e9").is_empty()
 }
 
+// Each case has these rules, and a line with these names and this clause. N stands for its number.
+table Layout   | rules: Str                                 | names: Str | clause: Str {
+  plain        | "suffix cN\n+e"                            | "cN"       | "cN = vN"
+  whole_class  | "suffix cN\n+e"                            | "cases"    | "cN = vN"
+  stems        | "suffix cN; on sN\n+e"                     | "cN"       | "stem sN = vN"
+  combining    | "suffix cN; with pp ge\n+e"                | "cN"       | "cN = vN"
+  one_need     | "suffix cN; needs un\n+e"                  | "cN un"    | "cN = vN"
+  own_needs    | "suffix cN; needs pN\n+e\nprefix pN\n+p"   | "cN pN"    | "cN = vN"
+  own_partners | "suffix cN\n+e\nprefix pN; with cases\n+p" | "cN pN"    | "cN = vN"
+}
+
+const case_count = 1_000
+const word_count = 4
+
+fn for_each_case(pattern: Str) -> List<Text> {
+  List.filled_by(case_count, case => pattern.replace("N", "{case}"))
+}
+
+fn timed_load(rules: Str, lines: [Text]) -> (Dictionary, Duration) {
+  var word_list = ""
+  for word in 0..word_count {
+    for line in lines { word_list.add("w{word}: {line}\n") }
+  }
+
+  start = Clock.monotonic()
+  dictionary = Dictionary.parse(rules, word_list)
+  (dictionary, Clock.monotonic() - start)
+}
+
+// However its affixes depend on each other, a table shouldn't be much slower for being split up.
+fn keeps_pace(layout: Layout) -> Bool {
+  rules = for_each_case(layout.rules).join("\n")
+    + "\n{circumfix}prefix un\n+un\nclass cases: {for_each_case("cN").join(" ")}"
+
+  names = ["pp ge"] + for_each_case(layout.names)
+  clauses = ["pp = g"] + for_each_case(layout.clause)
+  lines: List<Text> = List.filled_by(names.size, at => "{names[at]}; {clauses[at]}")
+  (whole, whole_time) =
+    timed_load(rules, ["{Set.of(names).keys().join(" ")}; {clauses.join("; ")}"])
+  (split, split_time) = timed_load(rules, lines)
+  Console.print("{layout}: {whole_time} with one word to a line, and {split_time} with one form")
+
+  words = ["v7", "v7e", "unv7", "pv7"]
+  found = words.flat_map(word => split.analyze(word))
+  split_time < whole_time * 10 + 1s
+    and not found.is_empty()
+    and found == words.flat_map(word => whole.analyze(word))
+}
+
 fn main() -> u8 {
-  if loads_a_large_table() { 0 } else { 1 }
+  results = Layout.all.map(layout => keeps_pace(layout)) + [loads_a_large_table()]
+  if results.has(false) { 1 } else { 0 }
 }
