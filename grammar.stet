@@ -50,6 +50,8 @@ pub type Grammar {
   pairs: Set<(AffixId, AffixId)>,
   // For each affix, the others that it needs one of, or none of them if it can stand alone.
   needs: List<List<AffixId>>,
+  // The affixes that are in any of those lists.
+  needed: Set<AffixId> = Set(),
   // For each affix, the names of the stems that it asks for.
   asked_stems: List<List<Text>>,
   pub readonly membership: Membership = Membership([], []),
@@ -101,6 +103,7 @@ pub fn Grammar.new(affixes: [Affix], classes: [Class] = []) -> Grammar fails Inv
       fail Invalid { subject: affix.name, problem: :need_never_met }
     }
 
+    grammar.needed.extend(needed)
     grammar.needs[id] = needed
   }
 
@@ -330,6 +333,9 @@ fn Grammar.first_in_need(self, ids: [AffixId]) -> AffixId? {
   })
 }
 
+// Whether this affix meets some other's need.
+pub fn Grammar.is_needed(self, id: AffixId) -> Bool { @needed.has(id) }
+
 // Whether one of these is the name of an affix that needs another.
 pub fn Grammar.names_any_with_needs(self, names: [Text]) -> Bool {
   proved require @has_own_names()
@@ -406,7 +412,7 @@ fn Grammar.search(
   none
 }
 
-fn position_in(ids: [AffixId], id: AffixId) -> Size? {
+pub fn position_in(ids: [AffixId], id: AffixId) -> Size? {
   proved require is_ascending(ids)
 
   claim if result is some(at) { ids.get(at) == id } else { not ids.has(id) }

@@ -1,5 +1,5 @@
 // One entry of the word list, and how it's spelled with each combination of affixes.
-import ./grammar { AffixId, Grammar, Peeling, is_ascending, lists_resolve_together }
+import ./grammar { AffixId, Grammar, Peeling, is_ascending, lists_resolve_together, position_in }
 import ./problem { Invalid, Problem }
 
 pub data Entry {
@@ -37,6 +37,9 @@ pub type Lexeme {
   pub readonly named_stems: List<Stem>,
   // The name of each of those.
   pub readonly stem_names: List<Text>,
+  // The positions in `stems` of those that would clash with an earlier one, if the entry allowed
+  // what their affixes need.
+  near_clashes: List<Size> = [],
 }
   claim @stem_names.size == @named_stems.size and @stem_names.all_distinct(name => name)
   claim every stem in @named_stems { stem.ids.is_empty() }
@@ -60,7 +63,7 @@ pub fn Lexeme.new(grammar: Grammar, entry: Entry) -> Lexeme fails Invalid {
     fail Invalid { subject: entry.word, problem }
   }
 
-  lexeme = Lexeme {
+  var lexeme = Lexeme {
     word: entry.word,
     sense: entry.sense,
     allowed,
@@ -70,14 +73,17 @@ pub fn Lexeme.new(grammar: Grammar, entry: Entry) -> Lexeme fails Invalid {
     stem_names: entry.stems.map(named => named.name),
   }
 
-  if lexeme.problem(grammar) is some(problem) { fail Invalid { subject: entry.word, problem } }
+  lexeme.near_clashes = lexeme.check_stems(grammar) catch problem {
+    fail Invalid { subject: entry.word, problem }
+  }
+
   lexeme
 }
 
 // Returns this entry with all that a later record for it adds.
 pub fn Lexeme.joined(self, grammar: Grammar, entry: Entry) -> Lexeme fails Invalid {
   proved require grammar.has_own_names() and @fits(grammar) and @word == entry.word
-  proved require has_distinct_stems(@stems)
+  proved require has_distinct_stems(@stems) and @uses_every_stem(grammar)
 
   claim if succeeds {
     result.word == @word
@@ -98,16 +104,14 @@ pub fn Lexeme.joined(self, grammar: Grammar, entry: Entry) -> Lexeme fails Inval
   }
 
   own = grammar.resolve(entry.classes, @word)
-  allowed = union(@allowed, own).sorted()
-  prove every id: AffixId { allowed.has(id) == (@allowed.has(id) or own.has(id)) }
-
+  allowed = @allowed_with(own)
   given = stems_of(grammar, entry)
   if problem_with_stems(grammar, entry.stems, allowed) is some(problem) {
     fail Invalid { subject: @word, problem }
   }
 
   (stem_names, named_stems) = @named_stems_with(entry.stems)
-  lexeme = Lexeme {
+  var lexeme = Lexeme {
     word: @word,
     sense: @sense,
     allowed,
@@ -115,13 +119,21 @@ pub fn Lexeme.joined(self, grammar: Grammar, entry: Entry) -> Lexeme fails Inval
     stems: @stems_with(grammar, given),
     named_stems,
     stem_names,
+    near_clashes: @near_clashes,
   }
 
   prove every records: List<Entry> {
     if @is_joined_from(grammar, records) { lexeme.is_joined_from(grammar, records + [entry]) }
   } by {
     prove all_classes(records + [entry]) == all_classes(records) + entry.classes
-    lists_resolve_together(grammar, all_classes(records), @allowed, entry.classes, own, allowed)
+    lists_resolve_together(
+      grammar,
+      all_classes(records),
+      @allowed,
+      entry.classes,
+      own,
+      lexeme.allowed,
+    )
     prove all_stems(records + [entry]) == all_stems(records) + entry.stems
     prove all_irregulars(records + [entry]) == all_irregulars(records) + entry.irregulars
     joining_pools_irregulars(
@@ -139,13 +151,14 @@ pub fn Lexeme.joined(self, grammar: Grammar, entry: Entry) -> Lexeme fails Inval
   } by {
     repeat_gives_nothing_new(self, grammar, records, entry, given)
     prove every name in entry.classes { all_classes(records).has(name) }
-    same_members_sorted(allowed, @allowed, (a, b) => a < b)
+    same_members_sorted(lexeme.allowed, @allowed, (a, b) => a < b)
     prove lexeme.classes == @classes
   }
 
-  // Two earlier forms can only begin to clash if a newly allowed affix is one that they need.
-  is_settled = allowed == @allowed or @stems.all(stem => grammar.meets_needs(stem.ids))
-  if lexeme.problem(grammar, if is_settled { @stems.size } else { 0 }) is some(problem) {
+  // Only an affix that another needs can turn a near clash into a clash.
+  meets_new_need = own.any(id => grammar.is_needed(id) and position_in(@allowed, id) is none)
+  unsettled: [Size] = if meets_new_need { @near_clashes } else { [] }
+  lexeme.near_clashes = lexeme.check_stems(grammar, @stems.size, unsettled) catch problem {
     fail Invalid { subject: @word, problem }
   }
 
@@ -167,6 +180,15 @@ fn stems_of(grammar: Grammar, entry: Entry) -> List<Stem> fails Invalid {
   })
 }
 
+fn Lexeme.allowed_with(self, more: [AffixId]) -> List<AffixId> {
+  claim is_ascending(result)
+  claim every id: AffixId { result.has(id) == (@allowed.has(id) or more.has(id)) }
+
+  var ids = (@allowed + more).sorted()
+  ids.dedup()
+  ids
+}
+
 fn Lexeme.stems_with(self, grammar: Grammar, given: [Stem]) -> List<Stem> fails Invalid {
   proved require every stem in given { grammar.knows(stem.ids) }
 
@@ -174,12 +196,13 @@ fn Lexeme.stems_with(self, grammar: Grammar, given: [Stem]) -> List<Stem> fails 
     joins_stems(result, @stems, given) and has_distinct_stems(given)
   }
 
+  claim if succeeds { keeps_places(result, @stems) }
   claim if succeeds and given.first() == @stems[0] { result.first() == @stems[0] }
   claim if succeeds and has_distinct_stems(@stems) and @includes_stems(given) { result == @stems }
 
   var stems = @stems
   for count, stem in given {
-    invariant joins_stems(stems, @stems, given[..count])
+    invariant joins_stems(stems, @stems, given[..count]) and keeps_places(stems, @stems)
     invariant if given.first() == @stems[0] { stems.first() == @stems[0] }
     invariant if has_distinct_stems(@stems) and @includes_stems(given) { stems == @stems }
 
@@ -257,31 +280,50 @@ fn problem_with_stems(grammar: Grammar, stems: [NamedStem], allowed: [AffixId]) 
   none
 }
 
-// The first `settled_count` stems are already known not to clash with each other.
-fn Lexeme.problem(self, grammar: Grammar, settled_count: Size = 0) -> Problem? {
-  proved require @fits(grammar)
+// Fails if a stem is unsound or clashes with another, and otherwise returns all the near clashes.
+// The first `checked_count` have passed before, so of those it only checks the `unsettled` ones
+// again.
+fn Lexeme.check_stems(
+  self,
+  grammar: Grammar,
+  checked_count: Size = 0,
+  unsettled: [Size] = [],
+) -> List<Size> fails Problem {
+  proved require @fits(grammar) and checked_count <= @stems.size
+  proved require has_distinct_stems(@stems[..checked_count])
+  proved require every stem in @stems[..checked_count] { @uses(grammar, stem) }
 
-  claim if result is none { has_distinct_stems(@stems) and @uses_every_stem(grammar) }
+  claim if succeeds { has_distinct_stems(@stems) and @uses_every_stem(grammar) }
+  claim if succeeds and checked_count == @stems.size and unsettled.is_empty() {
+    result == @near_clashes
+  }
 
+  var near_clashes = @near_clashes
   for at, stem in @stems {
-    if stem.spellings.any(spelling => spelling.is_empty()) { return :empty_word }
-    if not @allows(stem.ids) { return :irregular_not_allowed(grammar.names_of(stem.ids)) }
-    if not grammar.is_combination(stem.ids) { return :not_combinable(grammar.names_of(stem.ids)) }
-    if not @has_word_on(grammar, stem) { return :irregular_never_used(grammar.names_of(stem.ids)) }
+    // A later record may have added to any stem's spellings.
+    if stem.spellings.any(spelling => spelling.is_empty()) { fail :empty_word }
+    if at < checked_count and not unsettled.has(at) { continue }
+
+    if not @allows(stem.ids) { fail :irregular_not_allowed(grammar.names_of(stem.ids)) }
+    if not grammar.is_combination(stem.ids) { fail :not_combinable(grammar.names_of(stem.ids)) }
+    if not @has_word_on(grammar, stem) { fail :irregular_never_used(grammar.names_of(stem.ids)) }
     for earlier in @stems[..at] {
-      if earlier.ids == stem.ids { return :form_given_twice(grammar.names_of(stem.ids)) }
-      if at >= settled_count and @gap_between(grammar, earlier, stem) is some(ids) {
-        return :irregulars_clash(grammar.names_of(ids))
+      if earlier.ids == stem.ids { fail :form_given_twice(grammar.names_of(stem.ids)) }
+      ids = @gap_between(grammar, earlier, stem) else continue
+      if @has_word_on(grammar, Stem { ids, spellings: [] }) {
+        fail :irregulars_clash(grammar.names_of(ids))
       }
+
+      near_clashes.push_unique(at)
     }
   }
 
-  none
+  near_clashes
 }
 
-// If an irregular prefix and an irregular suffix can share a word, building on either one would use
-// a regular form that the other suppresses. This returns their affixes, unless the entry has a form
-// for them together.
+// If an irregular prefix and an irregular suffix share a word, building on either one would use a
+// regular form that the other suppresses. This returns their affixes if they combine, whatever they
+// need, unless the entry has a form for them together.
 fn Lexeme.gap_between(self, grammar: Grammar, a: Stem, b: Stem) -> List<AffixId>? {
   proved require @fits(grammar) and grammar.knows(a.ids) and grammar.knows(b.ids)
 
@@ -290,8 +332,7 @@ fn Lexeme.gap_between(self, grammar: Grammar, a: Stem, b: Stem) -> List<AffixId>
   both = (a.ids + b.ids.filter(id => not a.ids.has(id))).sorted()
   is_shared =
     grammar.is_combination(both) and a.underlies(grammar, both) and b.underlies(grammar, both)
-  if not is_shared or @stems.any(stem => stem.ids == both) { return none }
-  if @has_word_on(grammar, Stem { ids: both, spellings: [] }) { both } else { none }
+  if is_shared and not @stems.any(stem => stem.ids == both) { both } else { none }
 }
 
 // Whether the stem underlies any word of this entry. It doesn't if what its affixes need isn't
@@ -524,6 +565,11 @@ spec fn joins_stems(all: [Stem], earlier: [Stem], later: [Stem]) -> Bool {
   (every part in earlier + later {
     any whole in all { whole.ids == part.ids and whole.includes(part.spellings) }
   }) and every whole in all { whole.comes_from(earlier + later) }
+}
+
+// Whether `all` begins with stems for the same affixes as the earlier ones, in the same order.
+spec fn keeps_places(all: [Stem], earlier: [Stem]) -> Bool {
+  earlier.size <= all.size and every at, stem in earlier { all[at].ids == stem.ids }
 }
 
 spec fn Stem.comes_from(self, parts: [Stem]) -> Bool {

@@ -25,15 +25,18 @@ fn loads_a_large_table() -> Bool {
     and dictionary.analyze("w7e9").is_empty()
 }
 
-// Each case has these rules, and a line with these names and this clause. N stands for its number.
-table Layout   | rules: Str                                 | names: Str | clause: Str {
-  plain        | "suffix cN\n+e"                            | "cN"       | "cN = vN"
-  whole_class  | "suffix cN\n+e"                            | "cases"    | "cN = vN"
-  stems        | "suffix cN; on sN\n+e"                     | "cN"       | "stem sN = vN"
-  combining    | "suffix cN; with pp ge\n+e"                | "cN"       | "cN = vN"
-  one_need     | "suffix cN; needs un\n+e"                  | "cN un"    | "cN = vN"
-  own_needs    | "suffix cN; needs pN\n+e\nprefix pN\n+p"   | "cN pN"    | "cN = vN"
-  own_partners | "suffix cN\n+e\nprefix pN; with cases\n+p" | "cN pN"    | "cN = vN"
+// Each case has such an affix, and a line with these names and this clause. N stands for its
+// number.
+table Layout   | affix: Str                  | names: Str | clause: Str {
+  plain        | "suffix cN"                 | "cN"       | "cN = vN"
+  whole_class  | "suffix cN"                 | "cases"    | "cN = vN"
+  stems        | "suffix cN; on sN"          | "cN"       | "stem sN = vN"
+  combining    | "suffix cN; with pp ge"     | "cN"       | "cN = vN"
+  one_need     | "suffix cN; needs p7"       | "cN p7"    | "cN = vN"
+  own_needs    | "suffix cN; needs pN"       | "cN pN"    | "cN = vN"
+  own_partners | "suffix cN; with prefixes"  | "cN pN"    | "cN = vN"
+  any_need     | "suffix cN; needs prefixes" | "cN pN"    | "cN = vN"
+  near_clashes | "prefix cN; with pp"        | "cN"       | "cN = vN"
 }
 
 const case_count = 1_000
@@ -56,8 +59,9 @@ fn timed_load(rules: Str, lines: [Text]) -> (Dictionary, Duration) {
 
 // However its affixes depend on each other, a table shouldn't be much slower for being split up.
 fn keeps_pace(layout: Layout) -> Bool {
-  rules = for_each_case(layout.rules).join("\n")
-    + "\n{circumfix}prefix un\n+un\nclass cases: {for_each_case("cN").join(" ")}"
+  rules = for_each_case("{layout.affix}\n+e\nprefix pN\n+p\n").join("")
+    + "{circumfix}class cases: {for_each_case("cN").join(" ")}\n"
+    + "class prefixes: {for_each_case("pN").join(" ")}"
 
   names = ["pp ge"] + for_each_case(layout.names)
   clauses = ["pp = g"] + for_each_case(layout.clause)
@@ -67,7 +71,7 @@ fn keeps_pace(layout: Layout) -> Bool {
   (split, split_time) = timed_load(rules, lines)
   Console.print("{layout}: {whole_time} with one word to a line, and {split_time} with one form")
 
-  words = ["v7", "v7e", "unv7", "pv7"]
+  words = ["v7", "v7e", "pv7"]
   found = words.flat_map(word => split.analyze(word))
   split_time < whole_time * 10 + 1s
     and not found.is_empty()
