@@ -48,6 +48,8 @@ pub type Grammar {
   members: Map<Text, List<AffixId>>,
   // Has the pairs that combine, with the lower id first.
   pairs: Set<(AffixId, AffixId)>,
+  // For each affix, those with a lower id that it combines with.
+  inner_partners: List<List<AffixId>>,
   // For each affix, the others that it needs one of, or none of them if it can stand alone.
   needs: List<List<AffixId>>,
   // The affixes that are in any of those lists.
@@ -57,6 +59,7 @@ pub type Grammar {
   pub readonly membership: Membership = Membership([], []),
 }
   claim every pair in @pairs { pair.0 < pair.1 }
+  claim lists_inner_partners(@inner_partners, @pairs, @names.size)
   claim @spellings.size == @names.size and @needs.size == @names.size
   claim @asked_stems.size == @names.size
   claim every ids in @needs { is_ascending(ids) }
@@ -74,18 +77,20 @@ pub fn Grammar.new(affixes: [Affix], classes: [Class] = []) -> Grammar fails Inv
     spellings: affixes.map(spelling_of),
     members: Map(),
     pairs: Set(),
+    inner_partners: List.filled(affixes.size, []),
     needs: List.filled(affixes.size, []),
     asked_stems: affixes.map(affix => affix.stems),
   }
 
   grammar.define_affixes(affixes)
   grammar.define_classes(affixes, classes)
+  var pairs = Set<(AffixId, AffixId)>()
   for id, affix in affixes {
     invariant grammar.has_affixes(affixes) and grammar.has_members(affixes, classes)
     invariant grammar.has_own_names()
     invariant every a: AffixId {
       every b: AffixId {
-        grammar.pairs.has((a, b))
+        pairs.has((a, b))
           == (a < b
             and ((a < id and invites(affixes, classes, a, b))
               or (b < id and invites(affixes, classes, b, a))))
@@ -96,7 +101,7 @@ pub fn Grammar.new(affixes: [Affix], classes: [Class] = []) -> Grammar fails Inv
 
     partners = grammar.resolve(affix.combines_with + affix.needs, affix.name)
     prove every other: AffixId { partners.has(other) == invites(affixes, classes, id, other) }
-    add_pairs(edit grammar.pairs, id, partners)
+    add_pairs(edit pairs, id, partners)
 
     needed = grammar.resolve(affix.needs, affix.name).filter(other => other != id)
     if needed.is_empty() and not affix.needs.is_empty() {
@@ -107,6 +112,8 @@ pub fn Grammar.new(affixes: [Affix], classes: [Class] = []) -> Grammar fails Inv
     grammar.needs[id] = needed
   }
 
+  grammar.inner_partners = inner_partners_in(pairs, affixes.size)
+  grammar.pairs = pairs
   grammar.membership = Membership(affixes, classes)
   for id, name in grammar.names { grammar.check_rules(name, grammar.spellings[id]) }
   grammar.check_needs()
@@ -152,6 +159,16 @@ fn add_pairs(edit pairs: Set<(AffixId, AffixId)>, id: AffixId, partners: [AffixI
   for other in partners {
     if other != id { pairs.add((min(id, other), max(id, other))) }
   }
+}
+
+fn inner_partners_in(pairs: Set<(AffixId, AffixId)>, affix_count: Size) -> List<List<AffixId>> {
+  proved require every pair in pairs { pair.0 < pair.1 < affix_count }
+
+  claim lists_inner_partners(result, pairs, affix_count)
+
+  var partners: List<List<AffixId>> = List.filled(affix_count, [])
+  for (inner, outer) in pairs { partners[outer].push(inner) }
+  partners
 }
 
 // Each of these mistakes would leave out forms that the rules' author expects.
@@ -327,6 +344,12 @@ pub fn Grammar.meets_needs(self, ids: [AffixId]) -> Bool {
 
 fn Grammar.first_in_need(self, ids: [AffixId]) -> AffixId? {
   proved require @knows(ids)
+
+  claim if result is some(id) {
+    ids.has(id) and not @has_all_needed(ids)
+  } else {
+    @has_all_needed(ids)
+  }
 
   try ids.first_where(id => {
     not @needs[id].is_empty() and ids.all(one => position_in(@needs[id], one) is none)
@@ -525,16 +548,74 @@ pub fn Grammar.peel(self, word: Str) -> List<Peeling> {
     if @leads_to(peeling, word) { result.has(peeling) }
   }
 
-  var found: List<Peeling> = [Peeling { stem: word, ids: [] }]
+  // The peelings are grouped by their innermost affix. Apart from the whole word, an affix is only
+  // tried on the groups of its partners.
+  var groups: List<List<Peeling>> = [[Peeling { stem: word, ids: [] }]]
+  var to_try: List<List<Size>> = List.filled(@spellings.size, [])
   for inner in reverse 0..@spellings.size {
+    invariant to_try.size == @spellings.size and are_below(to_try, groups.size)
+    invariant groups.size > 0 and groups[0].has(Peeling { stem: word, ids: [] })
     invariant every peeling: Peeling {
-      if @leads_to(peeling, word) and every id in peeling.ids { id >= inner } { found.has(peeling) }
+      if @leads_to(peeling, word) and every id in peeling.ids { id >= inner } {
+        @has_filed(groups, to_try, peeling)
+      }
     }
 
-    found.append(@peel_further(found, inner))
+    group = @peel_groups(groups, to_try[inner], inner)
+    if group.is_empty() { continue }
+
+    push_to_each(edit to_try, @inner_partners[inner], groups.size)
+    groups.push(group)
   }
 
+  ungrouped(groups)
+}
+
+// Like `flatten`, but it copies no peeling.
+fn ungrouped(take groups: List<List<Peeling>>) -> List<Peeling> {
+  claim every group in old groups {
+    every peeling in group { result.has(peeling) }
+  }
+
+  var found = List<Peeling>()
+  for group in take groups { found.append(group) }
   found
+}
+
+// Takes one more affix off the first group, and then off those at these positions.
+fn Grammar.peel_groups(
+  self,
+  groups: [List<Peeling>],
+  positions: [Size],
+  inner: AffixId,
+) -> List<Peeling> {
+  proved require inner < @spellings.size and groups.size > 0
+  proved require every at in positions { at < groups.size }
+
+  claim every deeper: Peeling {
+    if any at, group in groups {
+      (at == 0 or positions.has(at)) and @is_peeled_from_any(deeper, group, inner)
+    } {
+      result.has(deeper)
+    }
+  }
+
+  var found = @peel_further(groups[0], inner)
+  for at in positions { found.append(@peel_further(groups[at], inner)) }
+  found
+}
+
+fn push_to_each(edit lists: List<List<Size>>, positions: [Size], item: Size) {
+  proved require every at in positions { at < lists.size }
+
+  claim lists.size == (old lists).size
+  claim every at, list in lists {
+    every one: Size {
+      list.has(one) == ((old lists)[at].has(one) or (one == item and positions.has(at)))
+    }
+  }
+
+  for at in positions { lists[at].push(item) }
 }
 
 // Takes one more affix off each of the peelings that it combines with.
@@ -542,7 +623,7 @@ fn Grammar.peel_further(self, peelings: [Peeling], inner: AffixId) -> List<Peeli
   proved require inner < @spellings.size
 
   claim every deeper: Peeling {
-    if any peeling in peelings { @is_peeled_from(deeper, peeling, inner) } { result.has(deeper) }
+    if @is_peeled_from_any(deeper, peelings, inner) { result.has(deeper) }
   }
 
   var found = List<Peeling>()
@@ -579,6 +660,22 @@ spec fn Grammar.has_affixes(self, affixes: [Affix]) -> Bool {
     @names[id] == affix.name
       and spells_as(@spellings[id], affix)
       and @asked_stems[id] == affix.stems
+  }
+}
+
+spec fn lists_inner_partners(
+  partners: [List<AffixId>],
+  pairs: Set<(AffixId, AffixId)>,
+  affix_count: Int,
+) -> Bool {
+  partners.size == affix_count
+    and are_below(partners, affix_count)
+    and every pair in pairs { partners.get(pair.1) is some(ids) and ids.has(pair.0) }
+}
+
+spec fn are_below(lists: [List<Size>], limit: Int) -> Bool {
+  every list in lists {
+    every item in list { item < limit }
   }
 }
 
@@ -749,6 +846,31 @@ spec fn Grammar.is_peeled_from(self, deeper: Peeling, peeling: Peeling, inner: A
     and (every outer in peeling.ids { @pairs.has((inner, outer)) })
     and @spellings.get(inner) is some(spelling)
     and any classes: List<Text> { spelling.attach(deeper.stem, classes) == peeling.stem }
+}
+
+spec fn Grammar.is_peeled_from_any(
+  self,
+  deeper: Peeling,
+  group: [Peeling],
+  inner: AffixId,
+) -> Bool {
+  any peeling in group { @is_peeled_from(deeper, peeling, inner) }
+}
+
+// Whether the peeling is in a group that each affix which could come off it next will be tried on.
+spec fn Grammar.has_filed(
+  self,
+  groups: [List<Peeling>],
+  to_try: [List<Size>],
+  peeling: Peeling,
+) -> Bool {
+  any at, group in groups {
+    group.has(peeling)
+      and (at == 0
+        or peeling.ids.size > 0 and every inner, positions in to_try {
+          if @pairs.has((inner, peeling.ids[0])) { positions.has(at) }
+        })
+  }
 }
 
 // A form has just the affixes that some names pick if, and only if, it has just those names.
