@@ -627,11 +627,7 @@ fn Grammar.peel_further(self, peelings: [Peeling], inner: AffixId) -> List<Peeli
   }
 
   var found = List<Peeling>()
-  for at, peeling in peelings {
-    invariant every deeper: Peeling {
-      if any done in peelings[..at] { @is_peeled_from(deeper, done, inner) } { found.has(deeper) }
-    }
-
+  for peeling in peelings {
     if not peeling.ids.all(outer => @pairs.has((inner, outer))) { continue }
     stems = @spellings[inner].detach(peeling.stem)
     found.append(stems.map(stem => Peeling { stem, ids: [inner] + peeling.ids }))

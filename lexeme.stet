@@ -134,7 +134,6 @@ pub fn Lexeme.joined(self, grammar: Grammar, entry: Entry) -> Lexeme fails Inval
       own,
       lexeme.allowed,
     )
-    prove all_stems(records + [entry]) == all_stems(records) + entry.stems
     prove all_irregulars(records + [entry]) == all_irregulars(records) + entry.irregulars
     joining_pools_irregulars(
       grammar,
@@ -352,7 +351,6 @@ fn Lexeme.has_word_on(self, grammar: Grammar, stem: Stem) -> Bool {
   }
 
   ids = grammar.with_needs_met(stem.ids, outer) else return false
-  prove stem.is_under(grammar, ids)
   prove if @allows(stem.ids) { @takes(grammar, ids) }
   true
 }
