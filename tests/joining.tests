@@ -37,6 +37,13 @@ test "a word is spelled by the rules for the classes of all of its lines" {
     == ["stop", "stopped"]
 }
 
+test "a later line's class may replace the form that an earlier line's class gave" {
+  latin = "suffix genitive / -us +i for second / + for fourth"
+    + " / class second: genitive / class fourth: genitive"
+
+  expect forms(latin, "manus: fourth / manus: second") == ["manus", "mani"]
+}
+
 test "an irregular form or a stem has the spellings of both lines, with the earlier first" {
   expect forms(rules, "cactus: plural; plural = cacti / cactus: plural; plural = cactuses, cacti")
     == ["cactus", "cacti", "cactuses"]
@@ -113,6 +120,20 @@ test "a later line still can't give an irregular form or a stem twice" {
     == "line 2 of the word list: the stem \"voiced\" is given twice"
 }
 
+test "a first line's forms are checked in order, and a later line's repeats come first" {
+  (word_list, line_number, message) = each(
+    ("go; past = went; past = gone", 1, "the entry's classes don't allow past"),
+    ("go / go; past = went; past = gone", 2, "the forms for past are given twice"),
+  )
+
+  expect refusal("suffix past / +ed", word_list) == "line {line_number} of the word list: {message}"
+}
+
+test "a later line can't add an empty spelling to an earlier form" {
+  expect refusal("suffix past / +ed", "go: past; past = went / go; past = gone,")
+    == "line 2 of the word list: a word can't be empty"
+}
+
 test "a later record can't respell the base word" {
   var dictionary = load(rules, "x")
   entry = Entry { word: "x", irregulars: [Irregular { affixes: [], forms: ["y"] }] }
@@ -135,6 +156,16 @@ test "a line that lets two earlier irregular forms meet has to give their form" 
     == "line 2 of the word list: two irregular forms meet in a+c, so give its form too"
 
   expect forms(needy, "{word_list}; a+c = Z").has("Zd")
+}
+
+test "two irregular forms only meet once the lines allow a whole chain of needs" {
+  chained = "suffix a; needs b d / +a / suffix b / +b / prefix c; with a d e / +c"
+    + " / suffix d; needs e / +d / suffix e; with a / +e / class k: d"
+
+  word_list = "x: a b c; a = A; c = C / x: k"
+  expect forms(chained, word_list) == ["x", "xb", "Ab", "C"]
+  expect refusal(chained, "{word_list} / x: e")
+    == "line 3 of the word list: two irregular forms meet in a+c, so give its form too"
 }
 
 test "a record that's refused leaves the earlier entry as it was" {
