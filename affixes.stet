@@ -9,15 +9,15 @@ import ./grammar { AffixId, Grammar, Peeling }
 import ./lexeme { Lexeme, Stem, all_classes, has_distinct_stems, records_for }
 import ./notation
 import ./problem
-import ./spelling
+import ./records
 
-pub type Affix = grammar.Affix
-pub type Class = grammar.Class
-pub type Rule = grammar.Rule
-pub type Side = spelling.Side
-pub type Entry = lexeme.Entry
-pub type Irregular = lexeme.Irregular
-pub type NamedStem = lexeme.NamedStem
+pub type Affix = records.Affix
+pub type Class = records.Class
+pub type Rule = records.Rule
+pub type Side = records.Side
+pub type Entry = records.Entry
+pub type Irregular = records.Irregular
+pub type NamedStem = records.NamedStem
 pub type Invalid = problem.Invalid
 pub type Problem = problem.Problem
 pub type BadLine = notation.BadLine

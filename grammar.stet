@@ -6,36 +6,8 @@ import ./meaning {
 }
 import ./membership { Membership }
 import ./problem { Invalid }
-import ./spelling { Change, Side, Spelling }
-
-// Takes `strip` off the affix's end of a word and puts `add` there, if the letters that are left at
-// that end match `condition`. A condition has letters, "." and sets such as "[^aeiou]".
-pub data Rule {
-  strip: Text = "",
-  add: Text = "",
-  condition: Text = "",
-  // If this names any classes, the rule only fits the words of an entry that has one of them.
-  classes: List<Text> = [],
-}
-
-pub data Affix {
-  name: Text,
-  side: Side,
-  // The first rule that fits a word is used. If none does, the word doesn't take this affix.
-  rules: List<Rule>,
-  // The affixes or classes that may share a word with this one. Either of a pair can name the
-  // other.
-  combines_with: List<Text> = [],
-  // If this names any affixes or classes, a word that has this affix must have one of those too, as
-  // in "undrinkable" but not "undrink". It combines with all of them.
-  needs: List<Text> = [],
-  // The names of the stems that it asks for, if it's a word's innermost prefix or suffix. It takes
-  // the first that the entry gives.
-  stems: List<Text> = [],
-}
-
-// A name for several affixes. Its members are affixes, or classes that come before it.
-pub data Class { name: Text, members: List<Text> }
+import ./records { Affix, Class, Side }
+import ./spelling { Change, Spelling }
 
 // An affix's position in the grammar. A word's affixes are always listed and attached in this
 // order.

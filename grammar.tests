@@ -1,4 +1,5 @@
 import random
+import ./records { Rule }
 
 fn suffix(name: Str, take combines_with: List<Text> = []) -> Affix {
   Affix { name, side: :suffix, rules: [Rule { add: name }], combines_with }

@@ -1,25 +1,7 @@
 // One entry of the word list, and how it's spelled with each combination of affixes.
 import ./grammar { AffixId, Grammar, Peeling, is_ascending, lists_resolve_together, position_in }
 import ./problem { Invalid, Problem }
-
-pub data Entry {
-  word: Text,
-  // Tells apart entries that are spelled alike, such as "lie" (recline) and "lie" (deceive).
-  sense: Text = "",
-  // The classes and single affixes that the word accepts. It has these classes, and those that they
-  // name.
-  classes: List<Text> = [],
-  irregulars: List<Irregular> = [],
-  stems: List<NamedStem> = [],
-}
-
-// What a word becomes with some affixes, in place of what their rules would make. Further affixes
-// are attached to these forms. With no forms, it says that the word has none for these affixes.
-pub data Irregular { affixes: List<Text>, forms: List<Text> }
-
-// What takes the base word's place under an affix that asks for it by name. With no spellings, it
-// says that the words which would be built on it don't exist.
-pub data NamedStem { name: Text, spellings: List<Text> }
+import ./records { Entry, Irregular, NamedStem }
 
 // What affixes are attached to. It's the base word, a named stem, or an irregular form that
 // includes some.

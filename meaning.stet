@@ -1,7 +1,6 @@
 // What the user's affixes and classes say, with no mention of how they're loaded. The claims are
 // written in terms of these definitions, which are never compiled.
-import ./grammar { Affix, Class, Rule }
-import ./spelling { Side }
+import ./records { Affix, Class, Rule, Side }
 
 // Whether a name is that of the affix at `id`, or of a class that has it at any depth.
 pub spec fn covers(affixes: [Affix], classes: [Class], name: Str, id: Int) -> Bool {

@@ -1,5 +1,5 @@
 // Which classes an entry has, given the names that it lists.
-import ./grammar { Affix, Class }
+import ./records { Affix, Class }
 import ./meaning { gives_class, has_rule_for }
 
 // Only keeps the classes that some rule is for, so that the others cost an entry nothing.

@@ -1,4 +1,4 @@
-import ./grammar { Rule }
+import ./records { Rule }
 
 // No rule is for `noun`, and `twin` has the same affixes as `third`.
 fn latin() -> Membership {

@@ -1,10 +1,9 @@
 // Reads the text formats for rules and word lists, which README.md describes.
 import unicode
 import ./condition { Condition }
-import ./grammar { Affix, Class, Grammar, Rule }
-import ./lexeme { Entry, Irregular, NamedStem }
+import ./grammar { Grammar }
 import ./problem { Problem }
-import ./spelling { Side }
+import ./records { Affix, Class, Entry, Irregular, NamedStem, Rule, Side }
 
 pub table Source | title: Str {
   rules          | "the rules"

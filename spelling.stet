@@ -2,8 +2,7 @@
 import unicode
 import ./condition { Condition, first_covered }
 import ./membership { Membership }
-
-pub type Side = prefix | suffix
+import ./records { Side }
 
 // Takes `strip` off one end of a stem and puts `add` there, if the rest meets the condition. If
 // it has any classes, it's only for the entries that have one of them.
@@ -17,7 +16,7 @@ pub data Spelling { side: Side, changes: List<Change> }
 pub fn Spelling.attach(self, stem: Str, classes: [Text]) -> Text? {
   claim if result is some(word) {
     any at, change in @changes {
-      @is_first_to_fit(at, stem, classes) and @side.links(change, stem, word)
+      @is_first_to_fit(at, stem, classes) and links(@side, change, stem, word)
     }
   }
 
@@ -31,13 +30,13 @@ pub fn Spelling.attach(self, stem: Str, classes: [Text]) -> Text? {
   }
 
   for change in @changes {
-    rest = @side.without(stem, change.strip) else continue
+    rest = without(@side, stem, change.strip) else continue
     if rest.is_empty() and change.add.is_empty() { continue }
     if not change.classes.is_empty() and not change.classes.any(one => classes.has(one)) {
       continue
     }
 
-    if @side.meets(rest, change.condition) { return @side.joined(rest, change.add) }
+    if meets(@side, rest, change.condition) { return joined(@side, rest, change.add) }
   }
 
   none
@@ -60,15 +59,15 @@ pub fn Spelling.detach(self, word: Str) -> List<Text> {
     invariant every stem: Text {
       every classes: List<Text> {
         if @attach(stem, classes) == word and any done in 0..at {
-          @is_first_to_fit(done, stem, classes) and @side.links(@changes[done], stem, word)
+          @is_first_to_fit(done, stem, classes) and links(@side, @changes[done], stem, word)
         } {
           stems.has(stem)
         }
       }
     }
 
-    rest = @side.without(word, change.add) else continue
-    stem = @side.joined(rest, change.strip)
+    rest = without(@side, word, change.add) else continue
+    stem = joined(@side, rest, change.strip)
     if not stems.has(stem) and @makes(stem, word, at) { stems.push(stem) }
   }
 
@@ -112,9 +111,9 @@ pub fn Spelling.first_hidden(self, membership: Membership) -> (Size, Size)? {
     fits_by_letters(@changes[hidden], @side, stem)
     fits_by_letters(@changes[above], @side, stem)
     unicode.utf8_decodes_to_scalars(stem)
-    prove patterns[hidden].begins(@side.inward(utf8_chars(stem)))
-    prove every letter in @side.inward(utf8_chars(stem)) { unicode.is_scalar_value(letter) }
-    prove patterns[above].begins(@side.inward(utf8_chars(stem)))
+    prove patterns[hidden].begins(inward(@side, utf8_chars(stem)))
+    prove every letter in inward(@side, utf8_chars(stem)) { unicode.is_scalar_value(letter) }
+    prove patterns[above].begins(inward(@side, utf8_chars(stem)))
   }
 
   (hidden, above)
@@ -132,7 +131,7 @@ fn Change.is_for_all_of(self, other: Change, membership: Membership) -> Bool {
 fn Change.pattern(self, side: Side) -> Condition {
   claim every letters: List<Int> {
     if letters.size > 0 {
-      @fits_letters(side, letters) == result.begins(side.inward(letters))
+      @fits_letters(side, letters) == result.begins(inward(side, letters))
     }
   }
 
@@ -144,22 +143,22 @@ fn Change.pattern(self, side: Side) -> Condition {
   }
 }
 
-fn Side.without(self, word: Str, part: Str) -> Str? {
-  match self {
+fn without(side: Side, word: Str, part: Str) -> Str? {
+  match side {
     :prefix => word.strip_prefix(part)
     :suffix => word.strip_suffix(part)
   }
 }
 
-fn Side.joined(self, rest: Str, part: Str) -> Text {
-  match self {
+fn joined(side: Side, rest: Str, part: Str) -> Text {
+  match side {
     :prefix => part + rest
     :suffix => rest + part
   }
 }
 
-fn Side.meets(self, rest: Str, condition: Condition) -> Bool {
-  match self {
+fn meets(side: Side, rest: Str, condition: Condition) -> Bool {
+  match side {
     :prefix => condition.matches_start(rest)
     :suffix => condition.matches_end(rest)
   }
@@ -199,8 +198,8 @@ pub spec fn Spelling.hides(self, membership: Membership, above: Int, hidden: Int
     }
 }
 
-spec fn Side.inward(self, letters: [Int]) -> [Int] {
-  if self == :prefix { letters } else { letters.reversed() }
+spec fn inward(side: Side, letters: [Int]) -> [Int] {
+  if side == :prefix { letters } else { letters.reversed() }
 }
 
 // Whether the stem has the strip at this side, the rest meets the condition, and a word is left.
@@ -232,8 +231,8 @@ spec fn Change.applied(self, side: Side, stem: [u8]) -> [u8] {
 }
 
 // Whether a stem and a word differ only by this change.
-spec fn Side.links(self, change: Change, stem: Str, word: Str) -> Bool {
-  @without(stem, change.strip) is some(rest) and @without(word, change.add) == rest
+spec fn links(side: Side, change: Change, stem: Str, word: Str) -> Bool {
+  without(side, stem, change.strip) is some(rest) and without(side, word, change.add) == rest
 }
 
 proof fn fits_by_letters(change: Change, side: Side, stem: Str) {
