@@ -9,7 +9,7 @@ import ./problem { Invalid }
 import ./records { Affix, Class, Side }
 import ./spelling { Change, Spelling }
 
-part grammar/needs, grammar/peeling
+part grammar/needs, grammar/peeling, grammar/stems
 
 // An affix's position in the grammar. A word's affixes are always listed and attached in this
 // order.
@@ -256,48 +256,6 @@ pub fn Grammar.is_inside(self, inner: AffixId, outer: AffixId) -> Bool {
   inner < outer and @spellings[inner].side == @spellings[outer].side
 }
 
-// Whether one of the affixes asks for this stem.
-pub fn Grammar.asks_for(self, ids: [AffixId], stem_name: Text) -> Bool {
-  proved require @knows(ids)
-
-  ids.any(id => @asked_stems[id].has(stem_name))
-}
-
-// Returns the position of the stem that a word with these affixes takes, among the names of those
-// that its entry gives. Only its innermost prefix and its innermost suffix ask, in their order.
-pub fn Grammar.chosen_stem(self, ids: [AffixId], given: [Text]) -> Size? {
-  proved require @knows(ids) and is_ascending(ids)
-
-  claim (result is none) == every id in ids { not @finds_a_stem(ids, id, given) }
-  claim if result is some(at) {
-    at < given.size and every name: Text { @takes_stem(ids, given, name) == (name == given[at]) }
-  }
-
-  if given.is_empty() { return none }
-  for count, id in ids {
-    invariant every done in ids[..count] { not @finds_a_stem(ids, done, given) }
-
-    if ids.any(inner => @is_inside(inner, id)) { continue }
-    if first_given(@asked_stems[id], given) is some(at) { return at }
-  }
-
-  none
-}
-
-fn first_given(asked: [Text], given: [Text]) -> Size? {
-  claim (result is none) == every name in asked { not given.has(name) }
-  claim if result is some(at) {
-    at < given.size
-      and every name: Text { is_first_given(asked, given, name) == (name == given[at]) }
-  }
-
-  for name in asked {
-    if given.find(name) is some(at) { return at }
-  }
-
-  none
-}
-
 // Whether the affixes are in order, and each combines with all of the others.
 pub fn Grammar.is_combination(self, ids: [AffixId]) -> Bool {
   claim result == @all_combine(ids)
@@ -500,23 +458,6 @@ pub spec fn Grammar.are_named(self, ids: [AffixId], names: [Text]) -> Bool {
 
 pub spec fn Grammar.side_of(self, id: AffixId) -> Side? { @spellings.get(id)?.side }
 
-// Whether the affix is the word's innermost on its side, and asks for one of the given stems.
-pub spec fn Grammar.finds_a_stem(self, ids: [AffixId], id: AffixId, given: [Text]) -> Bool {
-  (every inner in ids { inner >= id or @side_of(inner) != @side_of(id) })
-    and @asked_stems.get(id) is some(asked)
-    and any name in asked { given.has(name) }
-}
-
-// Whether this is the stem that's taken by the first of a word's affixes to find one.
-pub spec fn Grammar.takes_stem(self, ids: [AffixId], given: [Text], name: Str) -> Bool {
-  any id in ids {
-    @finds_a_stem(ids, id, given)
-      and (every other in ids { other >= id or not @finds_a_stem(ids, other, given) })
-      and @asked_stems.get(id) is some(asked)
-      and is_first_given(asked, given, name)
-  }
-}
-
 pub spec fn Grammar.attached(self, stem: Str, ids: [AffixId], classes: [Text]) -> Text? {
   if ids.size == 0 { return stem }
   spelling = try @spellings.get(ids[0])
@@ -646,27 +587,4 @@ pub proof fn only_own_rules_are_used(
       word,
     )
   }
-}
-
-pub proof fn stems_are_asked_for_as_given(
-  grammar: Grammar,
-  affixes: [Affix],
-  classes: [Class],
-  ids: [AffixId],
-  names: [Text],
-  given: [Text],
-) {
-  require grammar.is_made_from(affixes, classes), grammar.has_own_names()
-  require grammar.are_named(ids, names)
-
-  claim every id in 0..affixes.size {
-    meaning.finds_a_stem(affixes, names, given, id)
-      == (ids.has(id) and grammar.finds_a_stem(ids, id, given))
-  }
-
-  claim every name: Text {
-    meaning.takes_stem(affixes, names, given, name) == grammar.takes_stem(ids, given, name)
-  }
-
-  prove every id, affix in affixes { ids.has(id) == names.has(affix.name) }
 }
