@@ -11,74 +11,56 @@ pub fn Grammar.peel(self, word: Str) -> List<Peeling> {
     if @leads_to(peeling, word) { result.has(peeling) }
   }
 
-  // The peelings are grouped by their innermost affix. Apart from the whole word, an affix is only
-  // tried on the groups of its partners.
-  var groups: List<List<Peeling>> = [[Peeling { stem: word, ids: [] }]]
-  var to_try: List<List<Size>> = List.filled(@spellings.size, [])
+  unpeeled: List<Peeling> = [Peeling { stem: word, ids: [] }]
+
+  // Affixes come off from the outermost inward. Each one that does adds a group, which has the
+  // peelings where it's the innermost.
+  var groups = List<List<Peeling>>()
+
+  // For each affix, the positions in `groups` of those that its outer partners have added. It can't
+  // come off any other group, and a large grammar makes too many to try.
+  var partner_groups: List<List<Size>> = List.filled(@spellings.size, [])
   for inner in reverse 0..@spellings.size {
-    invariant to_try.size == @spellings.size and are_below(to_try, groups.size)
-    invariant groups.size > 0 and groups[0].has(Peeling { stem: word, ids: [] })
+    invariant partner_groups.size == @spellings.size and are_below(partner_groups, groups.size)
     invariant every peeling: Peeling {
-      if @leads_to(peeling, word) and every id in peeling.ids { id >= inner } {
-        @has_filed(groups, to_try, peeling)
+      if @leads_to(peeling, word)
+          and peeling.ids.size > 0
+          and every id in peeling.ids { id >= inner } {
+        @has_filed(groups, partner_groups, peeling)
       }
     }
 
-    group = @peel_groups(groups, to_try[inner], inner)
+    group = @group_for(inner, unpeeled, groups, partner_groups[inner])
     if group.is_empty() { continue }
 
-    push_to_each(edit to_try, @inner_partners[inner], groups.size)
+    push_to_each(edit partner_groups, @inner_partners[inner], groups.size)
     groups.push(group)
   }
 
-  ungrouped(groups)
+  concatenated(unpeeled, groups)
 }
 
-// Like `flatten`, but it copies no peeling.
-fn ungrouped(take groups: List<List<Peeling>>) -> List<Peeling> {
-  claim every group in old groups {
-    every peeling in group { result.has(peeling) }
-  }
-
-  var found = List<Peeling>()
-  for group in take groups { found.append(group) }
-  found
-}
-
-// Takes one more affix off the first group, and then off those at these positions.
-fn Grammar.peel_groups(
+// Takes an affix off the unpeeled word, and then off the groups at these positions.
+fn Grammar.group_for(
   self,
+  inner: AffixId,
+  unpeeled: [Peeling],
   groups: [List<Peeling>],
   positions: [Size],
-  inner: AffixId,
 ) -> List<Peeling> {
-  proved require inner < @spellings.size and groups.size > 0
-  proved require every at in positions { at < groups.size }
+  proved require inner < @spellings.size and every at in positions { at < groups.size }
 
   claim every deeper: Peeling {
-    if any at, group in groups {
-      (at == 0 or positions.has(at)) and @is_peeled_from_any(deeper, group, inner)
+    if @is_peeled_from_any(deeper, unpeeled, inner) or any at, group in groups {
+      positions.has(at) and @is_peeled_from_any(deeper, group, inner)
     } {
       result.has(deeper)
     }
   }
 
-  var found = @peel_further(groups[0], inner)
+  var found = @peel_further(unpeeled, inner)
   for at in positions { found.append(@peel_further(groups[at], inner)) }
   found
-}
-
-fn push_to_each(edit lists: List<List<Size>>, positions: [Size], item: Size) {
-  proved require every at in positions { at < lists.size }
-
-  claim lists.size == (old lists).size
-  claim every at, list in lists {
-    every one: Size {
-      list.has(one) == ((old lists)[at].has(one) or (one == item and positions.has(at)))
-    }
-  }
-
-  for at in positions { lists[at].push(item) }
 }
 
 // Takes one more affix off each of the peelings that it combines with.
@@ -97,6 +79,30 @@ fn Grammar.peel_further(self, peelings: [Peeling], inner: AffixId) -> List<Peeli
   }
 
   found
+}
+
+fn push_to_each(edit lists: List<List<Size>>, positions: [Size], item: Size) {
+  proved require every at in positions { at < lists.size }
+
+  claim lists.size == (old lists).size
+  claim every at, list in lists {
+    every one: Size {
+      list.has(one) == ((old lists)[at].has(one) or (one == item and positions.has(at)))
+    }
+  }
+
+  for at in positions { lists[at].push(item) }
+}
+
+// Like `first + rest.flatten()`, but it copies no peeling.
+fn concatenated(take first: List<Peeling>, take rest: List<List<Peeling>>) -> List<Peeling> {
+  claim every peeling in old first { result.has(peeling) }
+  claim every group in old rest {
+    every peeling in group { result.has(peeling) }
+  }
+
+  for group in take rest { first.append(group) }
+  first
 }
 
 // The claims are written in terms of these definitions, which are never compiled.
@@ -126,14 +132,12 @@ spec fn Grammar.is_peeled_from_any(
 spec fn Grammar.has_filed(
   self,
   groups: [List<Peeling>],
-  to_try: [List<Size>],
+  partner_groups: [List<Size>],
   peeling: Peeling,
 ) -> Bool {
-  any at, group in groups {
-    group.has(peeling)
-      and (at == 0
-        or peeling.ids.size > 0 and every inner, positions in to_try {
-          if @pairs.has((inner, peeling.ids[0])) { positions.has(at) }
-        })
+  peeling.ids.size > 0 and any at, group in groups {
+    group.has(peeling) and every inner, positions in partner_groups {
+      if @pairs.has((inner, peeling.ids[0])) { positions.has(at) }
+    }
   }
 }
