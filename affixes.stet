@@ -6,7 +6,7 @@ pub module
 must only panic explicitly
 
 import ./grammar { AffixId, Grammar, Peeling }
-import ./lexeme { Lexeme, Stem, all_classes, has_distinct_stems, records_for }
+import ./lexeme { Lexeme, all_classes, has_distinct_stems, records_for }
 import ./notation
 import ./problem
 import ./records
@@ -52,8 +52,7 @@ pub type Dictionary {
   // Entries' lists of classes and affixes that took a search to check. Many words share each one.
   checked_lists: Set<List<Text>> = Set(),
 }
-  claim every at, entry in @lexemes { is_indexed(@by_stem, entry.stems, at) }
-  claim every at, entry in @lexemes { is_indexed(@by_stem, entry.named_stems, at) }
+  claim every at, entry in @lexemes { is_indexed(@by_stem, entry, at) }
   claim every entry in @lexemes { entry.fits(@grammar) and has_distinct_stems(entry.stems) }
   claim lists_only_below(@by_stem, @lexemes.size) and lists_once(@by_stem)
   // No two affixes have the same name, and no two entries have the same word and sense.
@@ -162,8 +161,7 @@ pub fn Dictionary.add(edit self, entry: Entry) fails Invalid {
     if is_new { @checked_lists.add(entry.classes) }
   }
 
-  index(edit @by_stem, added.stems, position)
-  index(edit @by_stem, added.named_stems, position)
+  index(edit @by_stem, added, position)
   if is_new { @lexemes.push(added) } else { @lexemes[position] = added }
 
   prove every entries: List<Entry> {
@@ -192,23 +190,44 @@ fn Dictionary.position_for(self, entry: Entry) -> Size {
   @lexemes.size
 }
 
-fn index(edit by_stem: Map<Text, List<Size>>, stems: [Stem], position: Size) {
+fn index(edit by_stem: Map<Text, List<Size>>, entry: Lexeme, position: Size) {
   proved require lists_once(by_stem)
 
-  claim is_indexed(by_stem, stems, position) and keeps_all(old by_stem, by_stem)
+  claim is_indexed(by_stem, entry, position) and keeps_all(old by_stem, by_stem)
   claim only_adds(old by_stem, by_stem, position) and lists_once(by_stem)
 
-  for at, stem in stems {
-    invariant is_indexed(by_stem, stems[..at], position) and keeps_all(old by_stem, by_stem)
+  for count, stem in entry.stems {
+    invariant every done in entry.stems[..count] { lists_all(by_stem, done.spellings, position) }
+    invariant keeps_all(old by_stem, by_stem)
     invariant only_adds(old by_stem, by_stem, position) and lists_once(by_stem)
 
-    for count, text in stem.spellings {
-      invariant is_indexed(by_stem, stems[..at], position) and keeps_all(old by_stem, by_stem)
-      invariant only_adds(old by_stem, by_stem, position) and lists_once(by_stem)
-      invariant every done in stem.spellings[..count] { lists(by_stem, done, position) }
+    index_spellings(edit by_stem, stem.spellings, position)
+  }
 
-      insert_in_order(edit by_stem.get_or_insert(text, []), position)
+  for count, named in entry.named_stems {
+    invariant every done in entry.stems { lists_all(by_stem, done.spellings, position) }
+    invariant every done in entry.named_stems[..count] {
+      lists_all(by_stem, done.spellings, position)
     }
+
+    invariant keeps_all(old by_stem, by_stem)
+    invariant only_adds(old by_stem, by_stem, position) and lists_once(by_stem)
+
+    index_spellings(edit by_stem, named.spellings, position)
+  }
+}
+
+fn index_spellings(edit by_stem: Map<Text, List<Size>>, spellings: [Text], position: Size) {
+  proved require lists_once(by_stem)
+
+  claim lists_all(by_stem, spellings, position) and keeps_all(old by_stem, by_stem)
+  claim only_adds(old by_stem, by_stem, position) and lists_once(by_stem)
+
+  for count, text in spellings {
+    invariant lists_all(by_stem, spellings[..count], position) and keeps_all(old by_stem, by_stem)
+    invariant only_adds(old by_stem, by_stem, position) and lists_once(by_stem)
+
+    insert_in_order(edit by_stem.get_or_insert(text, []), position)
   }
 }
 
@@ -529,10 +548,13 @@ spec fn lists_once(by_stem: Map<Text, List<Size>>) -> Bool {
   every _, positions in by_stem { positions.all_distinct(position => position) }
 }
 
-spec fn is_indexed(by_stem: Map<Text, List<Size>>, stems: [Stem], position: Int) -> Bool {
-  every stem in stems {
-    every text in stem.spellings { lists(by_stem, text, position) }
-  }
+spec fn lists_all(by_stem: Map<Text, List<Size>>, spellings: [Text], position: Int) -> Bool {
+  every text in spellings { lists(by_stem, text, position) }
+}
+
+spec fn is_indexed(by_stem: Map<Text, List<Size>>, entry: Lexeme, position: Int) -> Bool {
+  (every stem in entry.stems { lists_all(by_stem, stem.spellings, position) })
+    and every named in entry.named_stems { lists_all(by_stem, named.spellings, position) }
 }
 
 spec fn keeps_all(before: Map<Text, List<Size>>, after: Map<Text, List<Size>>) -> Bool {

@@ -1,12 +1,12 @@
 // A language's affixes and classes, and which affixes may share a word.
 import ./condition { Condition }
 import ./meaning {
-  any_covers, covers, invites, is_first_given, is_for_entry, is_spelled_by_own_rules, is_step,
-  may_share_a_word,
+  any_covers, covers, has_stem, invites, is_first_given, is_for_entry, is_spelled_by_own_rules,
+  is_step, may_share_a_word,
 }
 import ./membership { Membership }
 import ./problem { Invalid }
-import ./records { Affix, Class, Side }
+import ./records { Affix, Class, NamedStem, Side }
 import ./spelling { Change, Spelling }
 
 part grammar/loading, grammar/needs, grammar/peeling, grammar/stems
@@ -156,9 +156,33 @@ pub fn Grammar.combinations(self, allowed: [AffixId]) -> List<List<AffixId>> {
   found
 }
 
+// Returns the words that the affixes make of these spellings, once each.
+pub fn Grammar.attach_to_each(
+  self,
+  spellings: [Text],
+  ids: [AffixId],
+  classes: [Text],
+) -> List<Text> {
+  proved require @knows(ids)
+
+  claim every word: Text { result.has(word) == @makes(spellings, ids, classes, word) }
+  claim result.all_distinct(word => word)
+
+  var words = List<Text>()
+  for at, spelling in spellings {
+    invariant every word: Text {
+      words.has(word) == @makes(spellings[..at], ids, classes, word)
+    }
+
+    if @attach_all(spelling, ids, classes) is some(word) { words.push_unique(word) }
+  }
+
+  words
+}
+
 // Attaches each affix in turn, for an entry that has these classes. Returns none if one of them has
 // no rule that fits.
-pub fn Grammar.attach_all(self, stem: Str, ids: [AffixId], classes: [Text]) -> Text? {
+fn Grammar.attach_all(self, stem: Str, ids: [AffixId], classes: [Text]) -> Text? {
   proved require @knows(ids)
 
   claim result == @attached(stem, ids, classes)
@@ -238,6 +262,16 @@ pub spec fn Grammar.attached(self, stem: Str, ids: [AffixId], classes: [Text]) -
   if ids.size == 0 { return stem }
   spelling = try @spellings.get(ids[0])
   @attached(try spelling.attach(stem, classes), ids[1..], classes)
+}
+
+pub spec fn Grammar.makes(
+  self,
+  spellings: [Text],
+  ids: [AffixId],
+  classes: [Text],
+  word: Str,
+) -> Bool {
+  any spelling in spellings { @attached(spelling, ids, classes) == word }
 }
 
 // A form has just the affixes that some names pick if, and only if, it has just those names.

@@ -3,8 +3,7 @@ import ./grammar { AffixId, Grammar, Peeling, is_ascending, lists_resolve_togeth
 import ./problem { Invalid, Problem }
 import ./records { Entry, Irregular, NamedStem }
 
-// What affixes are attached to. It's the base word, a named stem, or an irregular form that
-// includes some.
+// What affixes are attached to. It's the base word, or an irregular form that includes some.
 pub data Stem { ids: List<AffixId>, spellings: List<Text> }
 
 // An entry that has been checked against a grammar.
@@ -16,15 +15,12 @@ pub type Lexeme {
   pub readonly classes: List<Text>,
   // The base word, and then the irregular forms.
   pub readonly stems: List<Stem>,
-  pub readonly named_stems: List<Stem>,
-  // The name of each of those.
-  pub readonly stem_names: List<Text>,
+  pub readonly named_stems: List<NamedStem>,
   // The positions in `stems` of those that would clash with an earlier one, if the entry allowed
   // what their affixes need.
   near_clashes: List<Size> = [],
 }
-  claim @stem_names.size == @named_stems.size and @stem_names.all_distinct(name => name)
-  claim every stem in @named_stems { stem.ids.is_empty() }
+  claim @named_stems.all_distinct(named => named.name)
   claim is_ascending(@allowed) and every stem in @stems { is_ascending(stem.ids) }
   claim @stems.size > 0 and @stems[0].ids.is_empty() and @stems[0].spellings == [@word]
 
@@ -51,8 +47,7 @@ pub fn Lexeme.new(grammar: Grammar, entry: Entry) -> Lexeme fails Invalid {
     allowed,
     classes: grammar.membership.classes_of(entry.classes),
     stems,
-    named_stems: entry.stems.map(named => Stem { ids: [], spellings: named.spellings }),
-    stem_names: entry.stems.map(named => named.name),
+    named_stems: entry.stems,
   }
 
   lexeme.near_clashes = lexeme.check_stems(grammar) catch problem {
@@ -92,7 +87,7 @@ pub fn Lexeme.joined(self, grammar: Grammar, entry: Entry) -> Lexeme fails Inval
     fail Invalid { subject: @word, problem }
   }
 
-  (stem_names, named_stems) = @named_stems_with(entry.stems)
+  named_stems = @named_stems_with(entry.stems)
   var lexeme = Lexeme {
     word: @word,
     sense: @sense,
@@ -100,7 +95,6 @@ pub fn Lexeme.joined(self, grammar: Grammar, entry: Entry) -> Lexeme fails Inval
     classes: union(@classes, grammar.membership.classes_of(entry.classes)),
     stems: @stems_with(grammar, given),
     named_stems,
-    stem_names,
     near_clashes: @near_clashes,
   }
 
@@ -191,7 +185,12 @@ fn Lexeme.stems_with(self, grammar: Grammar, given: [Stem]) -> List<Stem> fails 
       fail Invalid { subject: @word, problem: :form_given_twice(grammar.names_of(stem.ids)) }
     }
 
-    if not join(edit stems, stems.find_where(own => own.ids == stem.ids), stem) {
+    at = stems.find_where(own => own.ids == stem.ids) else {
+      stems.push(stem)
+      continue
+    }
+
+    if not join(edit stems[at].spellings, stem.spellings) {
       fail Invalid { subject: @word, problem: :form_contradicted(grammar.names_of(stem.ids)) }
     }
   }
@@ -199,47 +198,42 @@ fn Lexeme.stems_with(self, grammar: Grammar, given: [Stem]) -> List<Stem> fails 
   stems
 }
 
-fn Lexeme.named_stems_with(self, given: [NamedStem]) -> (List<Text>, List<Stem>) fails Invalid {
-  claim if succeeds { are_named_stems(result.0, result.1) }
+fn Lexeme.named_stems_with(self, given: [NamedStem]) -> List<NamedStem> fails Invalid {
+  claim if succeeds { result.all_distinct(named => named.name) }
   claim every records: List<Entry> {
-    if succeeds and pools_stems(@stem_names, @named_stems, all_stems(records)) {
-      pools_stems(result.0, result.1, all_stems(records) + given)
+    if succeeds and pools_stems(@named_stems, all_stems(records)) {
+      pools_stems(result, all_stems(records) + given)
     }
   }
 
-  claim if succeeds and @includes_named_stems(given) { result == (@stem_names, @named_stems) }
+  claim if succeeds and @includes_named_stems(given) { result == @named_stems }
 
-  var names = @stem_names, stems = @named_stems
+  var named_stems = @named_stems
   for count, named in given {
-    invariant are_named_stems(names, stems)
+    invariant named_stems.all_distinct(own => own.name)
     invariant every records: List<Entry> {
-      if pools_stems(@stem_names, @named_stems, all_stems(records)) {
-        pools_stems(names, stems, all_stems(records) + given[..count])
+      if pools_stems(@named_stems, all_stems(records)) {
+        pools_stems(named_stems, all_stems(records) + given[..count])
       }
     }
 
-    if not join(edit stems, names.find(named.name), Stem { ids: [], spellings: named.spellings }) {
-      fail Invalid { subject: @word, problem: :stem_contradicted(named.name) }
+    at = named_stems.find_where(own => own.name == named.name) else {
+      named_stems.push(named)
+      continue
     }
 
-    names.push_unique(named.name)
+    if not join(edit named_stems[at].spellings, named.spellings) {
+      fail Invalid { subject: @word, problem: :stem_contradicted(named.name) }
+    }
   }
 
-  (names, stems)
+  named_stems
 }
 
-// Adds a stem's spellings to the one that it repeats, or else adds the stem. Returns false if just
-// one of the two says that there are none.
-fn join(edit stems: List<Stem>, repeated: Int?, stem: Stem) -> Bool {
-  proved require if repeated is some(at) { 0 <= at < stems.size }
-
-  if repeated is some(at) {
-    if stems[at].spellings.is_empty() != stem.spellings.is_empty() { return false }
-    stems[at].spellings = union(stems[at].spellings, stem.spellings)
-  } else {
-    stems.push(stem)
-  }
-
+// Adds a later record's spellings. Returns false if just one of the two says that there are none.
+fn join(edit spellings: List<Text>, later: [Text]) -> Bool {
+  if spellings.is_empty() != later.is_empty() { return false }
+  spellings = union(spellings, later)
   true
 }
 
@@ -371,17 +365,6 @@ fn Lexeme.stem_for(self, grammar: Grammar, ids: [AffixId]) -> Size {
   best
 }
 
-// A named stem only ever stands in for the base word, and not for an irregular form.
-fn Lexeme.stem_to_build_on(self, grammar: Grammar, ids: [AffixId]) -> read Stem {
-  proved require grammar.knows(ids) and is_ascending(ids)
-
-  claim every stem: Stem { @is_built_on(grammar, ids, stem) == (stem == result) }
-
-  at = @stem_for(grammar, ids)
-  if at == 0 and grammar.chosen_stem(ids, @stem_names) is some(named) { return @named_stems[named] }
-  @stems[at]
-}
-
 pub fn Lexeme.is_irregular(self, grammar: Grammar, ids: [AffixId]) -> Bool {
   proved require grammar.knows(ids)
 
@@ -402,20 +385,14 @@ pub fn Lexeme.spell(self, grammar: Grammar, ids: [AffixId]) -> List<Text> {
     return []
   }
 
-  stem = @stem_to_build_on(grammar, ids)
-  outer = ids.filter(id => not stem.ids.has(id))
-
-  var words = List<Text>()
-  for at, spelling in stem.spellings {
-    invariant every word: Text {
-      words.has(word)
-        == any done in stem.spellings[..at] { grammar.attached(done, outer, @classes) == word }
-    }
-
-    if grammar.attach_all(spelling, outer, @classes) is some(word) { words.push_unique(word) }
+  // A named stem only ever stands in for the base word, and not for an irregular form.
+  at = @stem_for(grammar, ids)
+  if at == 0 and grammar.chosen_stem(ids, @named_stems) is some(chosen) {
+    return grammar.attach_to_each(@named_stems[chosen].spellings, ids, @classes)
   }
 
-  words
+  stem = @stems[at]
+  grammar.attach_to_each(stem.spellings, ids.filter(id => not stem.ids.has(id)), @classes)
 }
 
 // Returns the affixes that a word would have in all, for each stem that a peeling could end at.
@@ -429,7 +406,7 @@ pub fn Lexeme.complete(self, peeling: Peeling) -> List<List<AffixId>> {
     if stem.spellings.has(peeling.stem) { found.push(stem.with_outer(peeling.ids)) }
   }
 
-  if @named_stems.any(stem => stem.spellings.has(peeling.stem)) { found.push(peeling.ids) }
+  if @named_stems.any(named => named.spellings.has(peeling.stem)) { found.push(peeling.ids) }
   found
 }
 
@@ -464,7 +441,7 @@ pub spec fn Lexeme.is_made_from(self, grammar: Grammar, entry: Entry) -> Bool {
   @is_for(entry)
     and grammar.resolves_to(entry.classes, @allowed)
     and grammar.membership.resolves_to(entry.classes, @classes)
-    and @has_named_stems(entry.stems)
+    and @named_stems == entry.stems
     and has_irregulars(grammar, @stems, entry.irregulars)
 }
 
@@ -476,12 +453,6 @@ spec fn has_irregulars(grammar: Grammar, stems: [Stem], given: [Irregular]) -> B
 
 pub spec fn Stem.is_for(self, grammar: Grammar, irregular: Irregular) -> Bool {
   grammar.resolves_to(irregular.affixes, @ids) and grammar.picks(irregular.affixes, @ids)
-}
-
-spec fn Lexeme.has_named_stems(self, given: [NamedStem]) -> Bool {
-  @named_stems.size == given.size and every at, named in given {
-    @stem_names[at] == named.name and @named_stems[at].spellings == named.spellings
-  }
 }
 
 pub spec fn records_for(entries: [Entry], word: Str, sense: Str) -> [Entry] {
@@ -503,13 +474,15 @@ pub spec fn Lexeme.is_joined_from(self, grammar: Grammar, records: [Entry]) -> B
     and grammar.resolves_to(all_classes(records), @allowed)
     and grammar.membership.resolves_to(all_classes(records), @classes)
     and pools_irregulars(grammar, @stems, all_irregulars(records))
-    and pools_stems(@stem_names, @named_stems, all_stems(records))
+    and pools_stems(@named_stems, all_stems(records))
 }
 
 spec fn pools_irregulars(grammar: Grammar, stems: [Stem], given: [Irregular]) -> Bool {
   (every irregular in given {
     any stem in stems {
-      stem.ids.size > 0 and stem.is_for(grammar, irregular) and stem.includes(irregular.forms)
+      stem.ids.size > 0
+        and stem.is_for(grammar, irregular)
+        and includes(stem.spellings, irregular.forms)
     }
   }) and every stem in stems { stem.ids.size == 0 or stem.is_given_by(grammar, given) }
 }
@@ -522,28 +495,25 @@ spec fn Stem.is_given_by(self, grammar: Grammar, given: [Irregular]) -> Bool {
   }
 }
 
-pub spec fn pools_stems(names: [Text], stems: [Stem], given: [NamedStem]) -> Bool {
-  names.size == stems.size
-    and (every named in given {
-      any at, name in names { name == named.name and stems[at].includes(named.spellings) }
-    })
-    and every at, name in names {
-      (any named in given { named.name == name }) and every spelling in stems[at].spellings {
-        any named in given { named.name == name and named.spellings.has(spelling) }
+pub spec fn pools_stems(named_stems: [NamedStem], given: [NamedStem]) -> Bool {
+  (every named in given {
+    any own in named_stems {
+      own.name == named.name and includes(own.spellings, named.spellings)
+    }
+  })
+    and every own in named_stems {
+      (any named in given { named.name == own.name }) and every spelling in own.spellings {
+        any named in given { named.name == own.name and named.spellings.has(spelling) }
       }
     }
-}
-
-spec fn are_named_stems(names: [Text], stems: [Stem]) -> Bool {
-  names.size == stems.size
-    and names.all_distinct(name => name)
-    and every stem in stems { stem.ids.is_empty() }
 }
 
 // Whether `all` has the spellings of both lists, each for the same affixes, and nothing else.
 spec fn joins_stems(all: [Stem], earlier: [Stem], later: [Stem]) -> Bool {
   (every part in earlier + later {
-    any whole in all { whole.ids == part.ids and whole.includes(part.spellings) }
+    any whole in all {
+      whole.ids == part.ids and includes(whole.spellings, part.spellings)
+    }
   }) and every whole in all { whole.comes_from(earlier + later) }
 }
 
@@ -558,22 +528,23 @@ spec fn Stem.comes_from(self, parts: [Stem]) -> Bool {
   }
 }
 
-// Whether it has these spellings, and has none just if they say that there are none.
-pub spec fn Stem.includes(self, spellings: [Text]) -> Bool {
-  (@spellings.size == 0) == (spellings.size == 0)
-    and every spelling in spellings { @spellings.has(spelling) }
+// Whether `all` has these spellings, and has none just if they say that there are none.
+spec fn includes(all: [Text], spellings: [Text]) -> Bool {
+  (all.size == 0) == (spellings.size == 0) and every spelling in spellings { all.has(spelling) }
 }
 
 spec fn Lexeme.includes_stems(self, given: [Stem]) -> Bool {
   every stem in given {
-    any own in @stems { own.ids == stem.ids and own.includes(stem.spellings) }
+    any own in @stems {
+      own.ids == stem.ids and includes(own.spellings, stem.spellings)
+    }
   }
 }
 
 spec fn Lexeme.includes_named_stems(self, given: [NamedStem]) -> Bool {
   every named in given {
-    any at, name in @stem_names {
-      name == named.name and @named_stems[at].includes(named.spellings)
+    any own in @named_stems {
+      own.name == named.name and includes(own.spellings, named.spellings)
     }
   }
 }
@@ -602,20 +573,21 @@ spec fn Lexeme.uses(self, grammar: Grammar, stem: Stem) -> Bool {
 
 // Whether this word is one of the entry's forms for these affixes.
 pub spec fn Lexeme.spells(self, grammar: Grammar, ids: [AffixId], word: Str) -> Bool {
-  @takes(grammar, ids) and any stem: Stem {
-    @is_built_on(grammar, ids, stem) and stem.spells(grammar, ids, @classes, word)
-  }
+  @takes(grammar, ids)
+    and if @takes_a_stem(grammar, ids) {
+      any named in @named_stems {
+        grammar.takes_stem(ids, @named_stems, named.name)
+          and grammar.makes(named.spellings, ids, @classes, word)
+      }
+    } else {
+      any at, stem in @stems {
+        @is_stem_for(grammar, at, ids) and stem.spells(grammar, ids, @classes, word)
+      }
+    }
 }
 
-pub spec fn Lexeme.is_built_on(self, grammar: Grammar, ids: [AffixId], stem: Stem) -> Bool {
-  if @is_stem_for(grammar, 0, ids)
-      and any id in ids { grammar.finds_a_stem(ids, id, @stem_names) } {
-    any at, named in @named_stems {
-      named == stem and grammar.takes_stem(ids, @stem_names, @stem_names[at])
-    }
-  } else {
-    any at, own in @stems { own == stem and @is_stem_for(grammar, at, ids) }
-  }
+pub spec fn Lexeme.takes_a_stem(self, grammar: Grammar, ids: [AffixId]) -> Bool {
+  @is_stem_for(grammar, 0, ids) and any id in ids { grammar.finds_a_stem(ids, id, @named_stems) }
 }
 
 pub spec fn Stem.spells(
@@ -625,9 +597,7 @@ pub spec fn Stem.spells(
   classes: [Text],
   word: Str,
 ) -> Bool {
-  any spelling in @spellings {
-    grammar.attached(spelling, ids.filter(id => not @ids.has(id)), classes) == word
-  }
+  grammar.makes(@spellings, ids.filter(id => not @ids.has(id)), classes, word)
 }
 
 pub spec fn Stem.is_under(self, grammar: Grammar, ids: [AffixId]) -> Bool {
@@ -663,7 +633,7 @@ pub spec fn Stem.splits_into(self, ids: [AffixId], peeling: Peeling) -> Bool {
 
 pub spec fn Lexeme.splits_into(self, ids: [AffixId], peeling: Peeling) -> Bool {
   (any stem in @stems { stem.splits_into(ids, peeling) })
-    or any stem in @named_stems { stem.splits_into(ids, peeling) }
+    or (ids == peeling.ids and any named in @named_stems { named.spellings.has(peeling.stem) })
 }
 
 proof fn joining_pools_irregulars(
@@ -716,11 +686,21 @@ pub proof fn form_can_be_peeled(lexeme: Lexeme, grammar: Grammar, ids: List<Affi
   }
 
   prove is_ascending(ids)
-  prove every stem: Stem {
+  prove every stem in lexeme.stems {
     every spelling in stem.spellings {
-      if lexeme.is_built_on(grammar, ids, stem)
+      if stem.is_under(grammar, ids)
           and grammar.attached(spelling, ids.filter(id => not stem.ids.has(id)), lexeme.classes)
             == word {
+        any peeling: Peeling {
+          grammar.leads_to(peeling, word) and lexeme.splits_into(ids, peeling)
+        }
+      }
+    }
+  }
+
+  prove every named in lexeme.named_stems {
+    every spelling in named.spellings {
+      if grammar.attached(spelling, ids, lexeme.classes) == word {
         any peeling: Peeling {
           grammar.leads_to(peeling, word) and lexeme.splits_into(ids, peeling)
         }

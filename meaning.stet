@@ -1,6 +1,6 @@
 // What the user's affixes and classes say, with no mention of how they're loaded. The claims are
 // written in terms of these definitions, which are never compiled.
-import ./records { Affix, Class, Rule, Side }
+import ./records { Affix, Class, NamedStem, Rule, Side }
 
 // Whether a name is that of the affix at `id`, or of a class that has it at any depth.
 pub spec fn covers(affixes: [Affix], classes: [Class], name: Str, id: Int) -> Bool {
@@ -62,10 +62,14 @@ pub spec fn has_what_it_needs(affixes: [Affix], classes: [Class], names: [Text])
   }
 }
 
+pub spec fn has_stem(given: [NamedStem], name: Str) -> Bool {
+  any stem in given { stem.name == name }
+}
+
 // Whether this is the first of the stems that an affix asks for that an entry gives.
-pub spec fn is_first_given(asked: [Text], given: [Text], name: Str) -> Bool {
-  given.has(name) and any at, one in asked {
-    one == name and every earlier in asked[..at] { not given.has(earlier) }
+pub spec fn is_first_given(asked: [Text], given: [NamedStem], name: Str) -> Bool {
+  has_stem(given, name) and any at, one in asked {
+    one == name and every earlier in asked[..at] { not has_stem(given, earlier) }
   }
 }
 
@@ -124,17 +128,17 @@ spec fn differ_by(side: Side, rule: Rule, stem: Str, word: Str) -> Bool {
 
 // Whether the affix at `id` is the innermost of the named ones on its side, and asks for a stem
 // that the entry gives.
-pub spec fn finds_a_stem(affixes: [Affix], names: [Text], given: [Text], id: Int) -> Bool {
+pub spec fn finds_a_stem(affixes: [Affix], names: [Text], given: [NamedStem], id: Int) -> Bool {
   affixes.get(id) is some(affix)
     and names.has(affix.name)
     and (every inner in 0..id {
       not names.has(affixes[inner].name) or affixes[inner].side != affix.side
     })
-    and any name in affix.stems { given.has(name) }
+    and any name in affix.stems { has_stem(given, name) }
 }
 
 // Whether a word with the named affixes takes this stem, if no irregular form underlies it.
-pub spec fn takes_stem(affixes: [Affix], names: [Text], given: [Text], name: Str) -> Bool {
+pub spec fn takes_stem(affixes: [Affix], names: [Text], given: [NamedStem], name: Str) -> Bool {
   any id, affix in affixes {
     finds_a_stem(affixes, names, given, id)
       and (every earlier in 0..id { not finds_a_stem(affixes, names, given, earlier) })

@@ -1,8 +1,8 @@
 // The package's laws. This file is only here for its proofs, and users can't import it.
 import ./affixes { Affix, Class, Dictionary, Entry, Form, Irregular }
 import ./grammar {
-  AffixId, Grammar, names_resolve_to_their_ids, names_tell_ids, only_own_rules_are_used,
-  stems_are_asked_for_as_given,
+  AffixId, Grammar, names_resolve_to_their_ids, names_tell_ids, only_names_choose_a_stem,
+  only_own_rules_are_used, stems_are_asked_for_as_given,
 }
 import ./lexeme {
   Lexeme, Stem, all_classes, all_irregulars, all_stems, has_distinct_stems, records_for,
@@ -45,6 +45,17 @@ pub proof fn entry_allows_every_affix(
 
   claim records.size > 0 and every id, affix in affixes {
     if form.affixes.has(affix.name) { any_covers(affixes, classes, all_classes(records), id) }
+  }
+
+  prove every source, stored in dictionary.lexemes {
+    every ids: List<AffixId> {
+      if dictionary.is_form_of(form, source, ids) {
+        records.size > 0
+          and every id in ids { any_covers(affixes, classes, all_classes(records), id) }
+      }
+    }
+  } by {
+    prove stored.is_joined_from(dictionary.grammar, records)
   }
 }
 
@@ -164,16 +175,12 @@ pub proof fn form_has_its_own_stem_and_rules(
 
   prove every source, stored in dictionary.lexemes {
     every ids: List<AffixId> {
-      every stem: Stem {
-        if dictionary.is_form_of(form, source, ids)
-            and stored.is_built_on(dictionary.grammar, ids, stem)
-            and stem.spells(dictionary.grammar, ids, stored.classes, form.word) {
-          is_built_as_given(affixes, classes, records, form)
-        }
+      if dictionary.is_form_of(form, source, ids) {
+        is_built_as_given(affixes, classes, records, form)
       }
     }
   } by {
-    built_as_given(dictionary.grammar, affixes, classes, records, stored, form, ids, stem)
+    built_as_given(dictionary.grammar, affixes, classes, records, stored, form, ids)
   }
 }
 
@@ -184,13 +191,13 @@ spec fn is_built_as_given(
   records: [Entry],
   form: Form,
 ) -> Bool {
-  given = all_stems(records).map(stem => stem.name)
+  given = all_stems(records)
   if form.is_irregular {
     any irregular in all_irregulars(records) {
       is_spelled_from(affixes, classes, records, irregular.forms, irregular.affixes, form)
     }
   } else if any id in 0..affixes.size { finds_a_stem(affixes, form.affixes, given, id) } {
-    any stem in all_stems(records) {
+    any stem in given {
       takes_stem(affixes, form.affixes, given, stem.name)
         and is_spelled_from(affixes, classes, records, stem.spellings, [], form)
     }
@@ -228,97 +235,91 @@ proof fn built_as_given(
   stored: Lexeme,
   form: Form,
   ids: [AffixId],
-  stem: Stem,
 ) {
   require grammar.is_made_from(affixes, classes), grammar.has_own_names()
   require stored.is_joined_from(grammar, records), grammar.are_named(ids, form.affixes)
-  require stored.is_built_on(grammar, ids, stem),
-    stem.spells(grammar, ids, stored.classes, form.word)
+  require stored.spells(grammar, ids, form.word)
   require form.base == stored.word, form.is_irregular != stored.is_stem_for(grammar, 0, ids)
 
   claim is_built_as_given(affixes, classes, records, form)
 
-  spec outer = ids.filter(id => not stem.ids.has(id))
-  prove every included: List<Text> {
-    every spelling in stem.spellings {
-      if (every at, id in ids { stem.ids.has(id) == included.has(form.affixes[at]) })
-          and grammar.attached(spelling, outer, stored.classes) == form.word {
-        is_spelled_by_own_rules(
-          affixes,
-          classes,
-          all_classes(records),
-          spelling,
-          included,
-          form.affixes,
-          form.word,
-        )
-      }
-    }
-  } by {
-    only_own_rules_are_used(
-      grammar,
-      affixes,
-      classes,
-      all_classes(records),
-      stored.classes,
-      spelling,
-      stem.ids,
-      included,
-      ids,
-      form.affixes,
-      form.word,
-    )
-  }
-
+  spec given = all_stems(records)
   if form.is_irregular {
-    prove stem.ids.size > 0 and stored.stems.has(stem)
-    prove every irregular in all_irregulars(records) {
-      every spelling in stem.spellings {
+    prove every stem in stored.stems {
+      every irregular in all_irregulars(records) {
         if stem.is_for(grammar, irregular)
-            and irregular.forms.has(spelling)
-            and grammar.attached(spelling, outer, stored.classes) == form.word {
+            and grammar.makes(
+              irregular.forms,
+              ids.filter(id => not stem.ids.has(id)),
+              stored.classes,
+              form.word,
+            ) {
           is_spelled_from(affixes, classes, records, irregular.forms, irregular.affixes, form)
         }
       }
+    } by {
+      spelled_as_given(
+        grammar, affixes, classes, records, stored, irregular.forms, stem.ids, irregular.affixes,
+        form, ids,
+      )
+    }
+
+    prove any stem in stored.stems {
+      stem.ids.size > 0 and stem.spells(grammar, ids, stored.classes, form.word)
+    }
+
+    return
+  }
+
+  prove every spellings: List<Text> {
+    if grammar.makes(spellings, ids, stored.classes, form.word) {
+      is_spelled_from(affixes, classes, records, spellings, [], form)
+    }
+  } by {
+    spelled_as_given(grammar, affixes, classes, records, stored, spellings, [], [], form, ids)
+  }
+
+  stems_are_asked_for_as_given(grammar, affixes, classes, ids, form.affixes, given)
+  only_names_choose_a_stem(grammar, ids, given, stored.named_stems)
+  if stored.takes_a_stem(grammar, ids) {
+    prove any named in given {
+      grammar.takes_stem(ids, given, named.name)
+        and grammar.makes(named.spellings, ids, stored.classes, form.word)
     }
   } else {
-    regular_as_given(grammar, affixes, classes, records, stored, form, ids, stem)
+    prove grammar.makes([form.base], ids, stored.classes, form.word)
   }
 }
 
-proof fn regular_as_given(
+proof fn spelled_as_given(
   grammar: Grammar,
   affixes: [Affix],
   classes: [Class],
   records: [Entry],
   stored: Lexeme,
+  spellings: [Text],
+  own: [AffixId],
+  included: [Text],
   form: Form,
   ids: [AffixId],
-  stem: Stem,
 ) {
-  require grammar.is_made_from(affixes, classes), grammar.has_own_names()
-  require lexeme.pools_stems(stored.stem_names, stored.named_stems, all_stems(records))
-  require grammar.are_named(ids, form.affixes), form.base == stored.word, not form.is_irregular
-  require stored.is_stem_for(grammar, 0, ids), stored.is_built_on(grammar, ids, stem)
-  require is_spelled_from(affixes, classes, records, stem.spellings, [], form)
+  require grammar.is_made_from(affixes, classes), grammar.are_named(ids, form.affixes)
+  require grammar.membership.resolves_to(all_classes(records), stored.classes)
+  require every at, id in ids { own.has(id) == included.has(form.affixes[at]) }
+  require grammar.makes(spellings, ids.filter(id => not own.has(id)), stored.classes, form.word)
 
-  claim is_built_as_given(affixes, classes, records, form)
+  claim is_spelled_from(affixes, classes, records, spellings, included, form)
 
-  spec given = all_stems(records).map(named => named.name)
-  prove every name: Text { given.has(name) == stored.stem_names.has(name) }
-  stems_are_asked_for_as_given(grammar, affixes, classes, ids, form.affixes, given)
-  prove every id in ids {
-    grammar.finds_a_stem(ids, id, given) == grammar.finds_a_stem(ids, id, stored.stem_names)
-  }
-
-  prove every at, name in stored.stem_names {
-    if stored.named_stems[at] == stem and grammar.takes_stem(ids, stored.stem_names, name) {
-      takes_stem(affixes, form.affixes, given, name) and any named in all_stems(records) {
-        named.name == name and is_spelled_from(affixes, classes, records, named.spellings, [], form)
-      }
+  spec listed = all_classes(records)
+  prove every spelling in spellings {
+    if grammar.attached(spelling, ids.filter(id => not own.has(id)), stored.classes) == form.word {
+      is_spelled_by_own_rules(affixes, classes, listed, spelling, included, form.affixes, form.word)
     }
   } by {
-    prove grammar.takes_stem(ids, given, name)
+    only_own_rules_are_used(
+      grammar, affixes, classes, listed, stored.classes, spelling, own, included, ids, form.affixes,
+      form.word,
+    )
   }
 }
 
