@@ -6,7 +6,7 @@ pub module
 must only panic explicitly
 
 import ./grammar { AffixId, Grammar, Peeling }
-import ./lexeme { Lexeme, all_classes, has_distinct_stems, records_for }
+import ./lexeme { Lexeme, all_classes, has_distinct_forms, records_for }
 import ./notation
 import ./problem
 import ./records
@@ -48,18 +48,18 @@ pub type Dictionary {
   internal readonly grammar: Grammar,
   internal readonly lexemes: List<Lexeme>,
   // The positions in `lexemes` of the entries that have each base word, irregular form or stem.
-  by_stem: Map<Text, List<Size>>,
+  by_spelling: Map<Text, List<Size>>,
   // Entries' lists of classes and affixes that took a search to check. Many words share each one.
   checked_lists: Set<List<Text>> = Set(),
 }
-  claim every at, entry in @lexemes { is_indexed(@by_stem, entry, at) }
-  claim every entry in @lexemes { entry.fits(@grammar) and has_distinct_stems(entry.stems) }
-  claim lists_only_below(@by_stem, @lexemes.size) and lists_once(@by_stem)
+  claim every at, entry in @lexemes { is_indexed(@by_spelling, entry, at) }
+  claim every entry in @lexemes { entry.fits(@grammar) and has_distinct_forms(entry.forms) }
+  claim lists_only_below(@by_spelling, @lexemes.size) and lists_once(@by_spelling)
   // No two affixes have the same name, and no two entries have the same word and sense.
   claim @grammar.has_own_names()
   claim @lexemes.all_distinct(entry => (entry.word, entry.sense))
   // Needs never keep an affix or an irregular form out of every word.
-  claim @grammar.uses_every_affix() and every entry in @lexemes { entry.uses_every_stem(@grammar) }
+  claim @grammar.uses_every_affix() and every entry in @lexemes { entry.uses_every_form(@grammar) }
   claim every names in @checked_lists { @grammar.uses_each_named(names, names) }
 
 // Makes a dictionary that has no words yet. Affixes are attached in the order that they're given.
@@ -68,7 +68,7 @@ pub fn Dictionary.new(affixes: [Affix], classes: [Class] = []) -> Dictionary fai
     result.has_rules(affixes, classes) and result.has_entries([])
   }
 
-  Dictionary { grammar: Grammar(affixes, classes), lexemes: [], by_stem: Map() }
+  Dictionary { grammar: Grammar(affixes, classes), lexemes: [], by_spelling: Map() }
 }
 
 // Reads a dictionary from the texts of its rules and its word list, and stops at the first mistake.
@@ -90,7 +90,7 @@ pub fn Dictionary.parse(rules: Str, word_list: Str) -> Dictionary fails BadLine 
   var dictionary = Dictionary {
     grammar: notation.parse_grammar(rules),
     lexemes: [],
-    by_stem: Map(),
+    by_spelling: Map(),
   }
 
   lines = notation.numbered_lines(word_list)
@@ -161,7 +161,7 @@ pub fn Dictionary.add(edit self, entry: Entry) fails Invalid {
     if is_new { @checked_lists.add(entry.classes) }
   }
 
-  index(edit @by_stem, added, position)
+  index(edit @by_spelling, added, position)
   if is_new { @lexemes.push(added) } else { @lexemes[position] = added }
 
   prove every entries: List<Entry> {
@@ -190,48 +190,52 @@ fn Dictionary.position_for(self, entry: Entry) -> Size {
   @lexemes.size
 }
 
-fn index(edit by_stem: Map<Text, List<Size>>, entry: Lexeme, position: Size) {
-  proved require lists_once(by_stem)
+fn index(edit by_spelling: Map<Text, List<Size>>, entry: Lexeme, position: Size) {
+  proved require lists_once(by_spelling)
 
-  claim is_indexed(by_stem, entry, position) and keeps_all(old by_stem, by_stem)
-  claim only_adds(old by_stem, by_stem, position) and lists_once(by_stem)
+  claim is_indexed(by_spelling, entry, position) and keeps_all(old by_spelling, by_spelling)
+  claim only_adds(old by_spelling, by_spelling, position) and lists_once(by_spelling)
 
-  for count, stem in entry.stems {
-    invariant every done in entry.stems[..count] { lists_all(by_stem, done.spellings, position) }
-    invariant keeps_all(old by_stem, by_stem)
-    invariant only_adds(old by_stem, by_stem, position) and lists_once(by_stem)
-
-    index_spellings(edit by_stem, stem.spellings, position)
-  }
-
-  for count, named in entry.named_stems {
-    invariant every done in entry.stems { lists_all(by_stem, done.spellings, position) }
-    invariant every done in entry.named_stems[..count] {
-      lists_all(by_stem, done.spellings, position)
+  for count, form in entry.forms {
+    invariant every done in entry.forms[..count] {
+      lists_all(by_spelling, done.spellings, position)
     }
 
-    invariant keeps_all(old by_stem, by_stem)
-    invariant only_adds(old by_stem, by_stem, position) and lists_once(by_stem)
+    invariant keeps_all(old by_spelling, by_spelling)
+    invariant only_adds(old by_spelling, by_spelling, position) and lists_once(by_spelling)
 
-    index_spellings(edit by_stem, named.spellings, position)
+    index_spellings(edit by_spelling, form.spellings, position)
+  }
+
+  for count, stem in entry.stems {
+    invariant every done in entry.forms { lists_all(by_spelling, done.spellings, position) }
+    invariant every done in entry.stems[..count] {
+      lists_all(by_spelling, done.spellings, position)
+    }
+
+    invariant keeps_all(old by_spelling, by_spelling)
+    invariant only_adds(old by_spelling, by_spelling, position) and lists_once(by_spelling)
+
+    index_spellings(edit by_spelling, stem.spellings, position)
   }
 }
 
-fn index_spellings(edit by_stem: Map<Text, List<Size>>, spellings: [Text], position: Size) {
-  proved require lists_once(by_stem)
+fn index_spellings(edit by_spelling: Map<Text, List<Size>>, spellings: [Text], position: Size) {
+  proved require lists_once(by_spelling)
 
-  claim lists_all(by_stem, spellings, position) and keeps_all(old by_stem, by_stem)
-  claim only_adds(old by_stem, by_stem, position) and lists_once(by_stem)
+  claim lists_all(by_spelling, spellings, position) and keeps_all(old by_spelling, by_spelling)
+  claim only_adds(old by_spelling, by_spelling, position) and lists_once(by_spelling)
 
   for count, text in spellings {
-    invariant lists_all(by_stem, spellings[..count], position) and keeps_all(old by_stem, by_stem)
-    invariant only_adds(old by_stem, by_stem, position) and lists_once(by_stem)
+    invariant lists_all(by_spelling, spellings[..count], position)
+      and keeps_all(old by_spelling, by_spelling)
+    invariant only_adds(old by_spelling, by_spelling, position) and lists_once(by_spelling)
 
-    insert_in_order(edit by_stem.get_or_insert(text, []), position)
+    insert_in_order(edit by_spelling.get_or_insert(text, []), position)
   }
 }
 
-// An entry keeps its place among a word's analyses, whichever of its records gave the stem.
+// An entry keeps its place among a word's analyses, whichever of its records gave the spelling.
 fn insert_in_order(edit positions: List<Size>, position: Size) {
   claim every one: Size {
     positions.has(one) == (one == position or (old positions).has(one))
@@ -316,7 +320,7 @@ fn Dictionary.candidates_from(self, peeling: Peeling) -> List<(Size, List<AffixI
   }
 
   var found = List<(Size, List<AffixId>)>()
-  positions = @entries_with_stem(peeling.stem)
+  positions = @entries_with_spelling(peeling.remainder)
   for count, at in positions {
     invariant every candidate in found { candidate.0 < @lexemes.size }
     invariant every done in positions[..count] {
@@ -441,11 +445,11 @@ fn Dictionary.entries_for(self, base: Str) -> List<Size> {
 
   claim result.all_distinct(at => at)
 
-  @entries_with_stem(base).filter(at => @lexemes[at].word == base)
+  @entries_with_spelling(base).filter(at => @lexemes[at].word == base)
 }
 
-fn Dictionary.entries_with_stem(self, text: Str) -> [Size] {
-  positions = @by_stem.get(text) else return []
+fn Dictionary.entries_with_spelling(self, text: Str) -> [Size] {
+  positions = @by_spelling.get(text) else return []
   positions
 }
 
@@ -531,30 +535,30 @@ internal spec fn Dictionary.is_form_of(self, form: Form, at: Int, ids: [AffixId]
     and form.base == entry.word
     and form.sense == entry.sense
     and @grammar.are_named(ids, form.affixes)
-    and form.is_irregular != entry.is_stem_for(@grammar, 0, ids)
+    and form.is_irregular != entry.is_built_on(@grammar, 0, ids)
 }
 
-spec fn lists(by_stem: Map<Text, List<Size>>, text: Str, position: Int) -> Bool {
-  by_stem.get(text) is some(positions) and any listed in positions { listed == position }
+spec fn lists(by_spelling: Map<Text, List<Size>>, text: Str, position: Int) -> Bool {
+  by_spelling.get(text) is some(positions) and any listed in positions { listed == position }
 }
 
-spec fn lists_only_below(by_stem: Map<Text, List<Size>>, limit: Int) -> Bool {
-  every _, positions in by_stem {
+spec fn lists_only_below(by_spelling: Map<Text, List<Size>>, limit: Int) -> Bool {
+  every _, positions in by_spelling {
     every position in positions { position < limit }
   }
 }
 
-spec fn lists_once(by_stem: Map<Text, List<Size>>) -> Bool {
-  every _, positions in by_stem { positions.all_distinct(position => position) }
+spec fn lists_once(by_spelling: Map<Text, List<Size>>) -> Bool {
+  every _, positions in by_spelling { positions.all_distinct(position => position) }
 }
 
-spec fn lists_all(by_stem: Map<Text, List<Size>>, spellings: [Text], position: Int) -> Bool {
-  every text in spellings { lists(by_stem, text, position) }
+spec fn lists_all(by_spelling: Map<Text, List<Size>>, spellings: [Text], position: Int) -> Bool {
+  every text in spellings { lists(by_spelling, text, position) }
 }
 
-spec fn is_indexed(by_stem: Map<Text, List<Size>>, entry: Lexeme, position: Int) -> Bool {
-  (every stem in entry.stems { lists_all(by_stem, stem.spellings, position) })
-    and every named in entry.named_stems { lists_all(by_stem, named.spellings, position) }
+spec fn is_indexed(by_spelling: Map<Text, List<Size>>, entry: Lexeme, position: Int) -> Bool {
+  (every form in entry.forms { lists_all(by_spelling, form.spellings, position) })
+    and every stem in entry.stems { lists_all(by_spelling, stem.spellings, position) }
 }
 
 spec fn keeps_all(before: Map<Text, List<Size>>, after: Map<Text, List<Size>>) -> Bool {

@@ -182,14 +182,14 @@ pub fn Grammar.attach_to_each(
 
 // Attaches each affix in turn, for an entry that has these classes. Returns none if one of them has
 // no rule that fits.
-fn Grammar.attach_all(self, stem: Str, ids: [AffixId], classes: [Text]) -> Text? {
+fn Grammar.attach_all(self, start: Str, ids: [AffixId], classes: [Text]) -> Text? {
   proved require @knows(ids)
 
-  claim result == @attached(stem, ids, classes)
+  claim result == @attached(start, ids, classes)
 
-  var word: Text = stem
+  var word: Text = start
   for at, id in ids {
-    invariant @attached(stem, ids, classes) == @attached(word, ids[at..], classes)
+    invariant @attached(start, ids, classes) == @attached(word, ids[at..], classes)
 
     word = try @spellings[id].attach(word, classes)
   }
@@ -258,10 +258,10 @@ pub spec fn Grammar.are_named(self, ids: [AffixId], names: [Text]) -> Bool {
 
 pub spec fn Grammar.side_of(self, id: AffixId) -> Side? { @spellings.get(id)?.side }
 
-pub spec fn Grammar.attached(self, stem: Str, ids: [AffixId], classes: [Text]) -> Text? {
-  if ids.size == 0 { return stem }
+pub spec fn Grammar.attached(self, start: Str, ids: [AffixId], classes: [Text]) -> Text? {
+  if ids.size == 0 { return start }
   spelling = try @spellings.get(ids[0])
-  @attached(try spelling.attach(stem, classes), ids[1..], classes)
+  @attached(try spelling.attach(start, classes), ids[1..], classes)
 }
 
 pub spec fn Grammar.makes(
@@ -346,7 +346,7 @@ pub proof fn only_own_rules_are_used(
   classes: [Class],
   listed: [Text],
   had: [Text],
-  stem: Str,
+  start: Str,
   own: [AffixId],
   own_names: [Text],
   ids: [AffixId],
@@ -356,9 +356,9 @@ pub proof fn only_own_rules_are_used(
   require grammar.is_made_from(affixes, classes), grammar.membership.resolves_to(listed, had)
   require grammar.are_named(ids, names),
     every at, id in ids { own.has(id) == own_names.has(names[at]) }
-  require grammar.attached(stem, ids.filter(id => not own.has(id)), had) == word
+  require grammar.attached(start, ids.filter(id => not own.has(id)), had) == word
 
-  claim is_spelled_by_own_rules(affixes, classes, listed, stem, own_names, names, word)
+  claim is_spelled_by_own_rules(affixes, classes, listed, start, own_names, names, word)
 
   decreases ids.size
 
@@ -370,7 +370,7 @@ pub proof fn only_own_rules_are_used(
       classes,
       listed,
       had,
-      stem,
+      start,
       own,
       own_names,
       ids[1..],
@@ -378,8 +378,8 @@ pub proof fn only_own_rules_are_used(
       word,
     )
   } else {
-    next = grammar.spellings[ids[0]].attach(stem, had) else return
-    prove is_step(affixes, classes, listed, stem, names[0], next) by {
+    next = grammar.spellings[ids[0]].attach(start, had) else return
+    prove is_step(affixes, classes, listed, start, names[0], next) by {
       rules_are_for_their_classes(grammar, affixes, classes, listed, had)
     }
 

@@ -3,8 +3,9 @@ import ./grammar { AffixId, Grammar, Peeling, is_ascending, lists_resolve_togeth
 import ./problem { Invalid, Problem }
 import ./records { Entry, Irregular, NamedStem }
 
-// What affixes are attached to. It's the base word, or an irregular form that includes some.
-pub data Stem { ids: List<AffixId>, spellings: List<Text> }
+// A form that the word list spells out, with the affixes that it already has. It's the base word,
+// which has none, or an irregular form.
+pub data ListedForm { ids: List<AffixId>, spellings: List<Text> }
 
 // An entry that has been checked against a grammar.
 pub type Lexeme {
@@ -14,15 +15,15 @@ pub type Lexeme {
   // Its classes that some rule is for.
   pub readonly classes: List<Text>,
   // The base word, and then the irregular forms.
-  pub readonly stems: List<Stem>,
-  pub readonly named_stems: List<NamedStem>,
-  // The positions in `stems` of those that would clash with an earlier one, if the entry allowed
+  pub readonly forms: List<ListedForm>,
+  pub readonly stems: List<NamedStem>,
+  // The positions in `forms` of those that would clash with an earlier one, if the entry allowed
   // what their affixes need.
   near_clashes: List<Size> = [],
 }
-  claim @named_stems.all_distinct(named => named.name)
-  claim is_ascending(@allowed) and every stem in @stems { is_ascending(stem.ids) }
-  claim @stems.size > 0 and @stems[0].ids.is_empty() and @stems[0].spellings == [@word]
+  claim @stems.all_distinct(stem => stem.name)
+  claim is_ascending(@allowed) and every form in @forms { is_ascending(form.ids) }
+  claim @forms.size > 0 and @forms[0].ids.is_empty() and @forms[0].spellings == [@word]
 
 pub fn Lexeme.new(grammar: Grammar, entry: Entry) -> Lexeme fails Invalid {
   proved require grammar.has_own_names()
@@ -31,12 +32,12 @@ pub fn Lexeme.new(grammar: Grammar, entry: Entry) -> Lexeme fails Invalid {
     result.is_made_from(grammar, entry)
       and result.is_joined_from(grammar, [entry])
       and result.fits(grammar)
-      and has_distinct_stems(result.stems)
-      and result.uses_every_stem(grammar)
+      and has_distinct_forms(result.forms)
+      and result.uses_every_form(grammar)
   }
 
   allowed = grammar.resolve(entry.classes, entry.word)
-  stems = stems_of(grammar, entry)
+  forms = forms_of(grammar, entry)
   if problem_with_stems(grammar, entry.stems, allowed) is some(problem) {
     fail Invalid { subject: entry.word, problem }
   }
@@ -46,11 +47,11 @@ pub fn Lexeme.new(grammar: Grammar, entry: Entry) -> Lexeme fails Invalid {
     sense: entry.sense,
     allowed,
     classes: grammar.membership.classes_of(entry.classes),
-    stems,
-    named_stems: entry.stems,
+    forms,
+    stems: entry.stems,
   }
 
-  lexeme.near_clashes = lexeme.check_stems(grammar) catch problem {
+  lexeme.near_clashes = lexeme.check_forms(grammar) catch problem {
     fail Invalid { subject: entry.word, problem }
   }
 
@@ -60,14 +61,14 @@ pub fn Lexeme.new(grammar: Grammar, entry: Entry) -> Lexeme fails Invalid {
 // Returns this entry with all that a later record for it adds.
 pub fn Lexeme.joined(self, grammar: Grammar, entry: Entry) -> Lexeme fails Invalid {
   proved require grammar.has_own_names() and @fits(grammar) and @word == entry.word
-  proved require has_distinct_stems(@stems) and @uses_every_stem(grammar)
+  proved require has_distinct_forms(@forms) and @uses_every_form(grammar)
 
   claim if succeeds {
     result.word == @word
       and result.sense == @sense
       and result.fits(grammar)
-      and has_distinct_stems(result.stems)
-      and result.uses_every_stem(grammar)
+      and has_distinct_forms(result.forms)
+      and result.uses_every_form(grammar)
   }
 
   claim every records: List<Entry> {
@@ -82,19 +83,19 @@ pub fn Lexeme.joined(self, grammar: Grammar, entry: Entry) -> Lexeme fails Inval
 
   own = grammar.resolve(entry.classes, @word)
   allowed = @allowed_with(own)
-  given = stems_of(grammar, entry)
+  given = forms_of(grammar, entry)
   if problem_with_stems(grammar, entry.stems, allowed) is some(problem) {
     fail Invalid { subject: @word, problem }
   }
 
-  named_stems = @named_stems_with(entry.stems)
+  stems = @stems_with(entry.stems)
   var lexeme = Lexeme {
     word: @word,
     sense: @sense,
     allowed,
     classes: union(@classes, grammar.membership.classes_of(entry.classes)),
-    stems: @stems_with(grammar, given),
-    named_stems,
+    forms: @forms_with(grammar, given),
+    stems,
     near_clashes: @near_clashes,
   }
 
@@ -113,11 +114,11 @@ pub fn Lexeme.joined(self, grammar: Grammar, entry: Entry) -> Lexeme fails Inval
     prove all_irregulars(records + [entry]) == all_irregulars(records) + entry.irregulars
     joining_pools_irregulars(
       grammar,
-      @stems,
+      @forms,
       all_irregulars(records),
       given,
       entry.irregulars,
-      lexeme.stems,
+      lexeme.forms,
     )
   }
 
@@ -133,7 +134,7 @@ pub fn Lexeme.joined(self, grammar: Grammar, entry: Entry) -> Lexeme fails Inval
   // Only an affix that another needs can turn a near clash into a clash.
   meets_new_need = own.any(id => grammar.is_needed(id) and position_in(@allowed, id) is none)
   unsettled: [Size] = if meets_new_need { @near_clashes } else { [] }
-  lexeme.near_clashes = lexeme.check_stems(grammar, @stems.size, unsettled) catch problem {
+  lexeme.near_clashes = lexeme.check_forms(grammar, @forms.size, unsettled) catch problem {
     fail Invalid { subject: @word, problem }
   }
 
@@ -141,17 +142,20 @@ pub fn Lexeme.joined(self, grammar: Grammar, entry: Entry) -> Lexeme fails Inval
 }
 
 // Returns a record's base word, and then its irregular forms.
-fn stems_of(grammar: Grammar, entry: Entry) -> List<Stem> fails Invalid {
+fn forms_of(grammar: Grammar, entry: Entry) -> List<ListedForm> fails Invalid {
   proved require grammar.has_own_names()
 
   claim if succeeds {
     has_irregulars(grammar, result, entry.irregulars)
-      and result[0] == Stem { ids: [], spellings: [entry.word] }
-      and every stem in result { grammar.knows(stem.ids) and is_ascending(stem.ids) }
+      and result[0] == ListedForm { ids: [], spellings: [entry.word] }
+      and every form in result { grammar.knows(form.ids) and is_ascending(form.ids) }
   }
 
-  [Stem { ids: [], spellings: [entry.word] }] + entry.irregulars.map(irregular => {
-    Stem { ids: grammar.resolve_affixes(irregular.affixes, entry.word), spellings: irregular.forms }
+  [ListedForm { ids: [], spellings: [entry.word] }] + entry.irregulars.map(irregular => {
+    ListedForm {
+      ids: grammar.resolve_affixes(irregular.affixes, entry.word),
+      spellings: irregular.forms,
+    }
   })
 }
 
@@ -164,70 +168,71 @@ fn Lexeme.allowed_with(self, more: [AffixId]) -> List<AffixId> {
   ids
 }
 
-fn Lexeme.stems_with(self, grammar: Grammar, given: [Stem]) -> List<Stem> fails Invalid {
-  proved require every stem in given { grammar.knows(stem.ids) }
+fn Lexeme.forms_with(self, grammar: Grammar, given: [ListedForm]) -> List<ListedForm>
+    fails Invalid {
+  proved require every form in given { grammar.knows(form.ids) }
 
   claim if succeeds {
-    joins_stems(result, @stems, given) and has_distinct_stems(given)
+    joins_forms(result, @forms, given) and has_distinct_forms(given)
   }
 
-  claim if succeeds { keeps_places(result, @stems) }
-  claim if succeeds and given.first() == @stems[0] { result.first() == @stems[0] }
-  claim if succeeds and has_distinct_stems(@stems) and @includes_stems(given) { result == @stems }
+  claim if succeeds { keeps_places(result, @forms) }
+  claim if succeeds and given.first() == @forms[0] { result.first() == @forms[0] }
+  claim if succeeds and has_distinct_forms(@forms) and @includes_forms(given) { result == @forms }
+
+  var forms = @forms
+  for count, form in given {
+    invariant joins_forms(forms, @forms, given[..count]) and keeps_places(forms, @forms)
+    invariant if given.first() == @forms[0] { forms.first() == @forms[0] }
+    invariant if has_distinct_forms(@forms) and @includes_forms(given) { forms == @forms }
+
+    if given[..count].any(earlier => earlier.ids == form.ids) {
+      fail Invalid { subject: @word, problem: :form_given_twice(grammar.names_of(form.ids)) }
+    }
+
+    at = forms.find_where(own => own.ids == form.ids) else {
+      forms.push(form)
+      continue
+    }
+
+    if not join(edit forms[at].spellings, form.spellings) {
+      fail Invalid { subject: @word, problem: :form_contradicted(grammar.names_of(form.ids)) }
+    }
+  }
+
+  forms
+}
+
+fn Lexeme.stems_with(self, given: [NamedStem]) -> List<NamedStem> fails Invalid {
+  claim if succeeds { result.all_distinct(stem => stem.name) }
+  claim every records: List<Entry> {
+    if succeeds and pools_stems(@stems, all_stems(records)) {
+      pools_stems(result, all_stems(records) + given)
+    }
+  }
+
+  claim if succeeds and @includes_stems(given) { result == @stems }
 
   var stems = @stems
   for count, stem in given {
-    invariant joins_stems(stems, @stems, given[..count]) and keeps_places(stems, @stems)
-    invariant if given.first() == @stems[0] { stems.first() == @stems[0] }
-    invariant if has_distinct_stems(@stems) and @includes_stems(given) { stems == @stems }
-
-    if given[..count].any(earlier => earlier.ids == stem.ids) {
-      fail Invalid { subject: @word, problem: :form_given_twice(grammar.names_of(stem.ids)) }
+    invariant stems.all_distinct(own => own.name)
+    invariant every records: List<Entry> {
+      if pools_stems(@stems, all_stems(records)) {
+        pools_stems(stems, all_stems(records) + given[..count])
+      }
     }
 
-    at = stems.find_where(own => own.ids == stem.ids) else {
+    at = stems.find_where(own => own.name == stem.name) else {
       stems.push(stem)
       continue
     }
 
     if not join(edit stems[at].spellings, stem.spellings) {
-      fail Invalid { subject: @word, problem: :form_contradicted(grammar.names_of(stem.ids)) }
+      fail Invalid { subject: @word, problem: :stem_contradicted(stem.name) }
     }
   }
 
   stems
-}
-
-fn Lexeme.named_stems_with(self, given: [NamedStem]) -> List<NamedStem> fails Invalid {
-  claim if succeeds { result.all_distinct(named => named.name) }
-  claim every records: List<Entry> {
-    if succeeds and pools_stems(@named_stems, all_stems(records)) {
-      pools_stems(result, all_stems(records) + given)
-    }
-  }
-
-  claim if succeeds and @includes_named_stems(given) { result == @named_stems }
-
-  var named_stems = @named_stems
-  for count, named in given {
-    invariant named_stems.all_distinct(own => own.name)
-    invariant every records: List<Entry> {
-      if pools_stems(@named_stems, all_stems(records)) {
-        pools_stems(named_stems, all_stems(records) + given[..count])
-      }
-    }
-
-    at = named_stems.find_where(own => own.name == named.name) else {
-      named_stems.push(named)
-      continue
-    }
-
-    if not join(edit named_stems[at].spellings, named.spellings) {
-      fail Invalid { subject: @word, problem: :stem_contradicted(named.name) }
-    }
-  }
-
-  named_stems
 }
 
 // Adds a later record's spellings. Returns false if just one of the two says that there are none.
@@ -255,37 +260,37 @@ fn problem_with_stems(grammar: Grammar, stems: [NamedStem], allowed: [AffixId]) 
   none
 }
 
-// Fails if a stem is unsound or clashes with another, and otherwise returns all the near clashes.
+// Fails if a form is unsound or clashes with another, and otherwise returns all the near clashes.
 // The first `checked_count` have passed before, so of those it only checks the `unsettled` ones
 // again.
-fn Lexeme.check_stems(
+fn Lexeme.check_forms(
   self,
   grammar: Grammar,
   checked_count: Size = 0,
   unsettled: [Size] = [],
 ) -> List<Size> fails Problem {
-  proved require @fits(grammar) and checked_count <= @stems.size
-  proved require has_distinct_stems(@stems[..checked_count])
-  proved require every stem in @stems[..checked_count] { @uses(grammar, stem) }
+  proved require @fits(grammar) and checked_count <= @forms.size
+  proved require has_distinct_forms(@forms[..checked_count])
+  proved require every form in @forms[..checked_count] { @uses(grammar, form) }
 
-  claim if succeeds { has_distinct_stems(@stems) and @uses_every_stem(grammar) }
-  claim if succeeds and checked_count == @stems.size and unsettled.is_empty() {
+  claim if succeeds { has_distinct_forms(@forms) and @uses_every_form(grammar) }
+  claim if succeeds and checked_count == @forms.size and unsettled.is_empty() {
     result == @near_clashes
   }
 
   var near_clashes = @near_clashes
-  for at, stem in @stems {
-    // A later record may have added to any stem's spellings.
-    if stem.spellings.any(spelling => spelling.is_empty()) { fail :empty_word }
+  for at, form in @forms {
+    // A later record may have added to any form's spellings.
+    if form.spellings.any(spelling => spelling.is_empty()) { fail :empty_word }
     if at < checked_count and not unsettled.has(at) { continue }
 
-    if not @allows(stem.ids) { fail :irregular_not_allowed(grammar.names_of(stem.ids)) }
-    if not grammar.is_combination(stem.ids) { fail :not_combinable(grammar.names_of(stem.ids)) }
-    if not @has_word_on(grammar, stem) { fail :irregular_never_used(grammar.names_of(stem.ids)) }
-    for earlier in @stems[..at] {
-      if earlier.ids == stem.ids { fail :form_given_twice(grammar.names_of(stem.ids)) }
-      ids = @gap_between(grammar, earlier, stem) else continue
-      if @has_word_on(grammar, Stem { ids, spellings: [] }) {
+    if not @allows(form.ids) { fail :irregular_not_allowed(grammar.names_of(form.ids)) }
+    if not grammar.is_combination(form.ids) { fail :not_combinable(grammar.names_of(form.ids)) }
+    if not @has_word_on(grammar, form) { fail :irregular_never_used(grammar.names_of(form.ids)) }
+    for earlier in @forms[..at] {
+      if earlier.ids == form.ids { fail :form_given_twice(grammar.names_of(form.ids)) }
+      ids = @gap_between(grammar, earlier, form) else continue
+      if @has_word_on(grammar, ListedForm { ids, spellings: [] }) {
         fail :irregulars_clash(grammar.names_of(ids))
       }
 
@@ -299,7 +304,7 @@ fn Lexeme.check_stems(
 // If an irregular prefix and an irregular suffix share a word, building on either one would use a
 // regular form that the other suppresses. This returns their affixes if they combine, whatever they
 // need, unless the entry has a form for them together.
-fn Lexeme.gap_between(self, grammar: Grammar, a: Stem, b: Stem) -> List<AffixId>? {
+fn Lexeme.gap_between(self, grammar: Grammar, a: ListedForm, b: ListedForm) -> List<AffixId>? {
   proved require @fits(grammar) and grammar.knows(a.ids) and grammar.knows(b.ids)
 
   claim if result is some(ids) { grammar.knows(ids) }
@@ -307,36 +312,36 @@ fn Lexeme.gap_between(self, grammar: Grammar, a: Stem, b: Stem) -> List<AffixId>
   both = (a.ids + b.ids.filter(id => not a.ids.has(id))).sorted()
   is_shared =
     grammar.is_combination(both) and a.underlies(grammar, both) and b.underlies(grammar, both)
-  if is_shared and not @stems.any(stem => stem.ids == both) { both } else { none }
+  if is_shared and not @forms.any(form => form.ids == both) { both } else { none }
 }
 
-// Whether the stem underlies any word of this entry. It doesn't if what its affixes need isn't
+// Whether the form underlies any word of this entry. It doesn't if what its affixes need isn't
 // allowed, or would come between them and the base.
-fn Lexeme.has_word_on(self, grammar: Grammar, stem: Stem) -> Bool {
-  proved require @fits(grammar) and grammar.knows(stem.ids)
+fn Lexeme.has_word_on(self, grammar: Grammar, form: ListedForm) -> Bool {
+  proved require @fits(grammar) and grammar.knows(form.ids)
 
-  claim if result and @allows(stem.ids) { @uses(grammar, stem) }
+  claim if result and @allows(form.ids) { @uses(grammar, form) }
 
-  // Most stems need nothing, and this saves going through a large class for each of them.
-  if grammar.meets_needs(stem.ids) { return grammar.is_combination(stem.ids) }
+  // Most forms need nothing, and this saves going through a large class for each of them.
+  if grammar.meets_needs(form.ids) { return grammar.is_combination(form.ids) }
 
-  outer = @allowed.filter(id => not stem.ids.any(own => grammar.is_inside(id, own)))
+  outer = @allowed.filter(id => not form.ids.any(own => grammar.is_inside(id, own)))
   prove every id in outer { @allowed.has(id) }
   prove every id in outer {
-    every own in stem.ids { id >= own or grammar.side_of(id) != grammar.side_of(own) }
+    every own in form.ids { id >= own or grammar.side_of(id) != grammar.side_of(own) }
   }
 
-  ids = grammar.with_needs_met(stem.ids, outer) else return false
-  prove if @allows(stem.ids) { @takes(grammar, ids) }
+  ids = grammar.with_needs_met(form.ids, outer) else return false
+  prove if @allows(form.ids) { @takes(grammar, ids) }
   true
 }
 
 fn Lexeme.allows(self, ids: [AffixId]) -> Bool { ids.all(id => @allowed.has(id)) }
 
-// Whether a word with these affixes is built on this stem. It has to have all of the stem's
+// Whether a word with these affixes is built on this form. It has to have all of the form's
 // affixes, and no other between one of them and the base. So "did" underlies "undid", but
 // "children" doesn't underlie "childhoods".
-fn Stem.underlies(self, grammar: Grammar, ids: [AffixId]) -> Bool {
+fn ListedForm.underlies(self, grammar: Grammar, ids: [AffixId]) -> Bool {
   proved require grammar.knows(ids)
 
   claim result == @is_under(grammar, ids)
@@ -344,22 +349,22 @@ fn Stem.underlies(self, grammar: Grammar, ids: [AffixId]) -> Bool {
   @ids.all(own => ids.has(own) and ids.all(id => @ids.has(id) or not grammar.is_inside(id, own)))
 }
 
-// Returns the position of the stem that includes the most of these affixes, which suppresses the
-// others.
-fn Lexeme.stem_for(self, grammar: Grammar, ids: [AffixId]) -> Size {
+// Returns the position of the listed form that includes the most of these affixes, which suppresses
+// the others.
+fn Lexeme.form_to_build_on(self, grammar: Grammar, ids: [AffixId]) -> Size {
   proved require grammar.knows(ids)
 
-  claim result < @stems.size
-  claim every at in 0..@stems.size { @is_stem_for(grammar, at, ids) == (at == result) }
+  claim result < @forms.size
+  claim every at in 0..@forms.size { @is_built_on(grammar, at, ids) == (at == result) }
 
   var best = 0
-  for at, stem in @stems {
-    invariant 0 <= best <= at and best < @stems.size and @stems[best].is_under(grammar, ids)
+  for at, form in @forms {
+    invariant 0 <= best <= at and best < @forms.size and @forms[best].is_under(grammar, ids)
     invariant every done in 0..at {
-      if @stems[done].is_under(grammar, ids) { @outranks(best, done) }
+      if @forms[done].is_under(grammar, ids) { @outranks(best, done) }
     }
 
-    if stem.ids.size > @stems[best].ids.size and stem.underlies(grammar, ids) { best = at }
+    if form.ids.size > @forms[best].ids.size and form.underlies(grammar, ids) { best = at }
   }
 
   best
@@ -368,9 +373,9 @@ fn Lexeme.stem_for(self, grammar: Grammar, ids: [AffixId]) -> Size {
 pub fn Lexeme.is_irregular(self, grammar: Grammar, ids: [AffixId]) -> Bool {
   proved require grammar.knows(ids)
 
-  claim result == not @is_stem_for(grammar, 0, ids)
+  claim result == not @is_built_on(grammar, 0, ids)
 
-  @stem_for(grammar, ids) != 0
+  @form_to_build_on(grammar, ids) != 0
 }
 
 // Returns the ways to spell the word with these affixes, which is none if it doesn't take them.
@@ -385,32 +390,33 @@ pub fn Lexeme.spell(self, grammar: Grammar, ids: [AffixId]) -> List<Text> {
     return []
   }
 
-  // A named stem only ever stands in for the base word, and not for an irregular form.
-  at = @stem_for(grammar, ids)
-  if at == 0 and grammar.chosen_stem(ids, @named_stems) is some(chosen) {
-    return grammar.attach_to_each(@named_stems[chosen].spellings, ids, @classes)
+  // A stem only ever stands in for the base word, and not for an irregular form.
+  at = @form_to_build_on(grammar, ids)
+  if at == 0 and grammar.chosen_stem(ids, @stems) is some(chosen) {
+    return grammar.attach_to_each(@stems[chosen].spellings, ids, @classes)
   }
 
-  stem = @stems[at]
-  grammar.attach_to_each(stem.spellings, ids.filter(id => not stem.ids.has(id)), @classes)
+  form = @forms[at]
+  grammar.attach_to_each(form.spellings, ids.filter(id => not form.ids.has(id)), @classes)
 }
 
-// Returns the affixes that a word would have in all, for each stem that a peeling could end at.
+// Returns the affixes that a word would have in all, for each listed form or stem that a
+// peeling could end at.
 pub fn Lexeme.complete(self, peeling: Peeling) -> List<List<AffixId>> {
   claim every ids: List<AffixId> {
     if @splits_into(ids, peeling) { result.has(ids) }
   }
 
   var found = List<List<AffixId>>()
-  for stem in @stems {
-    if stem.spellings.has(peeling.stem) { found.push(stem.with_outer(peeling.ids)) }
+  for form in @forms {
+    if form.spellings.has(peeling.remainder) { found.push(form.with_outer(peeling.ids)) }
   }
 
-  if @named_stems.any(named => named.spellings.has(peeling.stem)) { found.push(peeling.ids) }
+  if @stems.any(stem => stem.spellings.has(peeling.remainder)) { found.push(peeling.ids) }
   found
 }
 
-fn Stem.with_outer(self, outer: [AffixId]) -> List<AffixId> {
+fn ListedForm.with_outer(self, outer: [AffixId]) -> List<AffixId> {
   claim every ids: List<AffixId> {
     if is_ascending(@ids) and @leaves(ids, outer) { result == ids }
   }
@@ -430,7 +436,7 @@ fn Stem.with_outer(self, outer: [AffixId]) -> List<AffixId> {
 // The claims are written in terms of these definitions, which are never compiled.
 
 pub spec fn Lexeme.fits(self, grammar: Grammar) -> Bool {
-  grammar.knows(@allowed) and every stem in @stems { grammar.knows(stem.ids) }
+  grammar.knows(@allowed) and every form in @forms { grammar.knows(form.ids) }
 }
 
 pub spec fn Lexeme.is_for(self, entry: Entry) -> Bool {
@@ -441,17 +447,17 @@ pub spec fn Lexeme.is_made_from(self, grammar: Grammar, entry: Entry) -> Bool {
   @is_for(entry)
     and grammar.resolves_to(entry.classes, @allowed)
     and grammar.membership.resolves_to(entry.classes, @classes)
-    and @named_stems == entry.stems
-    and has_irregulars(grammar, @stems, entry.irregulars)
+    and @stems == entry.stems
+    and has_irregulars(grammar, @forms, entry.irregulars)
 }
 
-spec fn has_irregulars(grammar: Grammar, stems: [Stem], given: [Irregular]) -> Bool {
-  stems.size == given.size + 1 and every at, irregular in given {
-    stems[at + 1].spellings == irregular.forms and stems[at + 1].is_for(grammar, irregular)
+spec fn has_irregulars(grammar: Grammar, forms: [ListedForm], given: [Irregular]) -> Bool {
+  forms.size == given.size + 1 and every at, irregular in given {
+    forms[at + 1].spellings == irregular.forms and forms[at + 1].is_for(grammar, irregular)
   }
 }
 
-pub spec fn Stem.is_for(self, grammar: Grammar, irregular: Irregular) -> Bool {
+pub spec fn ListedForm.is_for(self, grammar: Grammar, irregular: Irregular) -> Bool {
   grammar.resolves_to(irregular.affixes, @ids) and grammar.picks(irregular.affixes, @ids)
 }
 
@@ -473,21 +479,21 @@ pub spec fn Lexeme.is_joined_from(self, grammar: Grammar, records: [Entry]) -> B
     and (records.size > 1 or @is_made_from(grammar, records[0]))
     and grammar.resolves_to(all_classes(records), @allowed)
     and grammar.membership.resolves_to(all_classes(records), @classes)
-    and pools_irregulars(grammar, @stems, all_irregulars(records))
-    and pools_stems(@named_stems, all_stems(records))
+    and pools_irregulars(grammar, @forms, all_irregulars(records))
+    and pools_stems(@stems, all_stems(records))
 }
 
-spec fn pools_irregulars(grammar: Grammar, stems: [Stem], given: [Irregular]) -> Bool {
+spec fn pools_irregulars(grammar: Grammar, forms: [ListedForm], given: [Irregular]) -> Bool {
   (every irregular in given {
-    any stem in stems {
-      stem.ids.size > 0
-        and stem.is_for(grammar, irregular)
-        and includes(stem.spellings, irregular.forms)
+    any form in forms {
+      form.ids.size > 0
+        and form.is_for(grammar, irregular)
+        and includes(form.spellings, irregular.forms)
     }
-  }) and every stem in stems { stem.ids.size == 0 or stem.is_given_by(grammar, given) }
+  }) and every form in forms { form.ids.size == 0 or form.is_given_by(grammar, given) }
 }
 
-spec fn Stem.is_given_by(self, grammar: Grammar, given: [Irregular]) -> Bool {
+spec fn ListedForm.is_given_by(self, grammar: Grammar, given: [Irregular]) -> Bool {
   (any irregular in given { @is_for(grammar, irregular) }) and every spelling in @spellings {
     any irregular in given {
       @is_for(grammar, irregular) and irregular.forms.has(spelling)
@@ -495,21 +501,21 @@ spec fn Stem.is_given_by(self, grammar: Grammar, given: [Irregular]) -> Bool {
   }
 }
 
-pub spec fn pools_stems(named_stems: [NamedStem], given: [NamedStem]) -> Bool {
-  (every named in given {
-    any own in named_stems {
-      own.name == named.name and includes(own.spellings, named.spellings)
+pub spec fn pools_stems(stems: [NamedStem], given: [NamedStem]) -> Bool {
+  (every stem in given {
+    any own in stems {
+      own.name == stem.name and includes(own.spellings, stem.spellings)
     }
   })
-    and every own in named_stems {
-      (any named in given { named.name == own.name }) and every spelling in own.spellings {
-        any named in given { named.name == own.name and named.spellings.has(spelling) }
+    and every own in stems {
+      (any stem in given { stem.name == own.name }) and every spelling in own.spellings {
+        any stem in given { stem.name == own.name and stem.spellings.has(spelling) }
       }
     }
 }
 
 // Whether `all` has the spellings of both lists, each for the same affixes, and nothing else.
-spec fn joins_stems(all: [Stem], earlier: [Stem], later: [Stem]) -> Bool {
+spec fn joins_forms(all: [ListedForm], earlier: [ListedForm], later: [ListedForm]) -> Bool {
   (every part in earlier + later {
     any whole in all {
       whole.ids == part.ids and includes(whole.spellings, part.spellings)
@@ -517,12 +523,12 @@ spec fn joins_stems(all: [Stem], earlier: [Stem], later: [Stem]) -> Bool {
   }) and every whole in all { whole.comes_from(earlier + later) }
 }
 
-// Whether `all` begins with stems for the same affixes as the earlier ones, in the same order.
-spec fn keeps_places(all: [Stem], earlier: [Stem]) -> Bool {
-  earlier.size <= all.size and every at, stem in earlier { all[at].ids == stem.ids }
+// Whether `all` begins with forms for the same affixes as the earlier ones, in the same order.
+spec fn keeps_places(all: [ListedForm], earlier: [ListedForm]) -> Bool {
+  earlier.size <= all.size and every at, form in earlier { all[at].ids == form.ids }
 }
 
-spec fn Stem.comes_from(self, parts: [Stem]) -> Bool {
+spec fn ListedForm.comes_from(self, parts: [ListedForm]) -> Bool {
   (any part in parts { part.ids == @ids }) and every spelling in @spellings {
     any part in parts { part.ids == @ids and part.spellings.has(spelling) }
   }
@@ -533,25 +539,25 @@ spec fn includes(all: [Text], spellings: [Text]) -> Bool {
   (all.size == 0) == (spellings.size == 0) and every spelling in spellings { all.has(spelling) }
 }
 
-spec fn Lexeme.includes_stems(self, given: [Stem]) -> Bool {
+spec fn Lexeme.includes_forms(self, given: [ListedForm]) -> Bool {
+  every form in given {
+    any own in @forms {
+      own.ids == form.ids and includes(own.spellings, form.spellings)
+    }
+  }
+}
+
+spec fn Lexeme.includes_stems(self, given: [NamedStem]) -> Bool {
   every stem in given {
     any own in @stems {
-      own.ids == stem.ids and includes(own.spellings, stem.spellings)
+      own.name == stem.name and includes(own.spellings, stem.spellings)
     }
   }
 }
 
-spec fn Lexeme.includes_named_stems(self, given: [NamedStem]) -> Bool {
-  every named in given {
-    any own in @named_stems {
-      own.name == named.name and includes(own.spellings, named.spellings)
-    }
-  }
-}
-
-pub spec fn has_distinct_stems(stems: [Stem]) -> Bool {
-  every j in 0..stems.size {
-    every i in 0..j { stems[i].ids != stems[j].ids }
+pub spec fn has_distinct_forms(forms: [ListedForm]) -> Bool {
+  every j in 0..forms.size {
+    every i in 0..j { forms[i].ids != forms[j].ids }
   }
 }
 
@@ -563,34 +569,34 @@ spec fn Lexeme.takes(self, grammar: Grammar, ids: [AffixId]) -> Bool {
 }
 
 // Whether each irregular form stands in for the base word with some affixes that the entry takes.
-pub spec fn Lexeme.uses_every_stem(self, grammar: Grammar) -> Bool {
-  every stem in @stems { @uses(grammar, stem) }
+pub spec fn Lexeme.uses_every_form(self, grammar: Grammar) -> Bool {
+  every form in @forms { @uses(grammar, form) }
 }
 
-spec fn Lexeme.uses(self, grammar: Grammar, stem: Stem) -> Bool {
-  any ids: List<AffixId> { @takes(grammar, ids) and stem.is_under(grammar, ids) }
+spec fn Lexeme.uses(self, grammar: Grammar, form: ListedForm) -> Bool {
+  any ids: List<AffixId> { @takes(grammar, ids) and form.is_under(grammar, ids) }
 }
 
 // Whether this word is one of the entry's forms for these affixes.
 pub spec fn Lexeme.spells(self, grammar: Grammar, ids: [AffixId], word: Str) -> Bool {
   @takes(grammar, ids)
     and if @takes_a_stem(grammar, ids) {
-      any named in @named_stems {
-        grammar.takes_stem(ids, @named_stems, named.name)
-          and grammar.makes(named.spellings, ids, @classes, word)
+      any stem in @stems {
+        grammar.takes_stem(ids, @stems, stem.name)
+          and grammar.makes(stem.spellings, ids, @classes, word)
       }
     } else {
-      any at, stem in @stems {
-        @is_stem_for(grammar, at, ids) and stem.spells(grammar, ids, @classes, word)
+      any at, form in @forms {
+        @is_built_on(grammar, at, ids) and form.spells(grammar, ids, @classes, word)
       }
     }
 }
 
 pub spec fn Lexeme.takes_a_stem(self, grammar: Grammar, ids: [AffixId]) -> Bool {
-  @is_stem_for(grammar, 0, ids) and any id in ids { grammar.finds_a_stem(ids, id, @named_stems) }
+  @is_built_on(grammar, 0, ids) and any id in ids { grammar.finds_a_stem(ids, id, @stems) }
 }
 
-pub spec fn Stem.spells(
+pub spec fn ListedForm.spells(
   self,
   grammar: Grammar,
   ids: [AffixId],
@@ -600,7 +606,7 @@ pub spec fn Stem.spells(
   grammar.makes(@spellings, ids.filter(id => not @ids.has(id)), classes, word)
 }
 
-pub spec fn Stem.is_under(self, grammar: Grammar, ids: [AffixId]) -> Bool {
+pub spec fn ListedForm.is_under(self, grammar: Grammar, ids: [AffixId]) -> Bool {
   every own in @ids {
     ids.has(own) and every id in ids {
       if id < own and grammar.side_of(id) == grammar.side_of(own) { @ids.has(id) }
@@ -608,51 +614,51 @@ pub spec fn Stem.is_under(self, grammar: Grammar, ids: [AffixId]) -> Bool {
   }
 }
 
-pub spec fn Lexeme.is_stem_for(self, grammar: Grammar, at: Int, ids: [AffixId]) -> Bool {
-  0 <= at < @stems.size and @stems[at].is_under(grammar, ids) and every other, stem in @stems {
-    if stem.is_under(grammar, ids) { @outranks(at, other) }
+pub spec fn Lexeme.is_built_on(self, grammar: Grammar, at: Int, ids: [AffixId]) -> Bool {
+  0 <= at < @forms.size and @forms[at].is_under(grammar, ids) and every other, form in @forms {
+    if form.is_under(grammar, ids) { @outranks(at, other) }
   }
 }
 
 spec fn Lexeme.outranks(self, at: Int, other: Int) -> Bool {
-  @stems.get(at) is some(a)
-    and @stems.get(other) is some(b)
+  @forms.get(at) is some(a)
+    and @forms.get(other) is some(b)
     and (a.ids.size > b.ids.size or (a.ids.size == b.ids.size and at <= other))
 }
 
-// Whether the affixes are this stem's own and the outer ones.
-pub spec fn Stem.leaves(self, ids: [AffixId], outer: [AffixId]) -> Bool {
+// Whether the affixes are this form's own and the outer ones.
+pub spec fn ListedForm.leaves(self, ids: [AffixId], outer: [AffixId]) -> Bool {
   is_ascending(ids)
     and (every own in @ids { ids.has(own) })
     and outer == ids.filter(id => not @ids.has(id))
 }
 
-pub spec fn Stem.splits_into(self, ids: [AffixId], peeling: Peeling) -> Bool {
-  @spellings.has(peeling.stem) and @leaves(ids, peeling.ids)
+pub spec fn ListedForm.splits_into(self, ids: [AffixId], peeling: Peeling) -> Bool {
+  @spellings.has(peeling.remainder) and @leaves(ids, peeling.ids)
 }
 
 pub spec fn Lexeme.splits_into(self, ids: [AffixId], peeling: Peeling) -> Bool {
-  (any stem in @stems { stem.splits_into(ids, peeling) })
-    or (ids == peeling.ids and any named in @named_stems { named.spellings.has(peeling.stem) })
+  (any form in @forms { form.splits_into(ids, peeling) })
+    or (ids == peeling.ids and any stem in @stems { stem.spellings.has(peeling.remainder) })
 }
 
 proof fn joining_pools_irregulars(
   grammar: Grammar,
-  earlier_stems: [Stem],
+  earlier_forms: [ListedForm],
   earlier: [Irregular],
-  later_stems: [Stem],
+  later_forms: [ListedForm],
   later: [Irregular],
-  all: [Stem],
+  all: [ListedForm],
 ) {
-  require pools_irregulars(grammar, earlier_stems, earlier),
-    has_irregulars(grammar, later_stems, later)
-  require later_stems[0].ids.size == 0, has_distinct_stems(later_stems)
-  require joins_stems(all, earlier_stems, later_stems)
+  require pools_irregulars(grammar, earlier_forms, earlier),
+    has_irregulars(grammar, later_forms, later)
+  require later_forms[0].ids.size == 0, has_distinct_forms(later_forms)
+  require joins_forms(all, earlier_forms, later_forms)
 
   claim pools_irregulars(grammar, all, earlier + later)
 
-  prove pools_irregulars(grammar, later_stems, later)
-  prove pools_irregulars(grammar, earlier_stems + later_stems, earlier + later)
+  prove pools_irregulars(grammar, later_forms, later)
+  prove pools_irregulars(grammar, earlier_forms + later_forms, earlier + later)
 }
 
 proof fn repeat_gives_nothing_new(
@@ -660,16 +666,16 @@ proof fn repeat_gives_nothing_new(
   grammar: Grammar,
   records: [Entry],
   entry: Entry,
-  given: [Stem],
+  given: [ListedForm],
 ) {
   require lexeme.is_joined_from(grammar, records), records.has(entry)
-  require has_irregulars(grammar, given, entry.irregulars), given[0] == lexeme.stems[0]
+  require has_irregulars(grammar, given, entry.irregulars), given[0] == lexeme.forms[0]
 
-  claim lexeme.includes_stems(given) and lexeme.includes_named_stems(entry.stems)
+  claim lexeme.includes_forms(given) and lexeme.includes_stems(entry.stems)
 
   prove every irregular in entry.irregulars { all_irregulars(records).has(irregular) }
   prove every at in 1..given.size {
-    every own in lexeme.stems {
+    every own in lexeme.forms {
       if own.is_for(grammar, entry.irregulars[at - 1]) { own.ids == given[at].ids }
     }
   } by {
@@ -677,7 +683,7 @@ proof fn repeat_gives_nothing_new(
   }
 }
 
-// Each form can be peeled back to one of its entry's stems.
+// Each form can be peeled back to its entry's base word, or to an irregular form or a stem.
 pub proof fn form_can_be_peeled(lexeme: Lexeme, grammar: Grammar, ids: List<AffixId>, word: Str) {
   require lexeme.spells(grammar, ids, word)
 
@@ -686,10 +692,10 @@ pub proof fn form_can_be_peeled(lexeme: Lexeme, grammar: Grammar, ids: List<Affi
   }
 
   prove is_ascending(ids)
-  prove every stem in lexeme.stems {
-    every spelling in stem.spellings {
-      if stem.is_under(grammar, ids)
-          and grammar.attached(spelling, ids.filter(id => not stem.ids.has(id)), lexeme.classes)
+  prove every form in lexeme.forms {
+    every spelling in form.spellings {
+      if form.is_under(grammar, ids)
+          and grammar.attached(spelling, ids.filter(id => not form.ids.has(id)), lexeme.classes)
             == word {
         any peeling: Peeling {
           grammar.leads_to(peeling, word) and lexeme.splits_into(ids, peeling)
@@ -698,8 +704,8 @@ pub proof fn form_can_be_peeled(lexeme: Lexeme, grammar: Grammar, ids: List<Affi
     }
   }
 
-  prove every named in lexeme.named_stems {
-    every spelling in named.spellings {
+  prove every stem in lexeme.stems {
+    every spelling in stem.spellings {
       if grammar.attached(spelling, ids, lexeme.classes) == word {
         any peeling: Peeling {
           grammar.leads_to(peeling, word) and lexeme.splits_into(ids, peeling)

@@ -80,26 +80,26 @@ pub spec fn is_for_entry(classes: [Class], rule: Rule, listed: [Text]) -> Bool {
   }
 }
 
-// Whether the named affixes lead from a stem to a word, each by one of its rules that's for an
-// entry which lists these names. Those that the stem already includes are passed over.
+// Whether the named affixes lead from `start` to a word, each by one of its rules that's for an
+// entry which lists these names. Those that `start` already includes are passed over.
 pub spec fn is_spelled_by_own_rules(
   affixes: [Affix],
   classes: [Class],
   listed: [Text],
-  stem: Str,
+  start: Str,
   included: [Text],
   names: [Text],
   word: Str,
 ) -> Bool {
   decreases names.size
 
-  if names.size == 0 { return stem == word }
+  if names.size == 0 { return start == word }
   if included.has(names[0]) {
-    return is_spelled_by_own_rules(affixes, classes, listed, stem, included, names[1..], word)
+    return is_spelled_by_own_rules(affixes, classes, listed, start, included, names[1..], word)
   }
 
   any next: Text {
-    is_step(affixes, classes, listed, stem, names[0], next)
+    is_step(affixes, classes, listed, start, names[0], next)
       and is_spelled_by_own_rules(affixes, classes, listed, next, included, names[1..], word)
   }
 }
@@ -108,21 +108,21 @@ pub spec fn is_step(
   affixes: [Affix],
   classes: [Class],
   listed: [Text],
-  stem: Str,
+  start: Str,
   name: Str,
   next: Str,
 ) -> Bool {
   any affix in affixes {
     affix.name == name and any rule in affix.rules {
-      is_for_entry(classes, rule, listed) and differ_by(affix.side, rule, stem, next)
+      is_for_entry(classes, rule, listed) and differ_by(affix.side, rule, start, next)
     }
   }
 }
 
-spec fn differ_by(side: Side, rule: Rule, stem: Str, word: Str) -> Bool {
+spec fn differ_by(side: Side, rule: Rule, start: Str, word: Str) -> Bool {
   match side {
-    :prefix => stem.strip_prefix(rule.strip) is some(rest) and word.strip_prefix(rule.add) == rest
-    :suffix => stem.strip_suffix(rule.strip) is some(rest) and word.strip_suffix(rule.add) == rest
+    :prefix => start.strip_prefix(rule.strip) is some(rest) and word.strip_prefix(rule.add) == rest
+    :suffix => start.strip_suffix(rule.strip) is some(rest) and word.strip_suffix(rule.add) == rest
   }
 }
 

@@ -5,7 +5,7 @@ import ./grammar {
   only_own_rules_are_used, stems_are_asked_for_as_given,
 }
 import ./lexeme {
-  Lexeme, Stem, all_classes, all_irregulars, all_stems, has_distinct_stems, records_for,
+  Lexeme, ListedForm, all_classes, all_irregulars, all_stems, has_distinct_forms, records_for,
 }
 import ./meaning {
   any_covers, finds_a_stem, has_what_it_needs, is_spelled_by_own_rules, may_share_a_word,
@@ -137,18 +137,18 @@ proof fn listed_as_given(
   form: Form,
   ids: [AffixId],
 ) {
-  require grammar.has_own_names(), has_distinct_stems(stored.stems)
+  require grammar.has_own_names(), has_distinct_forms(stored.forms)
   require stored.is_joined_from(grammar, records), all_irregulars(records).has(irregular)
   require stored.spells(grammar, ids, form.word), grammar.are_named(ids, form.affixes)
   require form.has_exactly(irregular.affixes)
 
   claim irregular.forms.size > 0 and is_listed(records, form)
 
-  prove every stem in stored.stems {
-    if stem.is_for(grammar, irregular) { stem.ids == ids and stem.spellings.has(form.word) }
+  prove every listed in stored.forms {
+    if listed.is_for(grammar, irregular) { listed.ids == ids and listed.spellings.has(form.word) }
   } by {
-    names_resolve_to_their_ids(grammar, irregular.affixes, stem.ids, ids, form.affixes)
-    own_stem_is_used(stored, grammar, stem)
+    names_resolve_to_their_ids(grammar, irregular.affixes, listed.ids, ids, form.affixes)
+    own_form_is_used(stored, grammar, listed)
   }
 
   prove every other in all_irregulars(records) {
@@ -239,18 +239,18 @@ proof fn built_as_given(
   require grammar.is_made_from(affixes, classes), grammar.has_own_names()
   require stored.is_joined_from(grammar, records), grammar.are_named(ids, form.affixes)
   require stored.spells(grammar, ids, form.word)
-  require form.base == stored.word, form.is_irregular != stored.is_stem_for(grammar, 0, ids)
+  require form.base == stored.word, form.is_irregular != stored.is_built_on(grammar, 0, ids)
 
   claim is_built_as_given(affixes, classes, records, form)
 
   spec given = all_stems(records)
   if form.is_irregular {
-    prove every stem in stored.stems {
+    prove every listed in stored.forms {
       every irregular in all_irregulars(records) {
-        if stem.is_for(grammar, irregular)
+        if listed.is_for(grammar, irregular)
             and grammar.makes(
               irregular.forms,
-              ids.filter(id => not stem.ids.has(id)),
+              ids.filter(id => not listed.ids.has(id)),
               stored.classes,
               form.word,
             ) {
@@ -259,13 +259,13 @@ proof fn built_as_given(
       }
     } by {
       spelled_as_given(
-        grammar, affixes, classes, records, stored, irregular.forms, stem.ids, irregular.affixes,
+        grammar, affixes, classes, records, stored, irregular.forms, listed.ids, irregular.affixes,
         form, ids,
       )
     }
 
-    prove any stem in stored.stems {
-      stem.ids.size > 0 and stem.spells(grammar, ids, stored.classes, form.word)
+    prove any listed in stored.forms {
+      listed.ids.size > 0 and listed.spells(grammar, ids, stored.classes, form.word)
     }
 
     return
@@ -280,11 +280,11 @@ proof fn built_as_given(
   }
 
   stems_are_asked_for_as_given(grammar, affixes, classes, ids, form.affixes, given)
-  only_names_choose_a_stem(grammar, ids, given, stored.named_stems)
+  only_names_choose_a_stem(grammar, ids, given, stored.stems)
   if stored.takes_a_stem(grammar, ids) {
-    prove any named in given {
-      grammar.takes_stem(ids, given, named.name)
-        and grammar.makes(named.spellings, ids, stored.classes, form.word)
+    prove any stem in given {
+      grammar.takes_stem(ids, given, stem.name)
+        and grammar.makes(stem.spellings, ids, stored.classes, form.word)
     }
   } else {
     prove grammar.makes([form.base], ids, stored.classes, form.word)
@@ -346,7 +346,7 @@ pub proof fn listed_word_is_found(dictionary: Dictionary, entries: [Entry], entr
   prove every at, stored in dictionary.lexemes {
     if stored.is_for(entry) { dictionary.is_form_of(form, at, []) }
   } by {
-    prove stored.is_stem_for(dictionary.grammar, 0, [])
+    prove stored.is_built_on(dictionary.grammar, 0, [])
   }
 
   prove dictionary.has_form(form)
@@ -367,26 +367,26 @@ pub proof fn forbidden_affix_gives_no_form(entry: Lexeme, grammar: Grammar, ids:
 }
 
 // Whatever the rules would make, the only forms for an irregular's affixes are the ones it lists.
-pub proof fn irregular_suppresses_regular(entry: Lexeme, grammar: Grammar, irregular: Stem) {
-  require entry.fits(grammar), has_distinct_stems(entry.stems), entry.stems.has(irregular)
+pub proof fn irregular_suppresses_regular(entry: Lexeme, grammar: Grammar, irregular: ListedForm) {
+  require entry.fits(grammar), has_distinct_forms(entry.forms), entry.forms.has(irregular)
 
   claim every word in entry.spell(grammar, irregular.ids) { irregular.spellings.has(word) }
 
-  own_stem_is_used(entry, grammar, irregular)
+  own_form_is_used(entry, grammar, irregular)
 }
 
-proof fn own_stem_is_used(entry: Lexeme, grammar: Grammar, irregular: Stem) {
-  require has_distinct_stems(entry.stems), entry.stems.has(irregular)
+proof fn own_form_is_used(entry: Lexeme, grammar: Grammar, irregular: ListedForm) {
+  require has_distinct_forms(entry.forms), entry.forms.has(irregular)
 
   claim every word: Text {
     if entry.spells(grammar, irregular.ids, word) { irregular.spellings.has(word) }
   }
 
-  prove every at, stem in entry.stems {
-    if entry.is_stem_for(grammar, at, irregular.ids) { stem == irregular }
+  prove every at, listed in entry.forms {
+    if entry.is_built_on(grammar, at, irregular.ids) { listed == irregular }
   } by {
-    spec own = irregular.ids.filter(id => stem.ids.has(id))
-    same_members_sorted(own, stem.ids, (a, b) => a < b)
+    spec own = irregular.ids.filter(id => listed.ids.has(id))
+    same_members_sorted(own, listed.ids, (a, b) => a < b)
   }
 }
 
@@ -394,15 +394,15 @@ proof fn own_stem_is_used(entry: Lexeme, grammar: Grammar, irregular: Stem) {
 pub proof fn irregular_reaches_longer_words(
   entry: Lexeme,
   grammar: Grammar,
-  irregular: Stem,
+  irregular: ListedForm,
   ids: [AffixId],
 ) {
   require entry.fits(grammar)
-  require entry.stems.has(irregular), irregular.ids.size > 0, irregular.is_under(grammar, ids)
+  require entry.forms.has(irregular), irregular.ids.size > 0, irregular.is_under(grammar, ids)
 
   claim every word in entry.spell(grammar, ids) {
-    any stem in entry.stems {
-      stem.ids.size > 0 and stem.spells(grammar, ids, entry.classes, word)
+    any listed in entry.forms {
+      listed.ids.size > 0 and listed.spells(grammar, ids, entry.classes, word)
     }
   }
 }

@@ -1,8 +1,8 @@
 // Takes affixes off a word, in every way that the rules could have put them on.
 part of grammar
 
-// A stem, and the affixes that make some word out of it.
-pub data Peeling { stem: Text, ids: List<AffixId> }
+// What's left of a word, and the affixes that were taken off it.
+pub data Peeling { remainder: Text, ids: List<AffixId> }
 
 // Returns every way to take a combination of affixes off a word, including taking none. The entry
 // isn't known yet, so it may have any classes.
@@ -11,7 +11,7 @@ pub fn Grammar.peel(self, word: Str) -> List<Peeling> {
     if @leads_to(peeling, word) { result.has(peeling) }
   }
 
-  unpeeled: List<Peeling> = [Peeling { stem: word, ids: [] }]
+  unpeeled: List<Peeling> = [Peeling { remainder: word, ids: [] }]
 
   // Affixes come off from the outermost inward. Each one that does adds a group, which has the
   // peelings where it's the innermost.
@@ -74,8 +74,8 @@ fn Grammar.peel_further(self, peelings: [Peeling], inner: AffixId) -> List<Peeli
   var found = List<Peeling>()
   for peeling in peelings {
     if not peeling.ids.all(outer => @pairs.has((inner, outer))) { continue }
-    stems = @spellings[inner].detach(peeling.stem)
-    found.append(stems.map(stem => Peeling { stem, ids: [inner] + peeling.ids }))
+    remainders = @spellings[inner].detach(peeling.remainder)
+    found.append(remainders.map(remainder => Peeling { remainder, ids: [inner] + peeling.ids }))
   }
 
   found
@@ -109,14 +109,16 @@ fn concatenated(take first: List<Peeling>, take rest: List<List<Peeling>>) -> Li
 
 pub spec fn Grammar.leads_to(self, peeling: Peeling, word: Str) -> Bool {
   @all_combine(peeling.ids)
-    and any classes: List<Text> { @attached(peeling.stem, peeling.ids, classes) == word }
+    and any classes: List<Text> { @attached(peeling.remainder, peeling.ids, classes) == word }
 }
 
 spec fn Grammar.is_peeled_from(self, deeper: Peeling, peeling: Peeling, inner: AffixId) -> Bool {
   deeper.ids == [inner] + peeling.ids
     and (every outer in peeling.ids { @pairs.has((inner, outer)) })
     and @spellings.get(inner) is some(spelling)
-    and any classes: List<Text> { spelling.attach(deeper.stem, classes) == peeling.stem }
+    and any classes: List<Text> {
+      spelling.attach(deeper.remainder, classes) == peeling.remainder
+    }
 }
 
 spec fn Grammar.is_peeled_from_any(

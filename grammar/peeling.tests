@@ -3,13 +3,13 @@ import ../records { Rule }
 
 // Tries each affix on every peeling so far, from the outermost affix inwards.
 fn plain_peelings(grammar: Grammar, word: Str) -> List<Peeling> {
-  var found: List<Peeling> = [Peeling { stem: word, ids: [] }]
+  var found: List<Peeling> = [Peeling { remainder: word, ids: [] }]
   for inner in reverse 0..grammar.spellings.size {
     for peeling in copy found {
       ids = [inner] + peeling.ids
       if not grammar.is_combination(ids) { continue }
-      for stem in grammar.spellings[inner].detach(peeling.stem) {
-        found.push(Peeling { stem, ids })
+      for remainder in grammar.spellings[inner].detach(peeling.remainder) {
+        found.push(Peeling { remainder, ids })
       }
     }
   }
