@@ -150,7 +150,7 @@ pub fn Dictionary.add(edit self, entry: Entry) fails Invalid {
 
   position = @position_for(entry)
   is_new = position == @lexemes.size
-  added = if is_new { Lexeme(@grammar, entry) } else { @lexemes[position].joined(@grammar, entry) }
+  added = Lexeme(@grammar, entry, @lexemes.get(position))
 
   if not @checked_lists.has(entry.classes) and @grammar.names_any_with_needs(entry.classes) {
     if @grammar.first_unusable(entry.classes, added.allowed) is some(name) {

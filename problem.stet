@@ -25,6 +25,7 @@ pub type Problem =
   | irregular_not_allowed(List<Text>)
   | not_combinable(List<Text>)
   | irregular_never_used(List<Text>)
+  // With no affixes, it repeats the base word, which is the form that has none.
   | form_given_twice(List<Text>)
   | form_contradicted(List<Text>)
   | irregulars_clash(List<Text>)

@@ -1,49 +1,46 @@
 // Joins a later record to the entry that has its word and sense.
 part of lexeme
 
-// Returns this entry with all that a later record for it adds.
-pub fn Lexeme.joined(self, grammar: Grammar, entry: Entry) -> Lexeme fails Invalid {
-  proved require grammar.has_own_names() and @fits(grammar) and @word == entry.word
-  proved require has_distinct_forms(@forms) and @uses_every_form(grammar)
+// Returns this entry with all that a later record for it gives. Its forms aren't checked yet.
+fn Lexeme.joined(self, grammar: Grammar, later: Lexeme) -> Lexeme fails Invalid {
+  proved require @is_sound(grammar) and later.fits(grammar) and later.word == @word
 
   claim if succeeds {
-    result.word == @word
-      and result.sense == @sense
-      and result.fits(grammar)
-      and has_distinct_forms(result.forms)
-      and result.uses_every_form(grammar)
+    result.word == @word and result.sense == @sense and result.fits(grammar)
+  }
+
+  claim if succeeds {
+    keeps_places(result.forms, @forms)
+      and every form in result.forms[..@forms.size] { result.uses(grammar, form) }
   }
 
   claim every records: List<Entry> {
-    if succeeds and @is_joined_from(grammar, records) {
-      result.is_joined_from(grammar, records + [entry])
+    every entry: Entry {
+      if succeeds and @is_joined_from(grammar, records) and later.is_made_from(grammar, entry) {
+        result.is_joined_from(grammar, records + [entry])
+          and if records.has(entry) { result == self }
+      }
     }
   }
 
-  claim every records: List<Entry> {
-    if succeeds and @is_joined_from(grammar, records) and records.has(entry) { result == self }
-  }
-
-  own = grammar.resolve(entry.classes, @word)
-  allowed = @allowed_with(own)
-  given = forms_of(grammar, entry)
-  if problem_with_stems(grammar, entry.stems, allowed) is some(problem) {
-    fail Invalid { subject: @word, problem }
-  }
-
-  stems = @stems_with(entry.stems)
-  var lexeme = Lexeme {
+  // A mistake in the stems is reported before one in the forms.
+  stems = @stems_with(later.stems)
+  lexeme = Lexeme {
     word: @word,
     sense: @sense,
-    allowed,
-    classes: union(@classes, grammar.membership.classes_of(entry.classes)),
-    forms: @forms_with(grammar, given),
+    allowed: @allowed_with(later.allowed),
+    classes: @classes + later.classes.filter(class => not @classes.has(class)),
+    forms: @forms_with(grammar, later),
     stems,
     near_clashes: @near_clashes,
   }
 
   prove every records: List<Entry> {
-    if @is_joined_from(grammar, records) { lexeme.is_joined_from(grammar, records + [entry]) }
+    every entry: Entry {
+      if @is_joined_from(grammar, records) and later.is_made_from(grammar, entry) {
+        lexeme.is_joined_from(grammar, records + [entry])
+      }
+    }
   } by {
     prove all_classes(records + [entry]) == all_classes(records) + entry.classes
     lists_resolve_together(
@@ -51,7 +48,7 @@ pub fn Lexeme.joined(self, grammar: Grammar, entry: Entry) -> Lexeme fails Inval
       all_classes(records),
       @allowed,
       entry.classes,
-      own,
+      later.allowed,
       lexeme.allowed,
     )
     prove all_irregulars(records + [entry]) == all_irregulars(records) + entry.irregulars
@@ -59,26 +56,21 @@ pub fn Lexeme.joined(self, grammar: Grammar, entry: Entry) -> Lexeme fails Inval
       grammar,
       @forms,
       all_irregulars(records),
-      given,
+      later.forms,
       entry.irregulars,
       lexeme.forms,
     )
   }
 
   prove every records: List<Entry> {
-    if @is_joined_from(grammar, records) and records.has(entry) { lexeme == self }
+    every entry in records {
+      if @is_joined_from(grammar, records) and later.is_made_from(grammar, entry) { lexeme == self }
+    }
   } by {
-    repeat_gives_nothing_new(self, grammar, records, entry, given)
+    repeat_gives_nothing_new(self, grammar, records, entry, later.forms)
     prove every name in entry.classes { all_classes(records).has(name) }
     same_members_sorted(lexeme.allowed, @allowed, (a, b) => a < b)
     prove lexeme.classes == @classes
-  }
-
-  // Only an affix that another needs can turn a near clash into a clash.
-  meets_new_need = own.any(id => grammar.is_needed(id) and position_in(@allowed, id) is none)
-  unsettled: [Size] = if meets_new_need { @near_clashes } else { [] }
-  lexeme.near_clashes = lexeme.check_forms(grammar, @forms.size, unsettled) catch problem {
-    fail Invalid { subject: @word, problem }
   }
 
   lexeme
@@ -93,35 +85,33 @@ fn Lexeme.allowed_with(self, more: [AffixId]) -> List<AffixId> {
   ids
 }
 
-fn Lexeme.forms_with(self, grammar: Grammar, given: [ListedForm]) -> List<ListedForm>
-    fails Invalid {
-  proved require every form in given { grammar.knows(form.ids) }
+fn Lexeme.forms_with(self, grammar: Grammar, later: Lexeme) -> List<ListedForm> fails Invalid {
+  proved require later.fits(grammar)
 
   claim if succeeds {
-    joins_forms(result, @forms, given) and has_distinct_forms(given)
+    joins_forms(result, @forms, later.forms) and has_distinct_forms(later.forms)
   }
 
   claim if succeeds { keeps_places(result, @forms) }
-  claim if succeeds and given.first() == @forms[0] { result.first() == @forms[0] }
-  claim if succeeds and has_distinct_forms(@forms) and @includes_forms(given) { result == @forms }
+  claim if succeeds and later.forms.first() == @forms[0] { result.first() == @forms[0] }
+  claim if succeeds and has_distinct_forms(@forms) and @includes_forms(later.forms) {
+    result == @forms
+  }
 
   var forms = @forms
-  for count, form in given {
-    invariant joins_forms(forms, @forms, given[..count]) and keeps_places(forms, @forms)
-    invariant if given.first() == @forms[0] { forms.first() == @forms[0] }
-    invariant if has_distinct_forms(@forms) and @includes_forms(given) { forms == @forms }
+  for count, form in later.forms {
+    invariant joins_forms(forms, @forms, later.forms[..count]) and keeps_places(forms, @forms)
+    invariant if later.forms.first() == @forms[0] { forms.first() == @forms[0] }
+    invariant if has_distinct_forms(@forms) and @includes_forms(later.forms) { forms == @forms }
 
-    if given[..count].any(earlier => earlier.ids == form.ids) {
-      fail Invalid { subject: @word, problem: :form_given_twice(grammar.names_of(form.ids)) }
-    }
-
+    later.check_not_repeated(grammar, count)
     at = forms.find_where(own => own.ids == form.ids) else {
       forms.push(form)
       continue
     }
 
     if not join(edit forms[at].spellings, form.spellings) {
-      fail Invalid { subject: @word, problem: :form_contradicted(grammar.names_of(form.ids)) }
+      fail @invalid(:form_contradicted(grammar.names_of(form.ids)))
     }
   }
 
@@ -153,7 +143,7 @@ fn Lexeme.stems_with(self, given: [NamedStem]) -> List<NamedStem> fails Invalid 
     }
 
     if not join(edit stems[at].spellings, stem.spellings) {
-      fail Invalid { subject: @word, problem: :stem_contradicted(stem.name) }
+      fail @invalid(:stem_contradicted(stem.name))
     }
   }
 
@@ -163,12 +153,8 @@ fn Lexeme.stems_with(self, given: [NamedStem]) -> List<NamedStem> fails Invalid 
 // Adds a later record's spellings. Returns false if just one of the two says that there are none.
 fn join(edit spellings: List<Text>, later: [Text]) -> Bool {
   if spellings.is_empty() != later.is_empty() { return false }
-  spellings = union(spellings, later)
+  spellings.append(later.filter(spelling => not spellings.has(spelling)))
   true
-}
-
-fn union<T: Equal + Copy>(earlier: [T], later: [T]) -> List<T> {
-  earlier + later.filter(item => not earlier.has(item))
 }
 
 // The claims are written in terms of these definitions, which are never compiled.

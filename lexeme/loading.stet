@@ -1,24 +1,46 @@
 // Makes an entry from a record, and refuses its mistakes.
 part of lexeme
 
-pub fn Lexeme.new(grammar: Grammar, entry: Entry) -> Lexeme fails Invalid {
+// Returns the entry that a record makes. If its word and sense are already listed, `earlier` is
+// that entry, and the result has all of both. The order of the steps decides which mistake is
+// reported.
+pub fn Lexeme.new(grammar: Grammar, entry: Entry, earlier: read Lexeme?) -> Lexeme fails Invalid {
   proved require grammar.has_own_names()
+  proved require if earlier is some(listed) { listed.is_for(entry) and listed.is_sound(grammar) }
 
-  claim if succeeds {
-    result.is_made_from(grammar, entry)
-      and result.is_joined_from(grammar, [entry])
-      and result.fits(grammar)
-      and has_distinct_forms(result.forms)
-      and result.uses_every_form(grammar)
+  claim if succeeds { result.is_for(entry) and result.is_sound(grammar) }
+  claim if succeeds and earlier is none {
+    result.is_made_from(grammar, entry) and result.is_joined_from(grammar, [entry])
   }
+
+  claim every records: List<Entry> {
+    if succeeds and earlier is some(listed) and listed.is_joined_from(grammar, records) {
+      result.is_joined_from(grammar, records + [entry])
+        and if records.has(entry) { result == listed }
+    }
+  }
+
+  var lexeme = resolved(grammar, entry, earlier), settled = SettledForms {}
+  if earlier is some(listed) {
+    settled = listed.settled_forms(grammar, lexeme.allowed)
+    lexeme = listed.joined(grammar, lexeme)
+  }
+
+  lexeme.check_forms(grammar, settled)
+  lexeme
+}
+
+// Returns just what one record gives. Its forms aren't checked yet, since they may rely on the
+// earlier entry's.
+fn resolved(grammar: Grammar, entry: Entry, earlier: read Lexeme?) -> Lexeme fails Invalid {
+  proved require grammar.has_own_names() and if earlier is some(listed) { listed.fits(grammar) }
+
+  claim if succeeds { result.is_made_from(grammar, entry) and result.fits(grammar) }
 
   allowed = grammar.resolve(entry.classes, entry.word)
   forms = forms_of(grammar, entry)
-  if problem_with_stems(grammar, entry.stems, allowed) is some(problem) {
-    fail Invalid { subject: entry.word, problem }
-  }
-
-  var lexeme = Lexeme {
+  check_stems(grammar, entry, allowed, earlier?.allowed else [])
+  Lexeme {
     word: entry.word,
     sense: entry.sense,
     allowed,
@@ -26,12 +48,6 @@ pub fn Lexeme.new(grammar: Grammar, entry: Entry) -> Lexeme fails Invalid {
     forms,
     stems: entry.stems,
   }
-
-  lexeme.near_clashes = lexeme.check_forms(grammar) catch problem {
-    fail Invalid { subject: entry.word, problem }
-  }
-
-  lexeme
 }
 
 // Returns a record's base word, and then its irregular forms.
@@ -52,59 +68,124 @@ fn forms_of(grammar: Grammar, entry: Entry) -> List<ListedForm> fails Invalid {
   })
 }
 
-fn problem_with_stems(grammar: Grammar, stems: [NamedStem], allowed: [AffixId]) -> Problem? {
-  proved require grammar.knows(allowed)
+fn check_stems(grammar: Grammar, entry: Entry, allowed: [AffixId], allowed_earlier: [AffixId])
+    fails Invalid {
+  proved require grammar.knows(allowed) and grammar.knows(allowed_earlier)
 
-  claim if result is none { stems.all_distinct(stem => stem.name) }
+  claim if succeeds { entry.stems.all_distinct(stem => stem.name) }
 
-  for at, stem in stems {
-    if stem.spellings.any(spelling => spelling.is_empty()) { return :empty_word }
-    if not grammar.asks_for(allowed, stem.name) { return :stem_never_asked_for(stem.name) }
-    if stems[..at].any(earlier => earlier.name == stem.name) { return :stem_given_twice(stem.name) }
-  }
+  subject = entry.word
+  for at, stem in entry.stems {
+    if stem.spellings.any(spelling => spelling.is_empty()) {
+      fail Invalid { subject, problem: :empty_word }
+    }
 
-  none
-}
+    if not grammar.asks_for(allowed, stem.name)
+        and not grammar.asks_for(allowed_earlier, stem.name) {
+      fail Invalid { subject, problem: :stem_never_asked_for(stem.name) }
+    }
 
-// Fails if a form is unsound or clashes with another, and otherwise returns all the near clashes.
-// The first `checked_count` have passed before, so of those it only checks the `unsettled` ones
-// again.
-fn Lexeme.check_forms(
-  self,
-  grammar: Grammar,
-  checked_count: Size = 0,
-  unsettled: [Size] = [],
-) -> List<Size> fails Problem {
-  proved require @fits(grammar) and checked_count <= @forms.size
-  proved require has_distinct_forms(@forms[..checked_count])
-  proved require every form in @forms[..checked_count] { @uses(grammar, form) }
-
-  claim if succeeds { has_distinct_forms(@forms) and @uses_every_form(grammar) }
-  claim if succeeds and checked_count == @forms.size and unsettled.is_empty() {
-    result == @near_clashes
-  }
-
-  var near_clashes = @near_clashes
-  for at, form in @forms {
-    // A later record may have added to any form's spellings.
-    if form.spellings.any(spelling => spelling.is_empty()) { fail :empty_word }
-    if at < checked_count and not unsettled.has(at) { continue }
-
-    if not @allows(form.ids) { fail :irregular_not_allowed(grammar.names_of(form.ids)) }
-    if not grammar.is_combination(form.ids) { fail :not_combinable(grammar.names_of(form.ids)) }
-    if not @has_word_on(grammar, form) { fail :irregular_never_used(grammar.names_of(form.ids)) }
-    for earlier in @forms[..at] {
-      if earlier.ids == form.ids { fail :form_given_twice(grammar.names_of(form.ids)) }
-      ids = @gap_between(grammar, earlier, form) else continue
-      if @has_word_on(grammar, ListedForm { ids, spellings: [] }) {
-        fail :irregulars_clash(grammar.names_of(ids))
-      }
-
-      near_clashes.push_unique(at)
+    if entry.stems[..at].any(earlier => earlier.name == stem.name) {
+      fail Invalid { subject, problem: :stem_given_twice(stem.name) }
     }
   }
+}
 
-  near_clashes
+// The forms that passed with an entry's earlier records, and that a later one can't make unsound.
+// They're the first `count`, apart from those at the positions in `reopened`. A large table with
+// one form to a line would load slowly if each line checked them all again.
+type SettledForms { count: Size = 0, reopened: [Size] = [] }
+
+fn SettledForms.has(self, at: Size) -> Bool { at < @count and not @reopened.has(at) }
+
+// Returns the forms that stay settled when a later record allows these affixes.
+fn Lexeme.settled_forms(self, grammar: Grammar, later: [AffixId]) -> SettledForms {
+  from self
+
+  // Only an affix that another needs can turn a near clash into a clash.
+  meets_new_need = later.any(id => grammar.is_needed(id) and position_in(@allowed, id) is none)
+  SettledForms { count: @forms.size, reopened: if meets_new_need { @near_clashes } else { [] } }
+}
+
+// Fails at the first form that's unsound or clashes with an earlier one, and notes the near
+// clashes.
+fn Lexeme.check_forms(edit self, grammar: Grammar, settled: SettledForms) fails Invalid {
+  proved require @fits(grammar) and settled.count <= @forms.size
+  proved require has_distinct_forms(@forms[..settled.count])
+  proved require every form in @forms[..settled.count] { @uses(grammar, form) }
+
+  claim if succeeds { @is_sound(grammar) }
+  claim identical(self, Lexeme { ..old self, near_clashes: @near_clashes })
+  claim if settled.count == @forms.size and settled.reopened.is_empty() { self == old self }
+
+  for at in 0..@forms.size {
+    // A later record may have added to any form's spellings.
+    if @forms[at].spellings.any(spelling => spelling.is_empty()) { fail @invalid(:empty_word) }
+    if settled.has(at) { continue }
+
+    @check_affixes_of(grammar, at)
+    match @clash_at(grammar, at) {
+      :in_a_word(ids) => fail @invalid(:irregulars_clash(grammar.names_of(ids)))
+      :near => @near_clashes.push_unique(at)
+      :apart => {}
+    }
+  }
+}
+
+// Fails unless some word of this entry is built on the form, and no earlier form has its affixes.
+fn Lexeme.check_affixes_of(self, grammar: Grammar, at: Size) fails Invalid {
+  proved require @fits(grammar) and at < @forms.size
+
+  claim if succeeds {
+    @uses(grammar, @forms[at]) and every earlier in @forms[..at] { earlier.ids != @forms[at].ids }
+  }
+
+  form = @forms[at]
+  if not @allows(form.ids) {
+    fail @invalid(:irregular_not_allowed(grammar.names_of(form.ids)))
+  }
+
+  if not grammar.is_combination(form.ids) {
+    fail @invalid(:not_combinable(grammar.names_of(form.ids)))
+  }
+
+  if not @has_word_on(grammar, form) {
+    fail @invalid(:irregular_never_used(grammar.names_of(form.ids)))
+  }
+
+  @check_not_repeated(grammar, at)
+}
+
+// The base word comes first, and is the form that has no affixes. So an irregular form that names
+// none repeats it, and is refused with `form_given_twice([])`.
+fn Lexeme.check_not_repeated(self, grammar: Grammar, at: Size) fails Invalid {
+  proved require @fits(grammar) and at < @forms.size
+
+  ids = @forms[at].ids
+  if @forms[..at].any(earlier => earlier.ids == ids) {
+    fail @invalid(:form_given_twice(grammar.names_of(ids)))
+  }
+}
+
+// Whether two irregular forms meet in some affixes that the entry gives no form for. It's `near` if
+// only what those affixes need keeps them out of every word.
+type Clash = apart | near | in_a_word(List<AffixId>)
+
+// Returns the worst clash between a form and those before it.
+fn Lexeme.clash_at(self, grammar: Grammar, at: Size) -> Clash {
+  proved require @fits(grammar) and at < @forms.size
+
+  claim if result is :in_a_word(ids) { grammar.knows(ids) }
+
+  form = @forms[at]
+  var clash = Clash.apart
+  for earlier in @forms[..at] {
+    ids = @gap_between(grammar, earlier, form) else continue
+    if @has_word_on(grammar, ListedForm { ids, spellings: [] }) { return :in_a_word(ids) }
+    clash = :near
+  }
+
+  clash
 }
 
 // If an irregular prefix and an irregular suffix share a word, building on either one would use a
@@ -142,6 +223,8 @@ fn Lexeme.has_word_on(self, grammar: Grammar, form: ListedForm) -> Bool {
   true
 }
 
+fn Lexeme.invalid(self, take problem: Problem) -> Invalid { Invalid { subject: @word, problem } }
+
 // The claims are written in terms of these definitions, which are never compiled.
 
 pub spec fn Lexeme.is_for(self, entry: Entry) -> Bool {
@@ -164,6 +247,10 @@ spec fn has_irregulars(grammar: Grammar, forms: [ListedForm], given: [Irregular]
 
 pub spec fn ListedForm.is_for(self, grammar: Grammar, irregular: Irregular) -> Bool {
   grammar.resolves_to(irregular.affixes, @ids) and grammar.picks(irregular.affixes, @ids)
+}
+
+spec fn Lexeme.is_sound(self, grammar: Grammar) -> Bool {
+  @fits(grammar) and has_distinct_forms(@forms) and @uses_every_form(grammar)
 }
 
 pub spec fn has_distinct_forms(forms: [ListedForm]) -> Bool {
