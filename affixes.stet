@@ -5,7 +5,7 @@ pub module
 
 must only panic explicitly
 
-import ./grammar { AffixId, Grammar, Peeling }
+import ./grammar { AffixId, CheckedLists, Grammar, Peeling }
 import ./lexeme { Lexeme, all_classes, has_distinct_forms, records_for }
 import ./notation
 import ./problem
@@ -49,8 +49,7 @@ pub type Dictionary {
   internal readonly lexemes: List<Lexeme>,
   // The positions in `lexemes` of the entries that have each base word, irregular form or stem.
   by_spelling: Map<Text, List<Size>>,
-  // Entries' lists of classes and affixes that took a search to check. Many words share each one.
-  checked_lists: Set<List<Text>> = Set(),
+  checked_lists: CheckedLists = CheckedLists(),
 }
   claim every at, entry in @lexemes { is_indexed(@by_spelling, entry, at) }
   claim every entry in @lexemes { entry.fits(@grammar) and has_distinct_forms(entry.forms) }
@@ -60,7 +59,7 @@ pub type Dictionary {
   claim @lexemes.all_distinct(entry => (entry.word, entry.sense))
   // Needs never keep an affix or an irregular form out of every word.
   claim @grammar.uses_every_affix() and every entry in @lexemes { entry.uses_every_form(@grammar) }
-  claim every names in @checked_lists { @grammar.uses_each_named(names, names) }
+  claim @checked_lists.are_usable(@grammar)
 
 // Makes a dictionary that has no words yet. Affixes are attached in the order that they're given.
 pub fn Dictionary.new(affixes: [Affix], classes: [Class] = []) -> Dictionary fails Invalid {
@@ -150,17 +149,7 @@ pub fn Dictionary.add(edit self, entry: Entry) fails Invalid {
 
   position = @position_for(entry)
   is_new = position == @lexemes.size
-  added = Lexeme(@grammar, entry, @lexemes.get(position))
-
-  if not @checked_lists.has(entry.classes) and @grammar.names_any_with_needs(entry.classes) {
-    if @grammar.first_unusable(entry.classes, added.allowed) is some(name) {
-      fail Invalid { subject: entry.word, problem: :affix_never_used(name) }
-    }
-
-    // A later record's list may rely on an earlier one's, so it says nothing about other words.
-    if is_new { @checked_lists.add(entry.classes) }
-  }
-
+  added = Lexeme(@grammar, entry, @lexemes.get(position), edit @checked_lists)
   index(edit @by_spelling, added, position)
   if is_new { @lexemes.push(added) } else { @lexemes[position] = added }
 

@@ -1,5 +1,7 @@
 // One entry of the word list, and how it's spelled with each combination of affixes.
-import ./grammar { AffixId, Grammar, Peeling, is_ascending, lists_resolve_together, position_in }
+import ./grammar {
+  AffixId, CheckedLists, Grammar, Peeling, is_ascending, lists_resolve_together, position_in,
+}
 import ./problem { Invalid, Problem }
 import ./records { Entry, Irregular, NamedStem }
 

@@ -28,7 +28,7 @@ fn Grammar.first_in_need(self, ids: [AffixId]) -> AffixId? {
 pub fn Grammar.is_needed(self, id: AffixId) -> Bool { @needed.has(id) }
 
 // Whether one of these is the name of an affix that needs another.
-pub fn Grammar.names_any_with_needs(self, names: [Text]) -> Bool {
+fn Grammar.names_any_with_needs(self, names: [Text]) -> Bool {
   proved require @has_own_names()
 
   claim result or @uses_each_named(names, names)
@@ -39,7 +39,7 @@ pub fn Grammar.names_any_with_needs(self, names: [Text]) -> Bool {
 // Returns the first affix that's named here, and can't have what it needs among those that are
 // allowed. One that's only in a class is let be, since the words that share a class differ in
 // this.
-pub fn Grammar.first_unusable(self, names: [Text], allowed: [AffixId]) -> Str? {
+fn Grammar.first_unusable(self, names: [Text], allowed: [AffixId]) -> Str? {
   proved require @has_own_names() and @knows(allowed) and is_ascending(allowed)
 
   claim if result is none { @completes_each_named(names, allowed) }
@@ -138,6 +138,36 @@ fn Grammar.possible_partners(self, ids: [AffixId], spare: [AffixId]) -> List<Aff
   }
 }
 
+// Entries' lists of classes and affixes that took a search to check. Many words share each one.
+pub type CheckedLists { lists: Set<List<Text>> }
+
+pub fn CheckedLists.new() -> CheckedLists { CheckedLists { lists: Set() } }
+
+// Like `Grammar.first_unusable`, but a list that has passed by itself isn't searched again. If
+// `is_whole_entry` is false, the list may rely on an earlier record's, so it isn't remembered.
+pub fn CheckedLists.first_unusable(
+  edit self,
+  grammar: Grammar,
+  names: [Text],
+  allowed: [AffixId],
+  is_whole_entry: Bool,
+) -> Text? {
+  proved require grammar.has_own_names() and grammar.knows(allowed) and is_ascending(allowed)
+  proved require @are_usable(grammar) and if is_whole_entry { grammar.resolves_to(names, allowed) }
+
+  claim @are_usable(grammar)
+  claim if result is none {
+    grammar.can_use_each_named(names, allowed)
+  } else {
+    identical(self, old self)
+  }
+
+  if @lists.has(names) or not grammar.names_any_with_needs(names) { return none }
+  if grammar.first_unusable(names, allowed) is some(name) { return name }
+  if is_whole_entry { @lists.add(names) }
+  none
+}
+
 // The claims are written in terms of these definitions, which are never compiled.
 
 pub spec fn Grammar.has_all_needed(self, ids: [AffixId]) -> Bool {
@@ -172,12 +202,20 @@ pub spec fn Grammar.uses_each_named(self, names: [Text], listed: [Text]) -> Bool
 }
 
 // The same, out of the affixes that are allowed.
-pub spec fn Grammar.completes_each_named(self, names: [Text], allowed: [AffixId]) -> Bool {
+spec fn Grammar.completes_each_named(self, names: [Text], allowed: [AffixId]) -> Bool {
   every id, name in @names {
     if names.has(name) {
       any all: List<AffixId> { @completes(all, [id], allowed) }
     }
   }
+}
+
+pub spec fn Grammar.can_use_each_named(self, names: [Text], allowed: [AffixId]) -> Bool {
+  @uses_each_named(names, names) or @completes_each_named(names, allowed)
+}
+
+pub spec fn CheckedLists.are_usable(self, grammar: Grammar) -> Bool {
+  every names in @lists { grammar.uses_each_named(names, names) }
 }
 
 spec fn Grammar.uses_among(self, id: Int, names: [Text]) -> Bool {
@@ -197,7 +235,7 @@ pub proof fn named_affixes_are_used(
 ) {
   require grammar.has_own_names(), grammar.resolves_to(listed, allowed)
   require every name in names { listed.has(name) }
-  require grammar.uses_each_named(names, names) or grammar.completes_each_named(names, allowed)
+  require grammar.can_use_each_named(names, allowed)
 
   claim grammar.uses_each_named(names, listed)
 }

@@ -4,8 +4,13 @@ part of lexeme
 // Returns the entry that a record makes. If its word and sense are already listed, `earlier` is
 // that entry, and the result has all of both. The order of the steps decides which mistake is
 // reported.
-pub fn Lexeme.new(grammar: Grammar, entry: Entry, earlier: read Lexeme?) -> Lexeme fails Invalid {
-  proved require grammar.has_own_names()
+pub fn Lexeme.new(
+  grammar: Grammar,
+  entry: Entry,
+  earlier: read Lexeme?,
+  edit checked_lists: CheckedLists,
+) -> Lexeme fails Invalid {
+  proved require grammar.has_own_names() and checked_lists.are_usable(grammar)
   proved require if earlier is some(listed) { listed.is_for(entry) and listed.is_sound(grammar) }
 
   claim if succeeds { result.is_for(entry) and result.is_sound(grammar) }
@@ -20,6 +25,10 @@ pub fn Lexeme.new(grammar: Grammar, entry: Entry, earlier: read Lexeme?) -> Lexe
     }
   }
 
+  claim if succeeds { grammar.can_use_each_named(entry.classes, result.allowed) }
+  claim checked_lists.are_usable(grammar)
+    and if fails { identical(checked_lists, old checked_lists) }
+
   var lexeme = resolved(grammar, entry, earlier), settled = SettledForms {}
   if earlier is some(listed) {
     settled = listed.settled_forms(grammar, lexeme.allowed)
@@ -27,6 +36,10 @@ pub fn Lexeme.new(grammar: Grammar, entry: Entry, earlier: read Lexeme?) -> Lexe
   }
 
   lexeme.check_forms(grammar, settled)
+
+  // This has to come last, so that a record that's refused leaves `checked_lists` as it was.
+  unusable = checked_lists.first_unusable(grammar, entry.classes, lexeme.allowed, earlier is none)
+  if unusable is some(name) { fail lexeme.invalid(:affix_never_used(name)) }
   lexeme
 }
 
