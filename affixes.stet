@@ -5,7 +5,7 @@ pub module
 
 must only panic explicitly
 
-import ./grammar { AffixId, CheckedLists, Grammar, Peeling }
+import ./grammar { AffixId, CheckedLists, Grammar, InvalidRule, Peeling }
 import ./lexeme { Lexeme, all_classes, has_distinct_forms, records_for }
 import ./notation
 import ./problem
@@ -67,7 +67,8 @@ pub fn Dictionary.new(affixes: [Affix], classes: [Class] = []) -> Dictionary fai
     result.has_rules(affixes, classes) and result.has_entries([])
   }
 
-  Dictionary { grammar: Grammar(affixes, classes), lexemes: [], by_spelling: Map() }
+  grammar = Grammar(affixes, classes) catch InvalidRule(refusal) { fail refusal.invalid }
+  Dictionary { grammar, lexemes: [], by_spelling: Map() }
 }
 
 // Reads a dictionary from the texts of its rules and its word list, and stops at the first mistake.

@@ -1,8 +1,8 @@
 // Reads the text formats for rules and word lists, which README.md describes.
 import unicode
 import ./condition { Condition }
-import ./grammar { Grammar }
-import ./problem { Problem }
+import ./grammar { Grammar, InvalidRule }
+import ./problem { Invalid, Problem }
 import ./records { Affix, Class, Entry, Irregular, NamedStem, Rule, Side }
 
 pub table Source | title: Str {
@@ -64,13 +64,15 @@ fn without_comment(line: Str) -> Str {
   line
 }
 
-pub data Definitions {
-  affixes: List<Affix> = [],
-  classes: List<Class> = [],
-  // The line that defines each name.
-  defined_on: Map<Text, Int> = Map(),
+pub type Definitions {
+  pub readonly affixes: List<Affix> = [],
+  pub readonly classes: List<Class> = [],
+  // The numbers of the lines that say something, and the position there of each name's definition.
+  line_numbers: List<Int>,
+  defined_at: Map<Text, Size> = Map(),
   is_in_affix: Bool = false,
 }
+  claim every _, at in @defined_at { at < @line_numbers.size }
 
 pub fn parse_grammar(text: Str) -> Grammar fails BadLine {
   claim if succeeds {
@@ -81,53 +83,43 @@ pub fn parse_grammar(text: Str) -> Grammar fails BadLine {
   }
 
   definitions = parse_definitions(text)
-  Grammar(definitions.affixes, definitions.classes) catch invalid {
-    line_number =
-      definitions.defined_on.get(invalid.subject) else panic("a refusal is about a defined name")
-    if invalid.problem is :rule_hidden(hidden, above) {
-      fail BadLine {
-        source: :rules,
-        line_number: line_of_rule(text, line_number, hidden),
-        problem: :hidden_by_line(line_of_rule(text, line_number, above)),
-      }
+  Grammar(definitions.affixes, definitions.classes) catch error {
+    fail match error {
+      Invalid(invalid) => definitions.bad_line(invalid, 0)
+      InvalidRule(refusal) => definitions.bad_line(refusal.invalid, refusal.rule_number)
     }
-
-    if invalid.problem is :not_a_class(name) {
-      fail BadLine {
-        source: :rules,
-        line_number: line_of_rule(text, line_number, definitions.rule_for(invalid.subject, name)),
-        problem: invalid.problem,
-      }
-    }
-
-    fail BadLine { source: :rules, line_number, problem: invalid.problem }
   }
 }
 
-// Returns the number of an affix's first rule that has this name after its `for`.
-fn Definitions.rule_for(self, affix_name: Str, name: Str) -> Int {
-  affix = @affixes.first_where(affix => affix.name == affix_name) else panic("the affix was read")
-  (affix.rules.find_where(rule => rule.classes.has(name)) else panic("the name is in a rule")) + 1
+// Puts a refusal in terms of lines, where the grammar only knows names and the numbers of rules.
+fn Definitions.bad_line(self, invalid: Invalid, rule_number: Int) -> BadLine {
+  problem: Problem = match invalid.problem {
+    :rule_hidden(_, above) => :hidden_by_line(@line_of(invalid.subject, above))
+    else => invalid.problem
+  }
+
+  BadLine { source: :rules, line_number: @line_of(invalid.subject, rule_number), problem }
 }
 
-// An affix's rules are numbered from 1, and are the next lines below it that say something.
-fn line_of_rule(text: Str, affix_line: Int, rule_number: Int) -> Int {
-  from_affix = numbered_lines(text).filter(line => line.0 >= affix_line)
-  (from_affix.get(rule_number) else panic("each rule has a line")).0
+// An affix's rules follow its definition and are numbered from 1, so 0 gives the definition's line.
+fn Definitions.line_of(self, name: Str, rule_number: Int) -> Int {
+  at = @defined_at.get(name) else panic("a refusal is about a defined name")
+  @line_numbers[at..].get(rule_number) else panic("each rule has a line")
 }
 
 pub fn parse_definitions(text: Str) -> Definitions fails BadLine {
   // There's an affix, a rule or a class for each line.
   claim if succeeds { result.count() == numbered_lines(text).size }
 
-  var definitions = Definitions {}
-  for (line_number, line) in numbered_lines(text) {
+  lines = numbered_lines(text)
+  var definitions = Definitions { line_numbers: lines.map(line => line.0) }
+  for at, (line_number, line) in lines {
     defined = definitions.add_line(line) catch problem {
       fail BadLine { source: :rules, line_number, problem }
     }
 
     // The grammar's refusals are traced to their lines by name, so each name has to have just one.
-    if defined is some(name) and definitions.defined_on.put(name, line_number) is not none {
+    if defined is some(name) and definitions.defined_at.put(name, at) is not none {
       fail BadLine { source: :rules, line_number, problem: :name_defined_twice(name) }
     }
   }

@@ -1,7 +1,10 @@
 // Builds a grammar from the user's affixes and classes, and refuses their mistakes.
 part of grammar
 
-pub fn Grammar.new(affixes: [Affix], classes: [Class] = []) -> Grammar fails Invalid {
+// A refusal that's about one of an affix's rules, which are numbered from 1.
+pub data InvalidRule { invalid: Invalid, rule_number: Int }
+
+pub fn Grammar.new(affixes: [Affix], classes: [Class] = []) -> Grammar fails Invalid | InvalidRule {
   claim if succeeds {
     result.is_made_from(affixes, classes) and result.has_own_names() and result.uses_every_affix()
   }
@@ -130,22 +133,26 @@ fn inner_partners_in(pairs: Set<(AffixId, AffixId)>, affix_count: Size) -> List<
 }
 
 // Each of these mistakes would leave out forms that the rules' author expects.
-fn Grammar.check_rules(self, name: Str, spelling: Spelling) fails Invalid {
-  claim if fails Invalid { problem: :rule_hidden(hidden, above), .. } {
+fn Grammar.check_rules(self, name: Str, spelling: Spelling) fails Invalid | InvalidRule {
+  claim if fails InvalidRule { invalid: Invalid { problem: :rule_hidden(hidden, above), .. }, .. } {
     spelling.hides(@membership, above - 1, hidden - 1)
   }
 
+  claim if fails Invalid { problem, .. } { problem is :no_rules }
+
   if spelling.changes.is_empty() { fail Invalid { subject: name, problem: :no_rules } }
-  for change in spelling.changes {
+  for at, change in spelling.changes {
     for class in change.classes {
       if not @members.has(class) or @affix_named(class) is not none {
-        fail Invalid { subject: name, problem: :not_a_class(class) }
+        invalid = Invalid { subject: name, problem: :not_a_class(class) }
+        fail InvalidRule { invalid, rule_number: at + 1 }
       }
     }
   }
 
   if spelling.first_hidden(@membership) is some((hidden, above)) {
-    fail Invalid { subject: name, problem: :rule_hidden(hidden + 1, above + 1) }
+    invalid = Invalid { subject: name, problem: :rule_hidden(hidden + 1, above + 1) }
+    fail InvalidRule { invalid, rule_number: hidden + 1 }
   }
 }
 

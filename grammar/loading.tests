@@ -29,8 +29,10 @@ test "a rule that always fits has to be the last" {
   always_fits = Rule { add: "s" }
   other = each(Rule { strip: "y", add: "ies" }, Rule { add: "es", condition: "s" })
   expect Grammar([Affix { name: "a", side: :suffix, rules: [other, always_fits] }]) succeeds
-  expect Grammar([Affix { name: "a", side: :suffix, rules: [always_fits, other] }]) fails Invalid {
-    subject: "a",
-    problem: :rule_hidden(2, 1),
+  expect Grammar([
+    Affix { name: "a", side: :suffix, rules: [always_fits, other] },
+  ]) fails InvalidRule {
+    invalid: Invalid { subject: "a", problem: :rule_hidden(2, 1) },
+    rule_number: 2,
   }
 }
