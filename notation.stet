@@ -220,6 +220,12 @@ fn parse_rule(line: Str, side: Side) -> Rule fails Problem {
     else => fail :expected("-STRIP +ADD {keyword} CONDITION")
   }
 
+  refuse_slips(rule, words)
+  rule
+}
+
+// Fails if a rule could be read from these words, but can't be what their author meant.
+fn refuse_slips(rule: Rule, words: [Str]) fails Problem {
   // Otherwise "-[oe]" would never fit, and "+[ie]" would put its brackets in words.
   if [rule.strip, rule.add].any(part => part.has('[') or part.has(']')) {
     fail :expected("no [ or ] in a strip or an addition, since sets belong in the condition")
@@ -240,7 +246,6 @@ fn parse_rule(line: Str, side: Side) -> Rule fails Problem {
 
   // The grammar would refuse this too, but couldn't say which line it's on.
   _ = Condition.parse(rule.condition)
-  rule
 }
 
 // Reads a line such as "class noun: plural possessive".
