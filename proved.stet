@@ -158,6 +158,21 @@ proof fn listed_as_given(
   }
 }
 
+proof fn own_form_is_used(entry: Lexeme, grammar: Grammar, irregular: ListedForm) {
+  require has_distinct_forms(entry.forms), entry.forms.has(irregular)
+
+  claim every word: Text {
+    if entry.spells(grammar, irregular.ids, word) { irregular.spellings.has(word) }
+  }
+
+  prove every at, listed in entry.forms {
+    if entry.is_built_on(grammar, at, irregular.ids) { listed == irregular }
+  } by {
+    spec own = irregular.ids.filter(id => listed.ids.has(id))
+    same_members_sorted(own, listed.ids, (a, b) => a < b)
+  }
+}
+
 // Every form is built on what it should be, and only by rules that are for its entry.
 pub proof fn form_has_its_own_stem_and_rules(
   dictionary: Dictionary,
@@ -333,8 +348,6 @@ pub proof fn form_without_affixes_is_the_base_word(dictionary: Dictionary, form:
 pub proof fn listed_word_is_found(dictionary: Dictionary, entries: [Entry], entry: Entry) {
   require dictionary.has_entries(entries), entries.has(entry)
 
-  claim if dictionary.base_words(entry.word) returns bases { bases.has(entry.word) }
-
   spec form = Form {
     word: entry.word,
     base: entry.word,
@@ -342,6 +355,9 @@ pub proof fn listed_word_is_found(dictionary: Dictionary, entries: [Entry], entr
     affixes: [],
     is_irregular: false,
   }
+
+  claim dictionary.has_form(form)
+  claim if dictionary.base_words(entry.word) returns bases { bases.has(entry.word) }
 
   prove every at, stored in dictionary.lexemes {
     if stored.is_for(entry) { dictionary.is_form_of(form, at, []) }
@@ -352,45 +368,8 @@ pub proof fn listed_word_is_found(dictionary: Dictionary, entries: [Entry], entr
   prove dictionary.has_form(form)
 }
 
-// The dictionary's forms are just those that `spell` returns, so the laws below hold for them too.
-
-pub proof fn base_word_is_a_form(entry: Lexeme, grammar: Grammar) {
-  require entry.fits(grammar)
-
-  claim if entry.spell(grammar, []) returns words { words.has(entry.word) }
-}
-
-pub proof fn forbidden_affix_gives_no_form(entry: Lexeme, grammar: Grammar, ids: [AffixId]) {
-  require entry.fits(grammar), any id in ids { not entry.allowed.has(id) }
-
-  claim entry.spell(grammar, ids).is_empty()
-}
-
-// Whatever the rules would make, the only forms for an irregular's affixes are the ones it lists.
-pub proof fn irregular_suppresses_regular(entry: Lexeme, grammar: Grammar, irregular: ListedForm) {
-  require entry.fits(grammar), has_distinct_forms(entry.forms), entry.forms.has(irregular)
-
-  claim every word in entry.spell(grammar, irregular.ids) { irregular.spellings.has(word) }
-
-  own_form_is_used(entry, grammar, irregular)
-}
-
-proof fn own_form_is_used(entry: Lexeme, grammar: Grammar, irregular: ListedForm) {
-  require has_distinct_forms(entry.forms), entry.forms.has(irregular)
-
-  claim every word: Text {
-    if entry.spells(grammar, irregular.ids, word) { irregular.spellings.has(word) }
-  }
-
-  prove every at, listed in entry.forms {
-    if entry.is_built_on(grammar, at, irregular.ids) { listed == irregular }
-  } by {
-    spec own = irregular.ids.filter(id => listed.ids.has(id))
-    same_members_sorted(own, listed.ids, (a, b) => a < b)
-  }
-}
-
 // If an irregular form is under some affixes, as "did" is under "undid", the base word isn't used.
+// The dictionary's forms are just those that `spell` returns, so this holds for them too.
 pub proof fn irregular_reaches_longer_words(
   entry: Lexeme,
   grammar: Grammar,
