@@ -173,8 +173,8 @@ fn Dictionary.position_for(self, entry: Entry) -> Size {
   claim result <= @lexemes.size
     and every at, own in @lexemes { own.is_for(entry) == (at == result) }
 
-  for at in @entries_for(entry.word) {
-    if @lexemes[at].sense == entry.sense { return at }
+  for at in @entries_with_spelling(entry.word) {
+    if @lexemes[at].word == entry.word and @lexemes[at].sense == entry.sense { return at }
   }
 
   @lexemes.size

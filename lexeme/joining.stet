@@ -2,7 +2,7 @@
 part of lexeme
 
 // Returns this entry with all that a later record for it gives. Its forms aren't checked yet.
-fn Lexeme.joined(self, grammar: Grammar, later: Lexeme) -> Lexeme fails Invalid {
+fn Lexeme.joined(self, grammar: Grammar, take later: Lexeme) -> Lexeme fails Invalid {
   proved require @is_sound(grammar) and later.fits(grammar) and later.word == @word
 
   claim if succeeds {
@@ -16,28 +16,32 @@ fn Lexeme.joined(self, grammar: Grammar, later: Lexeme) -> Lexeme fails Invalid 
 
   claim every records: List<Entry> {
     every entry: Entry {
-      if succeeds and @is_joined_from(grammar, records) and later.is_made_from(grammar, entry) {
+      if succeeds
+          and @is_joined_from(grammar, records)
+          and (old later).is_made_from(grammar, entry) {
         result.is_joined_from(grammar, records + [entry])
           and if records.has(entry) { result == self }
       }
     }
   }
 
+  spec given = later
+
   // A mistake in the stems is reported before one in the forms.
-  stems = @stems_with(later.stems)
+  stems = @stems_with(take later.stems)
   lexeme = Lexeme {
     word: @word,
     sense: @sense,
     allowed: @allowed_with(later.allowed),
     classes: @classes + later.classes.filter(class => not @classes.has(class)),
-    forms: @forms_with(grammar, later),
+    forms: @forms_with(grammar, later.forms),
     stems,
     near_clashes: @near_clashes,
   }
 
   prove every records: List<Entry> {
     every entry: Entry {
-      if @is_joined_from(grammar, records) and later.is_made_from(grammar, entry) {
+      if @is_joined_from(grammar, records) and given.is_made_from(grammar, entry) {
         lexeme.is_joined_from(grammar, records + [entry])
       }
     }
@@ -48,7 +52,7 @@ fn Lexeme.joined(self, grammar: Grammar, later: Lexeme) -> Lexeme fails Invalid 
       all_classes(records),
       @allowed,
       entry.classes,
-      later.allowed,
+      given.allowed,
       lexeme.allowed,
     )
     prove all_irregulars(records + [entry]) == all_irregulars(records) + entry.irregulars
@@ -56,7 +60,7 @@ fn Lexeme.joined(self, grammar: Grammar, later: Lexeme) -> Lexeme fails Invalid 
       grammar,
       @forms,
       all_irregulars(records),
-      later.forms,
+      given.forms,
       entry.irregulars,
       lexeme.forms,
     )
@@ -64,10 +68,10 @@ fn Lexeme.joined(self, grammar: Grammar, later: Lexeme) -> Lexeme fails Invalid 
 
   prove every records: List<Entry> {
     every entry in records {
-      if @is_joined_from(grammar, records) and later.is_made_from(grammar, entry) { lexeme == self }
+      if @is_joined_from(grammar, records) and given.is_made_from(grammar, entry) { lexeme == self }
     }
   } by {
-    repeat_gives_nothing_new(self, grammar, records, entry, later.forms)
+    repeat_gives_nothing_new(self, grammar, records, entry, given.forms)
     prove every name in entry.classes { all_classes(records).has(name) }
     same_members_sorted(lexeme.allowed, @allowed, (a, b) => a < b)
     prove lexeme.classes == @classes
@@ -85,26 +89,25 @@ fn Lexeme.allowed_with(self, more: [AffixId]) -> List<AffixId> {
   ids
 }
 
-fn Lexeme.forms_with(self, grammar: Grammar, later: Lexeme) -> List<ListedForm> fails Invalid {
-  proved require later.fits(grammar)
+fn Lexeme.forms_with(self, grammar: Grammar, given: [ListedForm]) -> List<ListedForm>
+    fails Invalid {
+  proved require every form in given { grammar.knows(form.ids) }
 
   claim if succeeds {
-    joins_forms(result, @forms, later.forms) and has_distinct_forms(later.forms)
+    joins_forms(result, @forms, given) and has_distinct_forms(given)
   }
 
   claim if succeeds { keeps_places(result, @forms) }
-  claim if succeeds and later.forms.first() == @forms[0] { result.first() == @forms[0] }
-  claim if succeeds and has_distinct_forms(@forms) and @includes_forms(later.forms) {
-    result == @forms
-  }
+  claim if succeeds and given.first() == @forms[0] { result.first() == @forms[0] }
+  claim if succeeds and has_distinct_forms(@forms) and @includes_forms(given) { result == @forms }
 
   var forms = @forms
-  for count, form in later.forms {
-    invariant joins_forms(forms, @forms, later.forms[..count]) and keeps_places(forms, @forms)
-    invariant if later.forms.first() == @forms[0] { forms.first() == @forms[0] }
-    invariant if has_distinct_forms(@forms) and @includes_forms(later.forms) { forms == @forms }
+  for count, form in given {
+    invariant joins_forms(forms, @forms, given[..count]) and keeps_places(forms, @forms)
+    invariant if given.first() == @forms[0] { forms.first() == @forms[0] }
+    invariant if has_distinct_forms(@forms) and @includes_forms(given) { forms == @forms }
 
-    later.check_not_repeated(grammar, count)
+    @check_not_repeated(grammar, form, given[..count])
     at = forms.find_where(own => own.ids == form.ids) else {
       forms.push(form)
       continue
@@ -118,22 +121,22 @@ fn Lexeme.forms_with(self, grammar: Grammar, later: Lexeme) -> List<ListedForm> 
   forms
 }
 
-fn Lexeme.stems_with(self, given: [NamedStem]) -> List<NamedStem> fails Invalid {
+fn Lexeme.stems_with(self, take given: List<NamedStem>) -> List<NamedStem> fails Invalid {
   claim if succeeds { result.all_distinct(stem => stem.name) }
   claim every records: List<Entry> {
     if succeeds and pools_stems(@stems, all_stems(records)) {
-      pools_stems(result, all_stems(records) + given)
+      pools_stems(result, all_stems(records) + old given)
     }
   }
 
-  claim if succeeds and @includes_stems(given) { result == @stems }
+  claim if succeeds and @includes_stems(old given) { result == @stems }
 
   var stems = @stems
-  for count, stem in given {
+  for count, stem in take given {
     invariant stems.all_distinct(own => own.name)
     invariant every records: List<Entry> {
       if pools_stems(@stems, all_stems(records)) {
-        pools_stems(stems, all_stems(records) + given[..count])
+        pools_stems(stems, all_stems(records) + (old given)[..count])
       }
     }
 

@@ -29,7 +29,7 @@ pub fn Lexeme.new(
   claim checked_lists.are_usable(grammar)
     and if fails { identical(checked_lists, old checked_lists) }
 
-  var lexeme = resolved(grammar, entry, earlier), settled = SettledForms {}
+  var lexeme = resolved(grammar, entry, earlier), settled = SettledForms { count: 1 }
   if earlier is some(listed) {
     settled = listed.settled_forms(grammar, lexeme.allowed)
     lexeme = listed.joined(grammar, lexeme)
@@ -104,10 +104,11 @@ fn check_stems(grammar: Grammar, entry: Entry, allowed: [AffixId], allowed_earli
   }
 }
 
-// The forms that passed with an entry's earlier records, and that a later one can't make unsound.
-// They're the first `count`, apart from those at the positions in `reopened`. A large table with
-// one form to a line would load slowly if each line checked them all again.
-type SettledForms { count: Size = 0, reopened: [Size] = [] }
+// The forms whose affixes needn't be checked, which are the first `count`, apart from those at the
+// positions in `reopened`. The base word has no affixes, and the others passed with earlier
+// records. A large table with one form to a line would load slowly if each line checked them all
+// again.
+type SettledForms { count: Size, reopened: [Size] = [] }
 
 fn SettledForms.has(self, at: Size) -> Bool { at < @count and not @reopened.has(at) }
 
@@ -166,17 +167,17 @@ fn Lexeme.check_affixes_of(self, grammar: Grammar, at: Size) fails Invalid {
     fail @invalid(:irregular_never_used(grammar.names_of(form.ids)))
   }
 
-  @check_not_repeated(grammar, at)
+  @check_not_repeated(grammar, form, @forms[..at])
 }
 
 // The base word comes first, and is the form that has no affixes. So an irregular form that names
 // none repeats it, and is refused with `form_given_twice([])`.
-fn Lexeme.check_not_repeated(self, grammar: Grammar, at: Size) fails Invalid {
-  proved require @fits(grammar) and at < @forms.size
+fn Lexeme.check_not_repeated(self, grammar: Grammar, form: ListedForm, before: [ListedForm])
+    fails Invalid {
+  proved require grammar.knows(form.ids)
 
-  ids = @forms[at].ids
-  if @forms[..at].any(earlier => earlier.ids == ids) {
-    fail @invalid(:form_given_twice(grammar.names_of(ids)))
+  if before.any(earlier => earlier.ids == form.ids) {
+    fail @invalid(:form_given_twice(grammar.names_of(form.ids)))
   }
 }
 
