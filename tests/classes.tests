@@ -1,6 +1,6 @@
 // Rules that are for some classes, as they're written in the two texts.
 import affixes { Form }
-import ./texts { forms, load, refusal }
+import ./helpers/texts { forms, load, refusal }
 
 const doubling = "suffix past / +ped after p for doubling / +ted after t for doubling / +ed"
   + " / class verb: past / class doubling:"

@@ -1,6 +1,6 @@
 // Words that are listed more than once.
 import affixes { Dictionary, Entry, Invalid, Irregular }
-import ./texts { forms, load, refusal }
+import ./helpers/texts { forms, forms_of, load, refusal }
 
 const rules = "suffix able / +able / suffix past / +ped after p for doubling / +ed"
   + " / suffix plural; with possessive; on voiced / +es after [sv] / +s"
@@ -186,6 +186,6 @@ test "a record that's refused leaves the earlier entry as it was" {
   }
 
   expect dictionary.add(needy) fails Invalid { problem: :affix_never_used("non"), .. }
-  expect dictionary.generate("x").map(form => form.word) == ["x", "y"]
+  expect forms_of(dictionary, "x") == ["x", "y"]
   expect dictionary.analyze(each("z", "xs")).is_empty()
 }

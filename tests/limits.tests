@@ -1,5 +1,5 @@
 // Lines that load, but may not mean what their author thinks. README.md lists these as limits.
-import ./texts { forms, load }
+import ./helpers/texts { forms, forms_of, load }
 
 const rules = "suffix plural / +s"
 
@@ -12,7 +12,7 @@ test "an optional ending in brackets is read as a sense" {
 test "a # at the start of any word begins a comment" {
   dictionary = load(rules, "#hashtag: plural / number #1: plural")
   expect dictionary.generate("#hashtag").is_empty()
-  expect dictionary.generate("number").map(form => form.word) == ["number"]
+  expect forms_of(dictionary, "number") == ["number"]
 }
 
 test "other hyphens, a shorthand and a - behind a direction mark are taken as forms" {

@@ -1,6 +1,6 @@
 // Checks that a set either fits just the letters that a reader sees in it, or is refused.
 import unicode
-import ./texts { forms, refusal }
+import ./helpers/texts { forms, refusal }
 
 // Each part of a set, with a word that no other part is meant to fit.
 table Part     | pattern: Str             | word: Str {

@@ -1,4 +1,4 @@
-import affixes { BadLine, Dictionary }
+import ./helpers/texts { forms, forms_of, load, refusal }
 
 const rules = """
   # A comment.
@@ -17,52 +17,41 @@ const rules = """
   class verb: past re
   """
 
-fn forms(word_list: Str, base: Str) -> List<Text> {
-  Dictionary.parse(rules, word_list).generate(base).map(form => form.word)
-}
-
-// Returns the message for the first mistake.
-fn refusal(rules_text: Str, word_list: Str) -> Text {
-  _ = Dictionary.parse(rules_text, word_list) catch BadLine(bad) { return "{bad}" }
-  "accepted"
-}
-
 test "every part of the rules is read" {
-  expect forms("try: verb", "try") == ["try", "tried", "retry", "retried"]
-  expect forms("cut: past", "cut") == ["cut", "cut"]
-  expect forms("edit: re", "edit") == ["edit", "re-edit"]
-  expect forms("use: able un", "use") == ["use", "usable", "unusable"]
+  expect forms(rules, "try: verb") == ["try", "tried", "retry", "retried"]
+  expect forms(rules, "cut: past") == ["cut", "cut"]
+  expect forms(rules, "edit: re") == ["edit", "re-edit"]
+  expect forms(rules, "use: able un") == ["use", "usable", "unusable"]
 }
 
 test "a rule may have an empty strip, and punctuation that belongs in words" {
-  dictionary = Dictionary.parse("suffix a\n- +'s after [,;t]\n-- +:n.", "cat: a\nEU-: a")
+  dictionary = load("suffix a\n- +'s after [,;t]\n-- +:n.", "cat: a\nEU-: a")
   expect dictionary.base_words("cat's") == ["cat"] and dictionary.base_words("EU:n.") == ["EU-"]
 }
 
 test "every part of an entry is read" {
-  expect forms("the", "the") == ["the"]
-  expect forms("C#  # A language.", "C#") == ["C#"]
-  expect forms("dream: past; past = dreamt , dreamed", "dream") == ["dream", "dreamt", "dreamed"]
-  expect forms("give up: past; past = gave up;", "give up") == ["give up", "gave up"]
-  expect forms("do: verb; past = -; past + re = redid", "do") == ["do", "redo", "redid"]
+  expect forms(rules, "the") == ["the"]
+  expect forms_of(load(rules, "C#  # A language."), "C#") == ["C#"]
+  expect forms(rules, "dream: past; past = dreamt , dreamed") == ["dream", "dreamt", "dreamed"]
+  expect forms(rules, "give up: past; past = gave up;") == ["give up", "gave up"]
+  expect forms(rules, "do: verb; past = -; past + re = redid") == ["do", "redo", "redid"]
 
-  lie = Dictionary.parse(rules, "lie (recline): past; past = lay\nlie (an untruth)")
+  lie = load(rules, "lie (recline): past; past = lay\nlie (an untruth)")
   expect lie.generate("lie").map(form => form.sense) == ["recline", "recline", "an untruth"]
 
-  bass = Dictionary.parse(rules, "bass (a (sea) fish)")
+  bass = load(rules, "bass (a (sea) fish)")
   expect bass.generate("bass").map(form => form.sense) == ["a (sea) fish"]
 }
 
 test "a file from a Windows editor is read the same" {
-  dictionary =
-    Dictionary.parse("\u{feff}suffix s\r\n\t+s\r\n", "\u{feff}cat\u{a0}: s\r\n\r\ndog\r\n")
+  dictionary = load("\u{feff}suffix s\r\n\t+s\r\n", "\u{feff}cat\u{a0}: s\r\n\r\ndog\r\n")
   expect dictionary.base_words("cats") == ["cat"] and dictionary.base_words("dog") == ["dog"]
 }
 
 test "a line may end with a lone carriage return, as in a file from an old Mac" {
   rules_text = "suffix s\r+es after x # As in boxes.\r+s\r"
   word_list = "# Nouns\rcat: s\rox: s; s = oxen\rbox: s\r"
-  dictionary = Dictionary.parse(each(rules_text.replace("\r", "\n"), rules_text), word_list)
+  dictionary = load(each(rules_text.replace("\r", "\n"), rules_text), word_list)
   expect dictionary.base_words("cats") == ["cat"] and dictionary.base_words("oxen") == ["ox"]
   expect refusal(rules_text, "the\r\rcat: typo")
     == "line 3 of the word list: no affix or class is named \"typo\""
@@ -70,13 +59,13 @@ test "a line may end with a lone carriage return, as in a file from an old Mac" 
 
 test "two files that each begin with a byte order mark can be joined" {
   word_list = "\u{feff}cat: s\r\n" + "\u{feff}dog: s\r\n"
-  expect Dictionary.parse("suffix s\n+s", word_list).base_words("dogs") == ["dog"]
+  expect load("suffix s\n+s", word_list).base_words("dogs") == ["dog"]
 }
 
 test "a no-break space separates words as any other space does" {
   rules_text = "suffix s\n+es after x\n+s #Usual.\nclass noun: s".replace(" ", "\u{a0}")
   word_list = "box: noun\nox: noun s; s = oxen # Old.".replace(" ", "\u{a0}")
-  dictionary = Dictionary.parse(rules_text, word_list)
+  dictionary = load(rules_text, word_list)
   expect dictionary.base_words("boxes") == ["box"] and dictionary.base_words("oxen") == ["ox"]
   expect refusal(rules, "go\u{a0}verb")
     == "line 1 of the word list: expected a colon after the word"
@@ -121,16 +110,12 @@ fn hidden_rule(line_number: Int, hidden_by: Int) -> Text {
     + "since the one on line {hidden_by} fits every word that it fits"
 }
 
-fn forms_by(rules_text: Str, word_list: Str, base: Str) -> List<Text> {
-  Dictionary.parse(rules_text, word_list).generate(base).map(form => form.word)
-}
-
 test "a rule that an earlier one hides is reported at its own line" {
   expect refusal("suffix plural\n+es after [sxz]\n+s after [^sxz]\n+es after [cs]h", "")
     == hidden_rule(4, 3)
 
   swapped = "suffix plural\n+es after [sxz]\n+es after [cs]h\n+s after [^sxz]"
-  expect forms_by(swapped, "church: plural", "church") == ["church", "churches"]
+  expect forms(swapped, "church: plural") == ["church", "churches"]
 }
 
 test "strips and prefixes can hide a rule too, and so can a rule that always fits" {
@@ -154,12 +139,12 @@ test "a hidden rule's lines are right among comments and other affixes" {
 
 test "a rule that some word can reach loads" {
   plural = "suffix plural\n-y +ies after [^aeiou]\n+s after y"
-  expect forms_by(plural, "city: plural", "city") == ["city", "cities"]
-  expect forms_by(plural, "day: plural", "day") == ["day", "days"]
+  expect forms(plural, "city: plural") == ["city", "cities"]
+  expect forms(plural, "day: plural") == ["day", "days"]
 
   // The first rule would leave nothing of "a".
-  expect forms_by("suffix x\n-a\n-a +b", "ca: x", "ca") == ["ca", "c"]
-  expect forms_by("suffix x\n-a\n-a +b", "a: x", "a") == ["a", "b"]
+  expect forms("suffix x\n-a\n-a +b", "ca: x") == ["ca", "c"]
+  expect forms("suffix x\n-a\n-a +b", "a: x") == ["a", "b"]
 }
 
 test "a rule that's only hidden by several together loads" {
@@ -218,15 +203,14 @@ test "an irregular form that no word could be built on is reported" {
     == "line 1 of the word list: the form for je could never be used, "
       + "since an affix that it needs isn't allowed, or is attached first and isn't named"
 
-  dictionary = Dictionary.parse(french, "aller: verb; future+je = irai")
+  dictionary = load(french, "aller: verb; future+je = irai")
   expect dictionary.base_words("irai") == ["aller"] and dictionary.analyze("allerai").is_empty()
 }
 
 test "two irregular forms don't clash if what they need keeps them out of the same word" {
   // A word with a has to have b, which doesn't combine with c.
   rules_text = "suffix a; needs b\n+a\nsuffix b\n+b\nprefix c; with a\n+c"
-  dictionary = Dictionary.parse(rules_text, "x: a b c; a = A; c = C")
-  expect dictionary.generate("x").map(form => form.word) == ["x", "xb", "Ab", "C"]
+  expect forms(rules_text, "x: a b c; a = A; c = C") == ["x", "xb", "Ab", "C"]
 }
 
 test "two irregular forms that meet need a form for both, even if a longer one covers their word" {
@@ -235,7 +219,7 @@ test "two irregular forms that meet need a form for both, even if a longer one c
   expect refusal(rules_text, line)
     == "line 1 of the word list: two irregular forms meet in q+r, so give its form too"
 
-  expect Dictionary.parse(rules_text, "{line}; q+r = -").base_words("QRT") == ["x"]
+  expect load(rules_text, "{line}; q+r = -").base_words("QRT") == ["x"]
 }
 
 test "an affix that no word could have is reported" {
@@ -244,7 +228,7 @@ test "an affix that no word could have is reported" {
   expect refusal("{rules_text}\n+in", "")
     == "line 5 of the rules: no word could have it, since its needs and theirs don't all combine"
 
-  dictionary = Dictionary.parse("{rules_text}; with theme\n+in", "cur: theme ble in")
+  dictionary = load("{rules_text}; with theme\n+in", "cur: theme ble in")
   expect dictionary.base_words("incurable") == ["cur"]
 }
 
@@ -263,11 +247,11 @@ const negation = """
 
 test "an entry that names an affix without what it needs is reported" {
   expect refusal(negation, each("drink: un_able", "drink: negated un_able")) == never_had("un_able")
-  expect forms_by(negation, "drink: able un_able", "drink") == ["drink", "drinkable", "undrinkable"]
+  expect forms(negation, "drink: able un_able") == ["drink", "drinkable", "undrinkable"]
 }
 
 test "an affix that an entry only gets through a class may lack what it needs" {
-  expect forms_by(negation, "drink: negated", "drink") == ["drink"]
+  expect forms(negation, "drink: negated") == ["drink"]
 }
 
 test "an affix that an entry names has to have what its needs need" {
@@ -275,8 +259,7 @@ test "an affix that an entry names has to have what its needs need" {
     + "prefix in; needs ble; with theme\n+in\nclass adjective: ble"
 
   expect refusal(rules_text, "cur: in adjective") == never_had("in")
-  expect forms_by(rules_text, "cur: in adjective theme", "cur")
-    == ["cur", "cura", "curable", "incurable"]
+  expect forms(rules_text, "cur: in adjective theme") == ["cur", "cura", "curable", "incurable"]
 }
 
 test "an affix that an entry names has to combine with what its needs need" {
@@ -285,12 +268,12 @@ test "an affix that an entry names has to combine with what its needs need" {
     + "prefix in; needs ble; with i\n+in"
 
   expect refusal(rules_text, "cur: a ble in") == never_had("in")
-  expect forms_by(rules_text, "cur: a i ble in", "cur").last() == "incurible"
+  expect forms(rules_text, "cur: a i ble in").last() == "incurible"
 }
 
 test "an entry may name an affix whose rules don't fit it, or that it has no form for" {
-  expect forms_by("suffix a\n+a after x\nprefix b; needs a\n+b", "y: a b", "y") == ["y"]
-  expect forms_by(negation, "drink: able un_able; able = -", "drink") == ["drink"]
+  expect forms("suffix a\n+a after x\nprefix b; needs a\n+b", "y: a b") == ["y"]
+  expect forms(negation, "drink: able un_able; able = -") == ["drink"]
 }
 
 const set_in_a_rule =
@@ -307,18 +290,18 @@ test "a dash in place of a lone - is reported" {
   line = "advice: plural; plural = {each("–", "advices, —")}"
   expect refusal("suffix plural\n+s", "the\n{line}")
     == "line 2 of the word list: {dash_for_a_hyphen}"
-  expect forms_by("suffix plural\n+s", "advice: plural; plural = -", "advice") == ["advice"]
+  expect forms("suffix plural\n+s", "advice: plural; plural = -") == ["advice"]
 }
 
 test "a dash inside a longer form is a plain letter" {
-  dictionary = Dictionary.parse("suffix plural\n+s", "tie–in: plural; plural = ties–in")
+  dictionary = load("suffix plural\n+s", "tie–in: plural; plural = ties–in")
   expect dictionary.base_words("ties–in") == ["tie–in"]
 }
 
 test "an inner affix that adds nothing shields an irregular form, until the entry names both" {
   rules_text = "suffix nominative\n+\nsuffix plural; with nominative\n+s"
   line = "child: nominative plural; plural = children"
-  expect forms_by(rules_text, line, "child") == ["child", "child", "children", "childs"]
-  expect forms_by(rules_text, "{line}; nominative+plural = children", "child")
+  expect forms(rules_text, line) == ["child", "child", "children", "childs"]
+  expect forms(rules_text, "{line}; nominative+plural = children")
     == ["child", "child", "children", "children"]
 }

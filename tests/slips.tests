@@ -1,6 +1,6 @@
 // Slips that would give wrong forms if they loaded, and the sound lines that look like them.
 import affixes { Affix, Dictionary, Entry, Invalid, Irregular, NamedStem, Rule, Side }
-import ./texts { forms, load, refusal }
+import ./helpers/texts { forms, forms_of, load, refusal }
 
 const english = "suffix superlative / +est / prefix un / +un"
 const finnish = "suffix genitive; on weak / +n"
@@ -15,8 +15,8 @@ test "an entry that's run into an irregular form is reported" {
     == "line 2 of the word list: {colon_in_a_form}"
 
   dictionary = load(english, "the / good: superlative; superlative = best / kind: un")
-  expect dictionary.generate("good").map(form => form.word) == ["good", "best"]
-  expect dictionary.generate("kind").map(form => form.word) == ["kind", "unkind"]
+  expect forms_of(dictionary, "good") == ["good", "best"]
+  expect forms_of(dictionary, "kind") == ["kind", "unkind"]
 }
 
 test "an entry that's run into a stem is reported" {

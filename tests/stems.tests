@@ -1,5 +1,5 @@
 // Stems, as they're written in the two texts.
-import ./texts { forms, load, refusal }
+import ./helpers/texts { forms, load, refusal }
 
 const latin = "suffix genitive; on oblique / -a +ae for first / -us +i for second"
   + " / +is for third / + for fourth / class first: genitive / class second: genitive"
