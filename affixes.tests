@@ -251,14 +251,8 @@ test "a rule that an earlier one hides is refused, with its affix and both of th
     Rule { add: "es", condition: "[cs]h" },
   ]
 
-  _ = Dictionary([Affix { name: "plural", side: :suffix, rules }]) catch invalid {
-    expect "{invalid}"
-      == "plural: rule 3 can never be used, since rule 2 fits every word that it fits"
-
-    return
-  }
-
-  panic("the rules were accepted")
+  expect Dictionary([Affix { name: "plural", side: :suffix, rules }]) fails Invalid(invalid)
+    and "{invalid}" == "plural: rule 3 can never be used, since rule 2 fits every word that it fits"
 }
 
 test "an entry that names an affix which it can never have is refused, and changes nothing" {
@@ -326,12 +320,8 @@ test "a rule for a class only spells the words of entries that have the class" {
 
 test "a rule can only be for classes" {
   name = each("nobody", "past", "")
-  _ = past_with([Rule { add: "ed", classes: ["verb", name] }]) catch invalid {
-    expect "{invalid}" == "past: no class is named \"{name}\""
-    return
-  }
-
-  panic("the rules were accepted")
+  expect past_with([Rule { add: "ed", classes: ["verb", name] }]) fails Invalid(invalid)
+    and "{invalid}" == "past: no class is named \"{name}\""
 }
 
 test "a rule for a class is hidden by one for all entries, and doesn't hide that" {

@@ -424,12 +424,8 @@ test "a dictionary that's built from records agrees with the model" (seed: u32) 
     if sound.has(entry) {
       dictionary.add(entry)
     } else if has_sound_irregulars(entry, language) and has_sound_stems(entry, language) {
-      _ = dictionary.add(entry) catch Invalid(invalid) {
-        expect invalid.problem == :affix_never_used(unusable_names(entry, language)[0])
-        continue
-      }
-
-      panic("the entry was accepted")
+      name = unusable_names(entry, language)[0]
+      expect dictionary.add(entry) fails Invalid { problem: :affix_never_used(name), .. }
     } else {
       expect dictionary.add(entry) fails Invalid { .. }
     }
@@ -532,6 +528,11 @@ fn laid_out(edit rng: random.Rng, lines: [Text]) -> Text {
   marked.join(ending).trim_end() + pick(edit rng, ["", ending])
 }
 
+// Whether a refusal is of the line that had this position before it was laid out.
+fn is_at(bad: BadLine, source: affixes.Source, position: Int) -> Bool {
+  bad.source == source and bad.line_number == 2 * position + 1
+}
+
 test "a dictionary that's read from the two texts agrees with the model" (seed: u32, layout: u32) {
   language = with_twins(mended(each(made_up_language(seed), inflecting_language(seed))))
   var rng = random.new(layout)
@@ -558,15 +559,10 @@ test "a slip at the end of any line is reported at that line" (seed: u32, layout
     (:word_list, at - rules.size)
   }
 
-  _ = Dictionary.parse(
+  expect Dictionary.parse(
     laid_out(edit rng, lines[..rules.size]),
     laid_out(edit rng, lines[rules.size..]),
-  ) catch BadLine(bad) {
-    expect bad.source == source and bad.line_number == 2 * position + 1
-    return
-  }
-
-  panic("the slip was accepted")
+  ) fails BadLine(bad) and is_at(bad, source, position)
 }
 
 // Each way to lose one of a line's semicolons, or to write a comma for a later separator.
@@ -596,7 +592,7 @@ test "wrong punctuation in an affix's line is reported there, or changes no answ
   for line in mispunctuated(lines[at]) {
     lines[at] = line
     dictionary = Dictionary.parse(laid_out(edit rng, lines), word_list) catch BadLine(bad) {
-      expect bad.source == :rules and bad.line_number == 2 * at + 1
+      expect is_at(bad, :rules, at)
       continue
     }
 
@@ -622,13 +618,10 @@ test "a bracket anywhere in a strip or an addition is reported at its line" (
     start.has('[') or start.has(']')
   })
 
-  _ = Dictionary.parse(laid_out(edit rng, lines), "") catch BadLine(bad) {
-    expect position.map(at => 2 * at + 1) == bad.line_number
-    expect "{bad}".contains("sets belong in the condition")
-    return
-  }
-
-  panic("the slip was accepted")
+  expect Dictionary.parse(laid_out(edit rng, lines), "") fails BadLine(bad)
+    and position is some(at)
+    and is_at(bad, :rules, at)
+    and "{bad}".contains("sets belong in the condition")
 }
 
 test "a dash among irregular forms is reported just when it stands alone" (seed: u32, layout: u32) {
@@ -645,7 +638,7 @@ test "a dash among irregular forms is reported just when it stands alone" (seed:
   rules = laid_out(edit rng, rules_lines(edit rng, language))
   word_list = laid_out(edit rng, language.entries.map(entry => entry_line(edit rng, entry)))
   dictionary = Dictionary.parse(rules, word_list) catch BadLine(bad) {
-    expect form == dash and bad.source == :word_list and bad.line_number == 2 * at + 1
+    expect form == dash and is_at(bad, :word_list, at)
     expect "{bad}".contains("write a lone -")
     return
   }
@@ -669,12 +662,7 @@ test "a line break that's lost between two lines with colons is reported" (seed:
       + pick(edit rng, ["", ";", "{gap(edit rng)}p", "{gap(edit rng)}p q; p = a"])
 
     word_list = laid_out(edit rng, lines[..at] + [line + next] + lines[at + 1..])
-    _ = Dictionary.parse(rules, word_list) catch BadLine(bad) {
-      expect bad.source == :word_list and bad.line_number == 2 * at + 1
-      continue
-    }
-
-    panic("the seam was accepted")
+    expect Dictionary.parse(rules, word_list) fails BadLine(bad) and is_at(bad, :word_list, at)
   }
 }
 
@@ -702,7 +690,7 @@ test "a colon in a form or a stem is reported just when it ends a word" (seed: u
   rules = laid_out(edit rng, rules_lines(edit rng, language))
   word_list = laid_out(edit rng, language.entries.map(one => entry_line(edit rng, one)))
   dictionary = Dictionary.parse(rules, word_list) catch BadLine(bad) {
-    expect not is_sound_form and bad.source == :word_list and bad.line_number == 2 * at + 1
+    expect not is_sound_form and is_at(bad, :word_list, at)
     expect "{bad}".contains("put a line break")
     return
   }
@@ -831,12 +819,9 @@ test "a list that repeats words is refused at the line that brings a mistake in"
       continue
     }
 
-    _ = Dictionary.parse(rules, laid_out(edit rng, lines + all_lines[at..])) catch BadLine(bad) {
-      expect bad.source == :word_list and bad.line_number == 2 * lines.size + 1
-      continue
-    }
-
-    panic("the line was accepted")
+    word_list = laid_out(edit rng, lines + all_lines[at..])
+    expect Dictionary.parse(rules, word_list) fails BadLine(bad)
+      and is_at(bad, :word_list, lines.size)
   }
 
   expect_agreement(Dictionary.parse(rules, laid_out(edit rng, lines)), by_hand)

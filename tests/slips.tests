@@ -91,12 +91,8 @@ test "a set of letters with combining marks is refused, in a text and in records
     == "line 2 of the rules: {marked_letter(set)}"
 
   rules: List<Rule> = [Rule { add: "A", condition: set }, Rule { add: "B" }]
-  _ = Dictionary([Affix { name: "x", side, rules }]) catch Invalid(invalid) {
-    expect "{invalid}" == "x: {marked_letter(set)}"
-    return
-  }
-
-  panic("the set was accepted")
+  expect Dictionary([Affix { name: "x", side, rules }]) fails Invalid(invalid)
+    and "{invalid}" == "x: {marked_letter(set)}"
 }
 
 test "a set may have an accented letter that's one code point" {
