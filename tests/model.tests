@@ -624,27 +624,49 @@ test "a bracket anywhere in a strip or an addition is reported at its line" (
     and "{bad}".contains("sets belong in the condition")
 }
 
-test "a dash among irregular forms is reported just when it stands alone" (seed: u32, layout: u32) {
-  var language = mended(made_up_language(seed)), rng = random.new(layout)
+// Adds a spelling to one of the language's irregular forms or stems. If there's a hint, that line
+// has to be refused with it, and otherwise the answers have to be the model's.
+fn expect_verdict(edit rng: random.Rng, given: Language, spelling: Str, hint: Str?) {
+  var language = mended(given)
   language.entries = sound_entries(language)
-  at = language.entries.find_where(entry => not entry.irregulars.is_empty()) else return
+  at = language.entries.find_where(entry => entry.irregulars.size + entry.stems.size > 0)
+    else return
 
-  dash = pick(edit rng, ["\u{2013}", "\u{2014}", "\u{2212}"])
-  form = each(dash, pick(edit rng, ["a{dash}", "{dash}é", "a {dash} é", dash + dash]))
-  edit irregulars = language.entries[at].irregulars
-  edit forms = irregulars[rng.below(irregulars.size)].forms
-  forms.insert(rng.below(forms.size + 1), form)
-
-  rules = laid_out(edit rng, rules_lines(edit rng, language))
-  word_list = laid_out(edit rng, language.entries.map(entry => entry_line(edit rng, entry)))
-  dictionary = Dictionary.parse(rules, word_list) catch BadLine(bad) {
-    expect form == dash and is_at(bad, :word_list, at)
-    expect "{bad}".contains("write a lone -")
-    return
+  edit entry = language.entries[at]
+  clause = rng.below(entry.irregulars.size + entry.stems.size)
+  edit spellings = if clause < entry.stems.size {
+    entry.stems[clause].spellings
+  } else {
+    entry.irregulars[clause - entry.stems.size].forms
   }
 
-  expect form != dash
-  expect_agreement(dictionary, language)
+  spellings.insert(rng.below(spellings.size + 1), spelling)
+
+  rules = laid_out(edit rng, rules_lines(edit rng, language))
+  word_list = laid_out(edit rng, language.entries.map(one => entry_line(edit rng, one)))
+  if hint is some(text) {
+    expect Dictionary.parse(rules, word_list) fails BadLine(bad)
+      and is_at(bad, :word_list, at)
+      and "{bad}".contains(text)
+  } else {
+    expect_agreement(Dictionary.parse(rules, word_list), language)
+  }
+}
+
+test "a dash among irregular forms is reported just when it stands alone" (seed: u32, layout: u32) {
+  var rng = random.new(layout)
+  dash = pick(edit rng, ["\u{2013}", "\u{2014}", "\u{2212}"])
+  sound = pick(edit rng, ["a{dash}", "{dash}é", "a {dash} é", dash + dash])
+  expect_verdict(edit rng, made_up_language(seed), dash, "write a lone -")
+  expect_verdict(edit rng, made_up_language(seed), sound, none)
+}
+
+test "a colon in a form or a stem is reported just when it ends a word" (seed: u32, layout: u32) {
+  var rng = random.new(layout)
+  slip = pick(edit rng, [":", "a:", "a::", "a:é:", "a:{gap(edit rng)}é", "a:é :\u{3000}a"])
+  sound = pick(edit rng, [":a", "a:é", "a::é", "a{gap(edit rng)}:é", "a:é a"])
+  expect_verdict(edit rng, inflecting_language(seed), slip, "put a line break")
+  expect_verdict(edit rng, inflecting_language(seed), sound, none)
 }
 
 test "a line break that's lost between two lines with colons is reported" (seed: u32, layout: u32) {
@@ -664,39 +686,6 @@ test "a line break that's lost between two lines with colons is reported" (seed:
     word_list = laid_out(edit rng, lines[..at] + [line + next] + lines[at + 1..])
     expect Dictionary.parse(rules, word_list) fails BadLine(bad) and is_at(bad, :word_list, at)
   }
-}
-
-test "a colon in a form or a stem is reported just when it ends a word" (seed: u32, layout: u32) {
-  var language = mended(inflecting_language(seed)), rng = random.new(layout)
-  language.entries = sound_entries(language)
-  at = language.entries.find_where(entry => entry.irregulars.size + entry.stems.size > 0)
-    else return
-
-  (form, is_sound_form) = each(
-    (pick(edit rng, [":", "a:", "a::", "a:é:", "a:{gap(edit rng)}é", "a:é :\u{3000}a"]), false),
-    (pick(edit rng, [":a", "a:é", "a::é", "a{gap(edit rng)}:é", "a:é a"]), true),
-  )
-
-  edit entry = language.entries[at]
-  clause = rng.below(entry.irregulars.size + entry.stems.size)
-  edit forms = if clause < entry.stems.size {
-    entry.stems[clause].spellings
-  } else {
-    entry.irregulars[clause - entry.stems.size].forms
-  }
-
-  forms.insert(rng.below(forms.size + 1), form)
-
-  rules = laid_out(edit rng, rules_lines(edit rng, language))
-  word_list = laid_out(edit rng, language.entries.map(one => entry_line(edit rng, one)))
-  dictionary = Dictionary.parse(rules, word_list) catch BadLine(bad) {
-    expect not is_sound_form and is_at(bad, :word_list, at)
-    expect "{bad}".contains("put a line break")
-    return
-  }
-
-  expect is_sound_form
-  expect_agreement(dictionary, language)
 }
 
 // The rest lists each word several times, and compares that with entries that are merged by hand.
