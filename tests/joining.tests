@@ -1,6 +1,11 @@
 // Words that are listed more than once.
-import affixes { Dictionary, Entry, Invalid, Irregular }
+import affixes { BadLine, Dictionary, Entry, Invalid, Irregular }
+import random
+import ./helpers/answers { answers, expect_agreement }
+import ./helpers/languages { inflecting_language, needy_language, repeating_language }
+import ./helpers/merging { merged_by_hand }
 import ./helpers/texts { forms, forms_of, load, refusal }
+import ./helpers/writer { entry_line, is_at, laid_out, rules_lines }
 
 const rules = "suffix able / +able / suffix past / +ped after p for doubling / +ed"
   + " / suffix plural; with possessive; on voiced / +es after [sv] / +s"
@@ -188,4 +193,55 @@ test "a record that's refused leaves the earlier entry as it was" {
   expect dictionary.add(needy) fails Invalid { problem: :affix_never_used("non"), .. }
   expect forms_of(dictionary, "x") == ["x", "y"]
   expect dictionary.analyze(each("z", "xs")).is_empty()
+}
+
+test "records for one word give the answers of an entry that's merged by hand" (seed: u32) {
+  language = repeating_language(each(needy_language(seed), inflecting_language(seed)), seed)
+  (by_hand, accepted) = merged_by_hand(language)
+
+  var dictionary = Dictionary(language.affixes, language.classes)
+  for at, entry in language.entries {
+    if accepted[at] {
+      dictionary.add(entry)
+    } else {
+      expect dictionary.add(entry) fails Invalid { .. }
+    }
+  }
+
+  expect_agreement(dictionary, by_hand)
+
+  var listed_once = Dictionary(language.affixes, language.classes)
+  for entry in by_hand.entries { listed_once.add(entry) }
+  expect answers(dictionary) == answers(listed_once)
+
+  // Repeating the records that have loaded changes no answer.
+  for at, entry in reverse language.entries {
+    if accepted[at] { dictionary.add(entry) }
+  }
+
+  expect answers(dictionary) == answers(listed_once)
+}
+
+test "a list that repeats words is refused at the line that brings a mistake in" (
+  seed: u32,
+  layout: u32,
+) {
+  language = repeating_language(inflecting_language(seed), seed)
+  (by_hand, accepted) = merged_by_hand(language)
+
+  var rng = random.new(layout), lines = List<Text>()
+  rules_text = laid_out(edit rng, rules_lines(edit rng, language))
+  all_lines = language.entries.map(entry => entry_line(edit rng, entry))
+  for at, line in all_lines {
+    if accepted[at] {
+      lines.push(line)
+      continue
+    }
+
+    word_list = laid_out(edit rng, lines + all_lines[at..])
+    expect Dictionary.parse(rules_text, word_list) fails BadLine(bad)
+      and is_at(bad, :word_list, lines.size)
+  }
+
+  expect_agreement(Dictionary.parse(rules_text, laid_out(edit rng, lines)), by_hand)
 }
