@@ -1,7 +1,8 @@
 // Checks which rules are refused as hidden, by trying every rule on every short word, and for every
-// list of classes.
+// list of classes. The examples at the end check the lines that a refusal gives.
 import affixes { Affix, Class, Dictionary, Invalid, Rule, Side }
 import random
+import ./helpers/texts { forms, refusal }
 
 // Each part of a condition, with the letters that it matches. No rule names z, so that stands for
 // all other letters.
@@ -128,4 +129,50 @@ test "a rule is only hidden by one that's for every entry that it's for" (seed: 
 
     for side in Side.all { expect verdict(rules, side) == expected_verdict(rules, side) }
   }
+}
+
+fn hidden_rule(line_number: Int, hidden_by: Int) -> Text {
+  "line {line_number} of the rules: this rule can never be used, "
+    + "since the one on line {hidden_by} fits every word that it fits"
+}
+
+test "a rule that an earlier one hides is reported at its own line" {
+  expect refusal("suffix plural\n+es after [sxz]\n+s after [^sxz]\n+es after [cs]h", "")
+    == hidden_rule(4, 3)
+
+  swapped = "suffix plural\n+es after [sxz]\n+es after [cs]h\n+s after [^sxz]"
+  expect forms(swapped, "church: plural") == ["church", "churches"]
+}
+
+test "strips and prefixes can hide a rule too, and so can a rule that always fits" {
+  text = each(
+    "suffix plural\n+s after y\n-y +ies after [^aeiou]",
+    "prefix in\n+in before [a-z]\n+im before [bmp]",
+    "suffix plural\n+s\n+es after x",
+    "suffix plural\n+s\n+es",
+    "suffix plural\n+\n+es",
+    // No word is empty.
+    "suffix plural\n+s after .\n+es",
+  )
+
+  expect refusal(text, "") == hidden_rule(3, 2)
+}
+
+test "a hidden rule's lines are right among comments and other affixes" {
+  text = "suffix a\n+s\nclass c: a\n\nsuffix b\n# One.\n+s after h\n+a after a\n\n+es after ch"
+  expect refusal("{text}\nsuffix d\n+d", "") == hidden_rule(10, 7)
+}
+
+test "a rule that some word can reach loads" {
+  plural = "suffix plural\n-y +ies after [^aeiou]\n+s after y"
+  expect forms(plural, "city: plural") == ["city", "cities"]
+  expect forms(plural, "day: plural") == ["day", "days"]
+
+  // The first rule would leave nothing of "a".
+  expect forms("suffix x\n-a\n-a +b", "ca: x") == ["ca", "c"]
+  expect forms("suffix x\n-a\n-a +b", "a: x") == ["a", "b"]
+}
+
+test "a rule that's only hidden by several together loads" {
+  expect refusal("suffix x\n+a after s\n+b after z\n+c after [sz]", "") == "accepted"
 }

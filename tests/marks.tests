@@ -1,4 +1,5 @@
 // Checks that a set either fits just the letters that a reader sees in it, or is refused.
+import affixes { Affix, Dictionary, Invalid, Rule, Side }
 import unicode
 import ./helpers/texts { forms, refusal }
 
@@ -61,4 +62,50 @@ test "the marks are just Unicode's category M" {
       expect is_refused_for_a_mark("[a{letter}]") == (range[0] <= code <= range[1])
     }
   }
+}
+
+fn marked_letter(set: Str) -> Text {
+  "the condition \"{set}\" has a letter with a combining mark in a set, which would count as two: "
+    + "write one rule for each marked letter, or put the marks first if they're meant as letters"
+}
+
+test "a set of letters with combining marks is refused, in a text and in records" {
+  set = each(
+    "[а\u{301}о\u{301}]",
+    "[^а\u{301}]",
+    "[\u{921}\u{93c}\u{922}\u{93c}]",
+    "[\u{905}\u{93e}]",
+    "[e\u{301}]",
+  )
+
+  (side, keyword) = each((Side.suffix, "after"), (Side.prefix, "before"))
+  expect refusal("{side} x / +A {keyword} {set} / +B", "")
+    == "line 2 of the rules: {marked_letter(set)}"
+
+  rules: List<Rule> = [Rule { add: "A", condition: set }, Rule { add: "B" }]
+  expect Dictionary([Affix { name: "x", side, rules }]) fails Invalid(invalid)
+    and "{invalid}" == "x: {marked_letter(set)}"
+}
+
+test "a set may have an accented letter that's one code point" {
+  expect forms("prefix x / +A before [\u{e9}] / +B", "été: x") == ["été", "Aété"]
+}
+
+test "a marked letter can have a rule of its own" {
+  (word, ending) = each(("рука\u{301}", "A"), ("кни\u{301}га", "B"), ("кенгуру\u{301}", "B"))
+  expect forms("suffix x / +A after а\u{301} / +A after о\u{301} / +B", "{word}: x")
+    == [word, word + ending]
+}
+
+test "marks are letters of a set if they come first, or end a range" {
+  (set, after_mark, after_consonant) = each(
+    ("[\u{93e}\u{93f}\u{940}]", "A", "B"),
+    ("[\u{93e}-\u{940}]", "A", "B"),
+    ("[\u{93e}\u{905}]", "A", "B"),
+    ("[^\u{93e}\u{93f}\u{940}]", "B", "A"),
+  )
+
+  rules = "suffix x / +A after {set} / +B"
+  expect forms(rules, "राजा: x") == ["राजा", "राजा{after_mark}"]
+  expect forms(rules, "घर: x") == ["घर", "घर{after_consonant}"]
 }
