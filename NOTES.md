@@ -44,4 +44,3 @@
 - An entry of several words needs its colon, so that a forgotten colon is reported.
 - A sense may have brackets inside it, if they're balanced. Empty brackets are no sense, so `saw ()` joins `saw`.
 - A clause of an entry gives a stem if it has `stem`, a space and one name before its `=`. With a `+` next, as in `stem +plural = z`, it's an irregular form for an affix that's named `stem`.
-- The text formats can't hold an affix with a space, `+`, `,`, `;`, `[` or `]` in it, a word with `;`, `(` or `)`, a base word with `:`, a sense with `:` or `;`, a stem's name that has a space, `,`, `;` or `=`, begins with `+` or is `with` or `needs`, or a stem or an irregular form that has `,` or `=`, has a colon last or before a space, or is just a hyphen or a dash. A `#` after a space always begins a comment, so `number #1: noun` lists just "number". The records can hold all of these.
