@@ -161,7 +161,6 @@ pub fn Dictionary.add(edit self, entry: Entry) fails Invalid {
   } by {
     spec records = records_for(entries, entry.word, entry.sense)
     prove is_new == (records.size == 0)
-    prove @lexemes[position].is_joined_from(@grammar, records + [entry])
     spec listed = all_classes(records + [entry])
     grammar.named_affixes_are_used(@grammar, entry.classes, listed, @lexemes[position].allowed)
     one_more_record(@grammar, old @lexemes, @lexemes, position, entries, entry)
@@ -191,9 +190,6 @@ fn index(edit by_spelling: Map<Text, List<Size>>, entry: Lexeme, position: Size)
       lists_all(by_spelling, done.spellings, position)
     }
 
-    invariant keeps_all(old by_spelling, by_spelling)
-    invariant only_adds(old by_spelling, by_spelling, position) and lists_once(by_spelling)
-
     index_spellings(edit by_spelling, form.spellings, position)
   }
 
@@ -202,9 +198,6 @@ fn index(edit by_spelling: Map<Text, List<Size>>, entry: Lexeme, position: Size)
     invariant every done in entry.stems[..count] {
       lists_all(by_spelling, done.spellings, position)
     }
-
-    invariant keeps_all(old by_spelling, by_spelling)
-    invariant only_adds(old by_spelling, by_spelling, position) and lists_once(by_spelling)
 
     index_spellings(edit by_spelling, stem.spellings, position)
   }
@@ -312,7 +305,6 @@ fn Dictionary.candidates_from(self, peeling: Peeling) -> List<(Size, List<AffixI
   var found = List<(Size, List<AffixId>)>()
   positions = @entries_with_spelling(peeling.remainder)
   for count, at in positions {
-    invariant every candidate in found { candidate.0 < @lexemes.size }
     invariant every done in positions[..count] {
       every ids: List<AffixId> {
         if done < @lexemes.size and @lexemes[done].splits_into(ids, peeling) {
@@ -356,8 +348,10 @@ pub fn Dictionary.generate(self, base: Str) -> List<Form> {
 
     found = @all_forms_of(at)
 
-    // These are new, since each entry for a base word has its own sense.
+    // These are new, since they have this entry's sense.
     prove every form in found { form.sense == @lexemes[at].sense }
+
+    // Each earlier entry for the base word has another.
     prove every form in forms { form.sense != @lexemes[at].sense }
     forms.append(found)
   }

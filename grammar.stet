@@ -169,11 +169,7 @@ pub fn Grammar.attach_to_each(
   claim result.all_distinct(word => word)
 
   var words = List<Text>()
-  for at, spelling in spellings {
-    invariant every word: Text {
-      words.has(word) == @makes(spellings[..at], ids, classes, word)
-    }
-
+  for spelling in spellings {
     if @attach_all(spelling, ids, classes) is some(word) { words.push_unique(word) }
   }
 

@@ -224,14 +224,4 @@ pub proof fn form_can_be_peeled(lexeme: Lexeme, grammar: Grammar, ids: List<Affi
       }
     }
   }
-
-  prove every stem in lexeme.stems {
-    every spelling in stem.spellings {
-      if grammar.attached(spelling, ids, lexeme.classes) == word {
-        any peeling: Peeling {
-          grammar.leads_to(peeling, word) and lexeme.splits_into(ids, peeling)
-        }
-      }
-    }
-  }
 }

@@ -279,10 +279,6 @@ proof fn built_as_given(
       )
     }
 
-    prove any listed in stored.forms {
-      listed.ids.size > 0 and listed.spells(grammar, ids, stored.classes, form.word)
-    }
-
     return
   }
 

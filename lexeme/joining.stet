@@ -105,7 +105,6 @@ fn Lexeme.forms_with(self, grammar: Grammar, given: [ListedForm]) -> List<Listed
   for count, form in given {
     invariant joins_forms(forms, @forms, given[..count]) and keeps_places(forms, @forms)
     invariant if given.first() == @forms[0] { forms.first() == @forms[0] }
-    invariant if has_distinct_forms(@forms) and @includes_forms(given) { forms == @forms }
 
     @check_not_repeated(grammar, form, given[..count])
     at = forms.find_where(own => own.ids == form.ids) else {
@@ -133,7 +132,6 @@ fn Lexeme.stems_with(self, take given: List<NamedStem>) -> List<NamedStem> fails
 
   var stems = @stems
   for count, stem in take given {
-    invariant stems.all_distinct(own => own.name)
     invariant every records: List<Entry> {
       if pools_stems(@stems, all_stems(records)) {
         pools_stems(stems, all_stems(records) + (old given)[..count])
